@@ -1,0 +1,47 @@
+// The text commands. Each is one datagram, and its reply is another, which begins with `ok` or
+// `error` and then repeats the command, so that a desk can tell which one it answers.
+import ./rack { Rack }
+import ./report
+import ./rig { CircuitNumber }
+
+const max_command_size = 64
+
+table Verb | usage: Str {
+  status   | "status [FIRST_CIRCUIT]"
+}
+
+type Command = status(CircuitNumber)
+
+fn first_circuit(numbers: [Int]) -> CircuitNumber? {
+  match numbers {
+    [] => 1
+    [first] => CircuitNumber.of(first)
+    else => none
+  }
+}
+
+fn parse(verb: Verb, arguments: [Str]) -> Command? {
+  var numbers = List<Int>()
+  for argument in arguments { numbers.push(try argument.to_int()) }
+
+  match verb {
+    :status => :status(try first_circuit(numbers))
+  }
+}
+
+// Returns the lines that follow the first one in the reply.
+fn run(rack: Rack, command: Command) -> Text {
+  match command {
+    :status(first) => report.status(rack, first)
+  }
+}
+
+// Returns none unless the datagram begins with a verb. A reply never does, so two servers can't be
+// made to answer each other forever.
+pub fn answer(rack: Rack, datagram: [u8]) -> Text? {
+  if datagram.size > max_command_size { return none }
+  words = (try datagram.utf8()).words().list()
+  verb = try Verb.from_name(try words.first())
+  command = parse(verb, words[1..]) else return "error {verb.name}: usage is {verb.usage}\n"
+  "ok {words.join(" ")}\n{run(rack, command)}"
+}

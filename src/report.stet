@@ -1,0 +1,22 @@
+// The lines that answer a poll.
+import ./rack { Rack }
+import ./rig { CircuitNumber, Wiring }
+
+// This leaves room for a reply's first and last lines in a datagram that Ethernet won't fragment.
+const max_page_size = 1300
+
+fn circuit_line(circuit: Wiring) -> Text { "circuit={circuit.number} phase={circuit.phase}\n" }
+
+// Lists circuits in order, starting at `first`. If they don't all fit, the last line says where to
+// go on from.
+pub fn status(rack: Rack, first: CircuitNumber) -> Text {
+  var page = ""
+  for number in rack.numbers() {
+    if number < first { continue }
+    line = circuit_line(rack.circuit(number) else panic("the rack listed this number"))
+    if page.size + line.size > max_page_size { return "{page}next={number}\n" }
+    page.add(line)
+  }
+
+  page
+}

@@ -1,0 +1,16 @@
+// The rig file, which says how the rack is supplied and what hangs on each circuit.
+import json { Json }
+
+pub const max_lamps = 12
+
+// A circuit's number is also its slot in a level frame.
+pub type CircuitNumber = Int where 1 <= it <= 512
+pub type PhaseNumber = Int where 1 <= it <= 3
+pub type Volts = Int where 100 <= it <= 250
+pub type Amps = Int where 1 <= it <= 1000
+pub type LampWatts = Int where 25 <= it <= 5000
+pub type LampList = List<LampWatts> where it.size <= max_lamps
+
+pub data Wiring { number: CircuitNumber, phase: PhaseNumber, lamps: LampList }
+
+pub data Rig is Json { volts: Volts = 230, phase_limit_amps: [Amps; 3], circuits: List<Wiring> }
