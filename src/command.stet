@@ -8,9 +8,10 @@ const max_command_size = 64
 
 table Verb | usage: Str {
   status   | "status [FIRST_CIRCUIT]"
+  level    | "level CIRCUIT LEVEL"
 }
 
-type Command = status(CircuitNumber)
+type Command = status(CircuitNumber) | level(circuit: Int, level: u8)
 
 fn first_circuit(numbers: [Int]) -> CircuitNumber? {
   match numbers {
@@ -24,24 +25,31 @@ fn parse(verb: Verb, arguments: [Str]) -> Command? {
   var numbers = List<Int>()
   for argument in arguments { numbers.push(try argument.to_int()) }
 
-  match verb {
-    :status => :status(try first_circuit(numbers))
+  match (verb, numbers[..]) {
+    (:status, _) => :status(try first_circuit(numbers))
+    (:level, [circuit, level]) => :level(circuit, try u8.of(level))
+    else => none
   }
 }
 
 // Returns the lines that follow the first one in the reply.
-fn run(rack: Rack, command: Command) -> Text {
+fn run(edit rack: Rack, command: Command) -> Text {
   match command {
-    :status(first) => report.status(rack, first)
+    :status(first) => return report.status(rack, first)
+    :level(circuit, level) => rack.set_level(circuit, level)
   }
+
+  ""
 }
 
 // Returns none unless the datagram begins with a verb. A reply never does, so two servers can't be
 // made to answer each other forever.
-pub fn answer(rack: Rack, datagram: [u8]) -> Text? {
+pub fn answer(edit rack: Rack, datagram: [u8]) -> Text? {
   if datagram.size > max_command_size { return none }
   words = (try datagram.utf8()).words().list()
   verb = try Verb.from_name(try words.first())
   command = parse(verb, words[1..]) else return "error {verb.name}: usage is {verb.usage}\n"
-  "ok {words.join(" ")}\n{run(rack, command)}"
+  echo = words.join(" ")
+  lines = run(edit rack, command) catch _ { return "error {echo}: there's no such circuit\n" }
+  "ok {echo}\n{lines}"
 }

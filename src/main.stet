@@ -23,7 +23,7 @@ const max_rig_size = 1 << 20
 fn main() -> u8 {
   options = cli.read<Options>("rack")
   rig = settings.json_file<Rig>(options.rig.path(), max_rig_size)
-  rack = Rack.new(rig) catch e { fail settings.invalid("--rig", "{e}") }
+  var rack = Rack.new(rig) catch e { fail settings.invalid("--rig", "{e}") }
 
   _serving = serving.begin()
   socket = net.listen_udp(options.listen.host, options.listen.port)
@@ -32,7 +32,7 @@ fn main() -> u8 {
 
   was_told_to_stop = tasks.cancel_when(
     () => {
-      server.serve(socket, rack)
+      server.serve(socket, edit rack)
       tasks.is_canceled()
     },
     () => { _ = Signal.wait_for_term() },

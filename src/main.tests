@@ -24,6 +24,23 @@ fn send(datagram: [u8], from: Str = "desk") -> Text {
   write_bytes(from, datagram, 100ms).bytes().utf8_lossy()
 }
 
+// Returns the named fields of each line of a poll's reply that has them, joined by commas.
+fn poll(command: Str, names: Str) -> Text {
+  var found = List<Text>()
+  for line in send(command).lines() {
+    values = names.words().filter_map(name => {
+      line.words().filter_map(field => field.strip_prefix("{name}=")).first()
+    })
+
+    if not values.is_empty() { found.push(values.join(" ")) }
+  }
+
+  found.join(", ")
+}
+
+// Sends a command that has to succeed.
+fn order(command: Str) { expect send(command) == "ok {command}\n" }
+
 // Returns what the rack says as it refuses to start with these circuits.
 fn complaint_about(circuits: [Str]) -> Text {
   var complaint = ""
@@ -42,8 +59,8 @@ const spot = `{"number": 7, "phase": 2, "lamps": [2000]}`
 
 test "a poll lists the circuits in order" {
   with_rack([spot, wash], () => {
-    expect send("status\n") == "ok status\ncircuit=1 phase=1\ncircuit=7 phase=2\n"
-    expect send("status 2") == "ok status 2\ncircuit=7 phase=2\n"
+    expect poll("status\n", "circuit phase") == "1 1, 7 2"
+    expect send("status 2") == "ok status 2\ncircuit=7 phase=2 level=0 output=0.0\n"
   })
 }
 
@@ -90,5 +107,22 @@ test "the rack stops promptly when it's told to" {
     since = checkpoint()
     send_sigterm()
     expect since.exit_codes() == [0] and checkpoint().at - since.at < 1000
+  })
+}
+
+test "each circuit follows its own curve" {
+  square = `{"number": 2, "phase": 2, "lamps": [500], "curve": "square"}`
+  switched = `{"number": 3, "phase": 3, "lamps": [500], "curve": "switched"}`
+  with_rack([wash, square, switched], () => {
+    for number in 1..=3 { order("level {number} 153") }
+    expect poll("status", "level output") == "153 60.0, 153 36.0, 153 100.0"
+  })
+}
+
+test "a level that can't be set is refused" {
+  with_rack([wash], () => {
+    expect send("level 2 10") == "error level 2 10: there's no such circuit\n"
+    expect send("level 1 256") == "error level: usage is level CIRCUIT LEVEL\n"
+    expect poll("status", "level") == "0"
   })
 }

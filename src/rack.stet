@@ -1,7 +1,10 @@
 // The whole rack: three phases and their circuits.
-import ./rig { CircuitNumber, Rig, Wiring }
+import ./circuit { Circuit }
+import ./rig { CircuitNumber, Rig }
 
-pub type Rack { circuits: List<Wiring> }
+pub type Rack { circuits: List<Circuit> }
+
+pub data NoSuchCircuit {}
 
 pub type BadRig = repeated_number(CircuitNumber)
 
@@ -19,13 +22,18 @@ pub fn Rack.new(rig: Rig) -> Rack {
     if not numbers.add(wiring.number) { fail BadRig.repeated_number(wiring.number) }
   }
 
-  Rack { circuits: rig.circuits }
+  Rack { circuits: rig.circuits.map(wiring => Circuit(wiring)) }
 }
 
-pub fn Rack.circuit(self, number: Int) -> read Wiring? {
+pub fn Rack.circuit(self, number: Int) -> read Circuit? {
   @circuits.first_where(circuit => circuit.number == number)
 }
 
 pub fn Rack.numbers(self) -> List<CircuitNumber> {
   @circuits.map(circuit => circuit.number).sorted()
+}
+
+pub fn Rack.set_level(edit self, number: Int, level: u8) {
+  edit circuit = @circuits.first_where(each => each.number == number) else fail NoSuchCircuit {}
+  circuit.set_level(level)
 }

@@ -1,11 +1,23 @@
 // The lines that answer a poll.
+import ./circuit { Circuit }
+import ./curve { full_drive }
 import ./rack { Rack }
-import ./rig { CircuitNumber, Wiring }
+import ./rig { CircuitNumber }
 
 // This leaves room for a reply's first and last lines in a datagram that Ethernet won't fragment.
 const max_page_size = 1300
 
-fn circuit_line(circuit: Wiring) -> Text { "circuit={circuit.number} phase={circuit.phase}\n" }
+fn percent(part: Int, whole: Int) -> Text { (100.0 * F64(part) / F64(whole)).to_fixed(1) }
+
+fn circuit_line(circuit: Circuit) -> Text {
+  fields = [
+    "circuit={circuit.number}",
+    "phase={circuit.phase}",
+    "level={circuit.level}",
+    "output={percent(circuit.drive(), full_drive)}",
+  ]
+  "{fields.join(" ")}\n"
+}
 
 // Lists circuits in order, starting at `first`. If they don't all fit, the last line says where to
 // go on from.

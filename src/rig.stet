@@ -1,5 +1,6 @@
 // The rig file, which says how the rack is supplied and what hangs on each circuit.
 import json { Json }
+import ./curve { Curve }
 
 pub const max_lamps = 12
 
@@ -11,6 +12,11 @@ pub type Amps = Int where 1 <= it <= 1000
 pub type LampWatts = Int where 25 <= it <= 5000
 pub type LampList = List<LampWatts> where it.size <= max_lamps
 
-pub data Wiring { number: CircuitNumber, phase: PhaseNumber, lamps: LampList }
+pub data Wiring {
+  number: CircuitNumber,
+  phase: PhaseNumber,
+  lamps: LampList,
+  curve: Curve = :linear,
+}
 
 pub data Rig is Json { volts: Volts = 230, phase_limit_amps: [Amps; 3], circuits: List<Wiring> }
