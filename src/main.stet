@@ -8,9 +8,8 @@ import net
 import serving
 import settings
 import tasks
-import ./rack { Rack }
 import ./rig { Rig }
-import ./server
+import ./server { Server }
 
 data Options is cli.Cli {
   listen: net.Address,  // where desks send to
@@ -23,7 +22,7 @@ const max_rig_size = 1 << 20
 fn main() -> u8 {
   options = cli.read<Options>("rack")
   rig = settings.json_file<Rig>(options.rig.path(), max_rig_size)
-  var rack = Rack.new(rig) catch e { fail settings.invalid("--rig", "{e}") }
+  var server = Server(rig) catch e { fail settings.invalid("--rig", "{e}") }
 
   _serving = serving.begin()
   socket = net.listen_udp(options.listen.host, options.listen.port)
@@ -32,7 +31,7 @@ fn main() -> u8 {
 
   was_told_to_stop = tasks.cancel_when(
     () => {
-      server.serve(socket, edit rack)
+      server.serve(socket)
       tasks.is_canceled()
     },
     () => { _ = Signal.wait_for_term() },

@@ -1,7 +1,8 @@
 // These tests run the real main on a simulated network and clock, and see only what a desk would.
 import server/scenarios {
-  checkpoint, run_command, send_sigterm, udp_connect_to, write_bytes, write_file,
+  checkpoint, run_command, send_sigterm, udp_connect_to, wait, write_bytes, write_file,
 }
+import ./artnet { packet }
 
 with scenarios
 
@@ -124,5 +125,36 @@ test "a level that can't be set is refused" {
     expect send("level 2 10") == "error level 2 10: there's no such circuit\n"
     expect send("level 1 256") == "error level: usage is level CIRCUIT LEVEL\n"
     expect poll("status", "level") == "0"
+  })
+}
+
+test "a frame sets the circuits that it reaches, if it's for this universe" {
+  with_rack([wash, spot], () => {
+    expect send(packet([10, 0, 0, 0, 0, 0, 70, 80])) == ""
+    expect poll("status", "level") == "10, 70"
+    _ = send(packet([11, 0]))
+    _ = send(packet([99, 0], universe: 1))
+    expect poll("status", "level") == "11, 70"
+  })
+}
+
+test "a frame that was overtaken is dropped, but a desk that restarts is followed" {
+  with_rack([wash], () => {
+    _ = send(packet([20, 0], sequence: 50))
+    _ = send(packet([10, 0], sequence: 49))
+    expect poll("status", "level") == "20"
+
+    wait(1s)
+    _ = send(packet([30, 0], sequence: 1))
+    expect poll("status", "level") == "30"
+  })
+}
+
+test "a second desk takes over, whatever its sequence numbers" {
+  with_rack([wash], () => {
+    udp_connect_to("backup", 8090)
+    _ = send(packet([20, 0], sequence: 50))
+    _ = send(packet([10, 0], sequence: 40), from: "backup")
+    expect poll("status", "level") == "10"
   })
 }

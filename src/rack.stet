@@ -37,3 +37,11 @@ pub fn Rack.set_level(edit self, number: Int, level: u8) {
   edit circuit = @circuits.first_where(each => each.number == number) else fail NoSuchCircuit {}
   circuit.set_level(level)
 }
+
+// Takes each circuit's level from its slot. A circuit that the frame is too short for holds its
+// level.
+pub fn Rack.follow(edit self, levels: [u8]) {
+  for edit circuit in @circuits {
+    if levels.get(circuit.number - 1) is some(level) { circuit.set_level(level) }
+  }
+}

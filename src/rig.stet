@@ -7,6 +7,7 @@ pub const max_lamps = 12
 // A circuit's number is also its slot in a level frame.
 pub type CircuitNumber = Int where 1 <= it <= 512
 pub type PhaseNumber = Int where 1 <= it <= 3
+pub type Universe = Int where 0 <= it <= 32_767
 pub type Volts = Int where 100 <= it <= 250
 pub type Amps = Int where 1 <= it <= 1000
 pub type LampWatts = Int where 25 <= it <= 5000
@@ -19,4 +20,9 @@ pub data Wiring {
   curve: Curve = :linear,
 }
 
-pub data Rig is Json { volts: Volts = 230, phase_limit_amps: [Amps; 3], circuits: List<Wiring> }
+pub data Rig is Json {
+  universe: Universe = 0,
+  volts: Volts = 230,
+  phase_limit_amps: [Amps; 3],
+  circuits: List<Wiring>,
+}
