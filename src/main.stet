@@ -22,7 +22,7 @@ const max_rig_size = 1 << 20
 fn main() -> u8 {
   options = cli.read<Options>("rack")
   rig = settings.json_file<Rig>(options.rig.path(), max_rig_size)
-  var server = Server(rig) catch e { fail settings.invalid("--rig", "{e}") }
+  var server = Server(rig, Clock.monotonic()) catch e { fail settings.invalid("--rig", "{e}") }
 
   _serving = serving.begin()
   socket = net.listen_udp(options.listen.host, options.listen.port)

@@ -20,7 +20,7 @@ fn with_rack(circuits: [Str], scenario: fn()) {
   })
 }
 
-// Sends a datagram and returns the reply, which is empty if none comes. It takes about 100 ms.
+// Sends a datagram and returns the reply, which is empty if none comes.
 fn send(datagram: [u8], from: Str = "desk") -> Text {
   write_bytes(from, datagram, 100ms).bytes().utf8_lossy()
 }
@@ -61,7 +61,7 @@ const spot = `{"number": 7, "phase": 2, "lamps": [2000]}`
 test "a poll lists the circuits in order" {
   with_rack([spot, wash], () => {
     expect poll("status\n", "circuit phase") == "1 1, 7 2"
-    expect send("status 2") == "ok status 2\ncircuit=7 phase=2 level=0 output=0.0\n"
+    expect poll("status 2", "circuit") == "7"
   })
 }
 
@@ -116,6 +116,7 @@ test "each circuit follows its own curve" {
   switched = `{"number": 3, "phase": 3, "lamps": [500], "curve": "switched"}`
   with_rack([wash, square, switched], () => {
     for number in 1..=3 { order("level {number} 153") }
+    wait(1s)
     expect poll("status", "level output") == "153 60.0, 153 36.0, 153 100.0"
   })
 }
@@ -156,5 +157,20 @@ test "a second desk takes over, whatever its sequence numbers" {
     _ = send(packet([20, 0], sequence: 50))
     _ = send(packet([10, 0], sequence: 40), from: "backup")
     expect poll("status", "level") == "10"
+  })
+}
+
+test "a lamp settles at its rated current, and an idle one is kept warm unless it's switched" {
+  switched = `{"number": 2, "phase": 2, "lamps": [500], "curve": "switched"}`
+  unheated = `{"number": 3, "phase": 3, "lamps": [500], "preheat_percent": 0}`
+  with_rack([wash, switched, unheated, spot], () => {
+    order("level 7 255")
+    wait(2s)
+    expect poll("status", "state output") == "preheat 3.0, off 0.0, off 0.0, on 100.0"
+    expect send("status 7") == """
+      ok status 7
+      circuit=7 phase=2 level=255 state=on output=100.0 amps=8.70
+
+      """
   })
 }

@@ -22,7 +22,7 @@ pub fn Rack.new(rig: Rig) -> Rack {
     if not numbers.add(wiring.number) { fail BadRig.repeated_number(wiring.number) }
   }
 
-  Rack { circuits: rig.circuits.map(wiring => Circuit(wiring)) }
+  Rack { circuits: rig.circuits.map(wiring => Circuit(wiring, rig.volts)) }
 }
 
 pub fn Rack.circuit(self, number: Int) -> read Circuit? {
@@ -44,4 +44,8 @@ pub fn Rack.follow(edit self, levels: [u8]) {
   for edit circuit in @circuits {
     if levels.get(circuit.number - 1) is some(level) { circuit.set_level(level) }
   }
+}
+
+pub fn Rack.tick(edit self) {
+  for edit circuit in @circuits { circuit.tick() }
 }

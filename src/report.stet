@@ -3,18 +3,23 @@ import ./circuit { Circuit }
 import ./curve { full_drive }
 import ./rack { Rack }
 import ./rig { CircuitNumber }
+import ./units { microamps_per_amp }
 
 // This leaves room for a reply's first and last lines in a datagram that Ethernet won't fragment.
 const max_page_size = 1300
 
 fn percent(part: Int, whole: Int) -> Text { (100.0 * F64(part) / F64(whole)).to_fixed(1) }
 
+fn amps(current: Int) -> Text { (F64(current) / F64(microamps_per_amp)).to_fixed(2) }
+
 fn circuit_line(circuit: Circuit) -> Text {
   fields = [
     "circuit={circuit.number}",
     "phase={circuit.phase}",
     "level={circuit.level}",
-    "output={percent(circuit.drive(), full_drive)}",
+    "state={circuit.state.name}",
+    "output={percent(circuit.drive, full_drive)}",
+    "amps={amps(circuit.current)}",
   ]
   "{fields.join(" ")}\n"
 }

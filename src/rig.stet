@@ -11,6 +11,7 @@ pub type Universe = Int where 0 <= it <= 32_767
 pub type Volts = Int where 100 <= it <= 250
 pub type Amps = Int where 1 <= it <= 1000
 pub type LampWatts = Int where 25 <= it <= 5000
+pub type PreheatPercent = Int where 0 <= it <= 10
 pub type LampList = List<LampWatts> where it.size <= max_lamps
 
 pub data Wiring {
@@ -18,6 +19,7 @@ pub data Wiring {
   phase: PhaseNumber,
   lamps: LampList,
   curve: Curve = :linear,
+  preheat_percent: PreheatPercent = 3,  // the least voltage that a dimmed circuit is given
 }
 
 pub data Rig is Json {

@@ -1,16 +1,39 @@
 // The loop that owns the rack. It handles one datagram at a time, so there's no state to share.
 import net
+import tasks
 import ./artnet
 import ./command
 import ./rack { Rack }
 import ./rig { Rig }
+import ./units { tick_ms }
 
 const max_datagram_size = 1024
+const tick = tick_ms * 1ms
 
-pub type Server { rack: Rack, frames: artnet.Receiver }
+// Only a datagram can see the rack, so its ticks are run in batches: before each datagram is
+// handled, and at least this often.
+const batch_interval = 100ms
 
-pub fn Server.new(rig: Rig) -> Server {
-  Server { rack: Rack(rig), frames: artnet.Receiver(rig.universe) }
+// After a longer stall, such as a suspended machine, the rack goes on from where it was.
+const max_backlog = 5s
+
+pub type Server { rack: Rack, frames: artnet.Receiver, simulated_until: MonotonicTime }
+
+pub fn Server.new(rig: Rig, now: MonotonicTime) -> Server {
+  Server { rack: Rack(rig), frames: artnet.Receiver(rig.universe), simulated_until: now }
+}
+
+fn Server.catch_up(edit self, now: MonotonicTime) {
+  backlog = now - @simulated_until
+  if backlog > max_backlog {
+    Log.line("the rack was stalled for {backlog}, which it won't simulate")
+    @simulated_until = now
+  }
+
+  while @simulated_until + tick <= now {
+    @rack.tick()
+    @simulated_until += tick
+  }
 }
 
 fn Server.handle(edit self, socket: net.Socket, sender: net.Peer, datagram: [u8]) {
@@ -23,12 +46,15 @@ fn Server.handle(edit self, socket: net.Socket, sender: net.Peer, datagram: [u8]
 
 // Returns when the task is canceled or the socket fails.
 pub fn Server.serve(edit self, socket: net.Socket) {
-  loop {
+  while not tasks.is_canceled() {
     var datagram = List<u8>()
-    match Udp.receive(socket, edit datagram, max_datagram_size) {
+    received =
+      tasks.limit_waits(batch_interval, () => Udp.receive(socket, edit datagram, max_datagram_size))
+    @catch_up(Clock.monotonic())
+    match received {
       :ok(_, sender) => @handle(socket, sender, datagram)
-      :refused | :timed_out => {}
-      :closed | :canceled | :malformed => return
+      :refused | :timed_out | :canceled => {}  // The time limit can end a wait in either way.
+      :closed | :malformed => return
     }
   }
 }

@@ -1,0 +1,14 @@
+import ./units { ticks_per_second }
+
+fn first_surge(preheat_percent: Int) -> Int {
+  var circuit = Circuit(Wiring { number: 1, phase: 1, lamps: [1000], preheat_percent }, 250)
+  for _ in 0..30 * ticks_per_second { circuit.tick() }
+  circuit.set_level(255)
+  circuit.tick()
+  circuit.current
+}
+
+test "preheat takes over 40% off the surge of a cold lamp" {
+  expect first_surge(0) == 40_000_000
+  expect first_surge(3) < 24_000_000
+}

@@ -1,0 +1,39 @@
+// A tungsten lamp, whose resistance rises as its filament warms.
+import ./curve { Drive, full_drive }
+import ./rig { LampWatts, Volts }
+import ./units { microamps_per_amp, tick_ms }
+
+// A cold filament draws this many times the current of a hot one.
+const cold_surge = 10
+
+// A filament's temperature runs from 0, which is the room's, to `hot`, where full voltage holds it.
+// Resistance and power are on the same scale, so each is `hot` in a lamp that's at full.
+const hot = 1_000_000_000
+
+type Warmth = Int where 0 <= it <= hot
+
+pub type Lamp { pub readonly watts: LampWatts, warmth: Warmth = 0 }
+
+pub fn Lamp.new(watts: LampWatts) -> Lamp { Lamp { watts } }
+
+fn resistance(warmth: Warmth) -> Int { (hot + (cold_surge - 1) * warmth) / cold_surge }
+
+// The power that a filament gains, less what it loses. At full it loses a twentieth by conduction,
+// and radiates the rest, which goes by the fourth power of its temperature.
+fn net_power(warmth: Warmth, drive: Drive) -> Int {
+  gained = drive * drive / full_drive * (hot / full_drive) * hot / resistance(warmth)
+  squared = warmth * warmth / hot
+  gained - (warmth + 19 * (squared * squared / hot)) / 20
+}
+
+// What the lamp would draw at this moment, if it were given full voltage.
+pub fn Lamp.full_current(self, volts: Volts) -> Int {
+  @watts * microamps_per_amp / volts * hot / resistance(@warmth)
+}
+
+// Runs the lamp for one tick.
+pub fn Lamp.burn(edit self, drive: Drive) {
+  inertia_ms = 300 + @watts / 5  // A bigger lamp has a thicker filament.
+  warmth = @warmth + net_power(@warmth, drive) * tick_ms / inertia_ms
+  @warmth = Warmth.of(warmth) else panic("a tick is too short for a filament to overshoot")
+}
