@@ -1,6 +1,7 @@
 // The text commands. Each is one datagram, and its reply is another, which begins with `ok` or
 // `error` and then repeats the command, so that a desk can tell which one it answers.
-import ./rack { Rack }
+import ./breaker { StillHot }
+import ./rack { NoSuchCircuit, Rack }
 import ./report
 import ./rig { CircuitNumber }
 
@@ -9,9 +10,10 @@ const max_command_size = 64
 table Verb | usage: Str {
   status   | "status [FIRST_CIRCUIT]"
   level    | "level CIRCUIT LEVEL"
+  reset    | "reset CIRCUIT"
 }
 
-type Command = status(CircuitNumber) | level(circuit: Int, level: u8)
+type Command = status(CircuitNumber) | level(circuit: Int, level: u8) | reset(circuit: Int)
 
 fn first_circuit(numbers: [Int]) -> CircuitNumber? {
   match numbers {
@@ -28,6 +30,7 @@ fn parse(verb: Verb, arguments: [Str]) -> Command? {
   match (verb, numbers[..]) {
     (:status, _) => :status(try first_circuit(numbers))
     (:level, [circuit, level]) => :level(circuit, try u8.of(level))
+    (:reset, [circuit]) => :reset(circuit)
     else => none
   }
 }
@@ -37,6 +40,7 @@ fn run(edit rack: Rack, command: Command) -> Text {
   match command {
     :status(first) => return report.status(rack, first)
     :level(circuit, level) => rack.set_level(circuit, level)
+    :reset(circuit) => rack.reset(circuit)
   }
 
   ""
@@ -50,6 +54,14 @@ pub fn answer(edit rack: Rack, datagram: [u8]) -> Text? {
   verb = try Verb.from_name(try words.first())
   command = parse(verb, words[1..]) else return "error {verb.name}: usage is {verb.usage}\n"
   echo = words.join(" ")
-  lines = run(edit rack, command) catch _ { return "error {echo}: there's no such circuit\n" }
+  lines = run(edit rack, command) catch e {
+    reason = match e {
+      NoSuchCircuit(_) => "there's no such circuit"
+      StillHot(_) => "the breaker is still hot"
+    }
+
+    return "error {echo}: {reason}\n"
+  }
+
   "ok {echo}\n{lines}"
 }

@@ -167,10 +167,30 @@ test "a lamp settles at its rated current, and an idle one is kept warm unless i
     order("level 7 255")
     wait(2s)
     expect poll("status", "state output") == "preheat 3.0, off 0.0, off 0.0, on 100.0"
-    expect send("status 7") == """
-      ok status 7
-      circuit=7 phase=2 level=255 state=on output=100.0 amps=8.70
+    expect poll("status 7", "amps") == "8.70"
+  })
+}
 
-      """
+test "an overloaded circuit trips, and stays off until it has cooled and been reset" {
+  with_rack([`{"number": 1, "phase": 1, "lamps": [2000, 2000]}`, spot], () => {
+    order("level 1 255")
+    order("level 7 255")
+    wait(5s)
+    expect poll("status", "state amps") == "on 17.39, on 8.70"
+
+    wait(7s)
+    expect poll("status", "state output amps") == "tripped 0.0 0.00, on 100.0 8.70"
+    expect send("reset 1") == "error reset 1: the breaker is still hot\n"
+
+    wait(20s)
+    order("level 1 0")
+    order("level 1 51")
+    wait(1s)
+    expect poll("status", "state output") == "tripped 0.0, on 100.0"
+
+    order("reset 1")
+    order("reset 1")
+    wait(1s)
+    expect poll("status", "state output") == "on 20.0, on 100.0"
   })
 }

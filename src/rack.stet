@@ -33,10 +33,16 @@ pub fn Rack.numbers(self) -> List<CircuitNumber> {
   @circuits.map(circuit => circuit.number).sorted()
 }
 
-pub fn Rack.set_level(edit self, number: Int, level: u8) {
+fn Rack.change_circuit<E>(edit self, number: Int, change: fn(edit Circuit) fails E) {
   edit circuit = @circuits.first_where(each => each.number == number) else fail NoSuchCircuit {}
-  circuit.set_level(level)
+  change(edit circuit)
 }
+
+pub fn Rack.set_level(edit self, number: Int, level: u8) {
+  @change_circuit(number, circuit => circuit.set_level(level))
+}
+
+pub fn Rack.reset(edit self, number: Int) { @change_circuit(number, circuit => circuit.reset()) }
 
 // Takes each circuit's level from its slot. A circuit that the frame is too short for holds its
 // level.

@@ -1,4 +1,5 @@
 // The lines that answer a poll.
+import ./breaker { trip_heat }
 import ./circuit { Circuit }
 import ./curve { full_drive }
 import ./rack { Rack }
@@ -20,6 +21,7 @@ fn circuit_line(circuit: Circuit) -> Text {
     "state={circuit.state.name}",
     "output={percent(circuit.drive, full_drive)}",
     "amps={amps(circuit.current)}",
+    "heat={percent(circuit.breaker.heat, trip_heat)}",
   ]
   "{fields.join(" ")}\n"
 }

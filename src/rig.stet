@@ -18,6 +18,7 @@ pub data Wiring {
   number: CircuitNumber,
   phase: PhaseNumber,
   lamps: LampList,
+  breaker_amps: Amps = 10,
   curve: Curve = :linear,
   preheat_percent: PreheatPercent = 3,  // the least voltage that a dimmed circuit is given
 }

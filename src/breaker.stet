@@ -1,0 +1,42 @@
+// A thermal circuit breaker. Its heat follows the square of the current, with a lag.
+import ./rig { Amps }
+import ./units { microamps_per_amp, ticks_per_second }
+
+// Heat is counted in billionths of what the rated current would bring the breaker to.
+const rated_heat = 1_000_000_000
+
+// A breaker can carry 113% of its rating forever, and 1.13 squared is 1.28.
+pub const trip_heat = 1_280_000_000
+const reset_heat = trip_heat / 2
+
+const lag_ticks = 20 * ticks_per_second
+
+pub type Breaker {
+  pub readonly rating: Amps,
+  pub readonly heat: Size = 0,
+  pub readonly is_tripped: Bool = false,
+}
+  claim @is_tripped or @heat < trip_heat
+
+pub data StillHot {}
+
+pub fn Breaker.new(rating: Amps) -> Breaker { Breaker { rating } }
+
+// Runs the breaker for one tick.
+pub fn Breaker.carry(edit self, current: Size) {
+  claim @is_tripped == (old @is_tripped or @heat >= trip_heat)
+
+  thousandths = current * 1000 / (@rating * microamps_per_amp)
+  final_heat = thousandths * thousandths * (rated_heat / 1_000_000)
+  @heat = (@heat * (lag_ticks - 1) + final_heat) / lag_ticks
+  if @heat >= trip_heat { @is_tripped = true }
+}
+
+// Does nothing to a breaker that hasn't tripped, so it's safe for a desk to ask twice.
+pub fn Breaker.reset(edit self) {
+  claim fails == (old @is_tripped and old @heat > trip_heat / 2)
+  claim @is_tripped == fails and @heat == old @heat
+
+  if @is_tripped and @heat > reset_heat { fail StillHot {} }
+  @is_tripped = false
+}
