@@ -1,0 +1,72 @@
+fn dimmed(priority: Priority, steady: Size, surge: Size = 0) -> Demand {
+  Demand { priority, kind: :dimmed, wanted: steady + surge, steady }
+}
+
+fn demand(priority: Priority, kind: Kind, wanted: Size) -> Demand {
+  Demand { priority, kind, wanted, steady: 0 }
+}
+
+test "the least important circuits give way first, and equals give way in proportion" {
+  demands = [dimmed(:low, 30), dimmed(:normal, 20), dimmed(:normal, 40), dimmed(:high, 10)]
+  expect share(demands, 100) == [30, 20, 40, 10]
+  expect share(demands, 80) == [10, 20, 40, 10]
+  expect share(demands, 40) == [0, 10, 20, 10]
+  expect share(demands, 5) == [0, 0, 0, 5]
+}
+
+test "surges take turns with the spare current, and don't dim a lamp that's lit" {
+  demands = [dimmed(:normal, 10, surge: 90), dimmed(:high, 10, surge: 20), dimmed(:low, 10)]
+  expect share(demands, 60) == [20, 30, 10]
+  expect share(demands, 30) == [10, 10, 10]
+}
+
+test "safety lighting takes even its surge from the stage" {
+  expect share([dimmed(:high, 50), dimmed(:safety, 5, surge: 45)], 60) == [10, 50]
+}
+
+test "a switched circuit that doesn't fit leaves its room to others" {
+  demands = [demand(:high, :switched_off, 50), dimmed(:low, 40)]
+  expect share(demands, 50) == [50, 0]
+  expect share(demands, 49) == [0, 40]
+}
+
+test "a switched circuit that's on isn't put out for an equal that's starting" {
+  demands = [demand(:normal, :switched_off, 50), demand(:normal, :switched_on, 20)]
+  expect share(demands, 60) == [0, 20]
+}
+
+test "preheat gets only what lit circuits leave" {
+  expect share([demand(:high, :preheat, 10), dimmed(:low, 10, surge: 15)], 30) == [5, 25]
+}
+
+test "there may be nothing to share, or nobody to share it" {
+  expect share([dimmed(:safety, 0), dimmed(:low, 5)], 0) == [0, 0]
+  expect share([], 10).is_empty()
+}
+
+test "sharing keeps its rules" (asks: List<(Priority, Kind, u8, u8)>, limit: u8) {
+  demands = asks.map(((priority, kind, steady, surge)) => {
+    Demand { priority, kind, wanted: Int(steady) + surge, steady }
+  })
+
+  grants = share(demands, 4 * Int(limit))
+  room = 4 * Int(limit) - grants.sum()
+  expect room >= 0
+
+  for at, one in demands {
+    is_switched = one.kind is :switched_on | :switched_off
+    expect grants[at] <= one.wanted
+    if is_switched { expect grants[at] == 0 or grants[at] == one.wanted }
+
+    // No circuit goes short while there's current that it could use.
+    if grants[at] < one.wanted {
+      expect if is_switched { room < one.wanted } else { room == 0 }
+    }
+
+    if one.kind is :dimmed and grants[at] < one.steady {
+      for other_at, other in demands {
+        if Int(other.priority) > Int(one.priority) { expect grants[other_at] == 0 }
+      }
+    }
+  }
+}
