@@ -1,15 +1,23 @@
 // One dimmer, and what hangs on it.
 import ./breaker { Breaker }
 import ./curve { Curve, Drive, full_drive }
-import ./lamp { Lamp }
+import ./lamp { Lamp, settled_share }
 import ./rig { CircuitNumber, PhaseNumber, Volts, Wiring }
+import ./sharing { Demand, Kind, Priority }
 
-pub type State = off | preheat | on | tripped
+pub type State =
+  | off
+  | preheat
+  | on
+  | warming  // It's held below its level until its surge has passed.
+  | reduced  // Its phase hasn't enough current for it.
+  | tripped
 
 pub type Circuit {
   pub readonly number: CircuitNumber,
   pub readonly phase: PhaseNumber,
   pub readonly curve: Curve,
+  pub readonly priority: Priority,
   volts: Volts,
   preheat: Drive,
   lamps: List<Lamp>,
@@ -28,6 +36,7 @@ pub fn Circuit.new(wiring: Wiring, volts: Volts) -> Circuit {
     number: wiring.number,
     phase: wiring.phase,
     curve: wiring.curve,
+    priority: wiring.priority,
     volts,
     preheat: if wiring.curve is :switched { 0 } else { wiring.preheat_percent * full_drive / 100 },
     lamps: wiring.lamps.map(watts => Lamp(watts)),
@@ -47,10 +56,54 @@ fn Circuit.wanted_drive(self) -> Drive {
 
 fn Circuit.full_current(self) -> Int { @lamps.sum(lamp => lamp.full_current(@volts)) }
 
-pub fn Circuit.tick(edit self) {
-  @drive = @wanted_drive()
+fn Circuit.rated_current(self) -> Int { @lamps.sum(lamp => lamp.rated_current(@volts)) }
+
+fn Circuit.wanted_current(self) -> Size { (@full_current() * @wanted_drive()).ceil_div(full_drive) }
+
+// A lamp that was given exactly its settled current would never quite get there, so this allows a
+// thousandth more.
+fn Circuit.steady_current(self) -> Size {
+  settled = @rated_current() * settled_share(@wanted_drive()) / full_drive
+  min(@wanted_current(), settled + settled.ceil_div(1000))
+}
+
+fn Circuit.kind(self) -> Kind {
+  if @curve is :switched {
+    return if @drive > 0 { :switched_on } else { :switched_off }
+  }
+
+  if @is_lit() { :dimmed } else { :preheat }
+}
+
+pub fn Circuit.demand(self) -> Demand {
+  Demand {
+    priority: @priority,
+    kind: @kind(),
+    wanted: @wanted_current(),
+    steady: @steady_current(),
+  }
+}
+
+// The highest drive, up to the one that's wanted, that draws no more than `grant`.
+fn Circuit.drive_within(self, grant: Size) -> Drive {
+  if grant >= @wanted_current() { return @wanted_drive() }
+  if @curve is :switched { 0 } else { grant * full_drive / @full_current() }
+}
+
+fn Circuit.state_within(self, grant: Size) -> State {
+  if not @is_lit() {
+    return if @drive_within(grant) > 0 { :preheat } else { :off }
+  }
+
+  if grant >= @wanted_current() { return :on }
+  if grant >= @steady_current() { :warming } else { :reduced }
+}
+
+// Runs the circuit for one tick, in which it may draw up to `grant`.
+pub fn Circuit.tick(edit self, grant: Size) {
+  @state = @state_within(grant)
+  @drive = @drive_within(grant)
   @current = @full_current() * @drive / full_drive
-  @state = if @is_lit() { :on } else if @drive > 0 { :preheat } else { :off }
   for edit lamp in @lamps { lamp.burn(@drive) }
 
   @breaker.carry(@current)

@@ -1,10 +1,12 @@
 import ./units { ticks_per_second }
 
+const plenty = 1_000_000_000
+
 fn first_surge(preheat_percent: Int) -> Int {
   var circuit = Circuit(Wiring { number: 1, phase: 1, lamps: [1000], preheat_percent }, 250)
-  for _ in 0..30 * ticks_per_second { circuit.tick() }
+  for _ in 0..30 * ticks_per_second { circuit.tick(plenty) }
   circuit.set_level(255)
-  circuit.tick()
+  circuit.tick(plenty)
   circuit.current
 }
 

@@ -9,11 +9,12 @@ const max_command_size = 64
 
 table Verb | usage: Str {
   status   | "status [FIRST_CIRCUIT]"
+  phases   | "phases"
   level    | "level CIRCUIT LEVEL"
   reset    | "reset CIRCUIT"
 }
 
-type Command = status(CircuitNumber) | level(circuit: Int, level: u8) | reset(circuit: Int)
+type Command = status(CircuitNumber) | phases | level(circuit: Int, level: u8) | reset(circuit: Int)
 
 fn first_circuit(numbers: [Int]) -> CircuitNumber? {
   match numbers {
@@ -29,6 +30,7 @@ fn parse(verb: Verb, arguments: [Str]) -> Command? {
 
   match (verb, numbers[..]) {
     (:status, _) => :status(try first_circuit(numbers))
+    (:phases, []) => :phases
     (:level, [circuit, level]) => :level(circuit, try u8.of(level))
     (:reset, [circuit]) => :reset(circuit)
     else => none
@@ -39,6 +41,7 @@ fn parse(verb: Verb, arguments: [Str]) -> Command? {
 fn run(edit rack: Rack, command: Command) -> Text {
   match command {
     :status(first) => return report.status(rack, first)
+    :phases => return report.phases(rack)
     :level(circuit, level) => rack.set_level(circuit, level)
     :reset(circuit) => rack.reset(circuit)
   }

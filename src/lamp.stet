@@ -26,9 +26,22 @@ fn net_power(warmth: Warmth, drive: Drive) -> Int {
   gained - (warmth + 19 * (squared * squared / hot)) / 20
 }
 
+// The current of any lamp that has settled at `drive`, in millionths of its rated current.
+pub fn settled_share(drive: Drive) -> Int {
+  var cooler: Warmth = 0, warmer: Warmth = hot
+  while warmer - cooler > 1 {
+    middle = (cooler + warmer) / 2
+    if net_power(middle, drive) > 0 { cooler = middle } else { warmer = middle }
+  }
+
+  drive * hot / resistance(warmer)
+}
+
+pub fn Lamp.rated_current(self, volts: Volts) -> Int { @watts * microamps_per_amp / volts }
+
 // What the lamp would draw at this moment, if it were given full voltage.
 pub fn Lamp.full_current(self, volts: Volts) -> Int {
-  @watts * microamps_per_amp / volts * hot / resistance(@warmth)
+  @rated_current(volts) * hot / resistance(@warmth)
 }
 
 // Runs the lamp for one tick.

@@ -44,3 +44,11 @@ test "a filament never overshoots" (watts: LampWatts, warmth: Warmth, drive: Dri
   var lamp = Lamp { watts, warmth }
   lamp.burn(drive)
 }
+
+test "a lamp settles where settled_share says, from cold or from hot" {
+  drive = each(30_000, 250_000, 600_000, full_drive)
+  var lamp = Lamp { watts: each(25, 5000), warmth: each(0, hot) }
+  lamp.burn_for(200 * ticks_per_second, drive)
+  share = lamp.full_current(250) * drive / lamp.rated_current(250)
+  expect (share - settled_share(drive)).abs() <= 20
+}

@@ -194,3 +194,75 @@ test "an overloaded circuit trips, and stays off until it has cooled and been re
     expect poll("status", "state output") == "on 20.0, on 100.0"
   })
 }
+
+// A circuit on phase 1, whose 40 A are enough for 9,200 W.
+fn stage_circuit(number: Int, watts: Int, priority: Str, curve: Str = "linear") -> Text {
+  fields = [
+    `"phase": 1, "breaker_amps": 32, "preheat_percent": 0`,
+    "\"number\": {number}, \"lamps\": [{watts}]",
+    "\"priority\": \"{priority}\", \"curve\": \"{curve}\"",
+  ]
+  "\{{fields.join(", ")}}"
+}
+
+test "an overloaded phase reduces its least important circuits, and restores them afterward" {
+  exits = stage_circuit(1, 460, "safety")
+  key = stage_circuit(2, 4600, "high")
+  fill = stage_circuit(3, 4600, "normal")
+  cyclorama = stage_circuit(4, 2300, "low")
+  with_rack([exits, key, fill, cyclorama, spot], () => {
+    _ = send(packet([255; 8]))
+    wait(10s)
+    expect poll("status", "state amps") == "on 2.00, on 20.00, reduced 18.00, reduced 0.00, on 8.70"
+    expect send("phases") == """
+      ok phases
+      phase=1 amps=40.00 peak=40.00 limit=40.00 reduced=2
+      phase=2 amps=8.70 peak=40.00 limit=40.00 reduced=0
+      phase=3 amps=0.00 peak=0.00 limit=40.00 reduced=0
+
+      """
+
+    order("level 2 0")
+    wait(5s)
+    expect poll("status", "state amps") == "on 2.00, off 0.00, on 20.00, on 10.00, on 8.70"
+  })
+}
+
+test "cold lamps that are snapped on come up in turn, and a lit one doesn't dip" {
+  circuits =
+    List.filled_by(4, at => stage_circuit(at + 1, 2000, if at == 3 { "low" } else { "high" }))
+  with_rack(circuits.map(circuit => circuit[..]), () => {
+    order("level 4 255")
+    wait(3s)
+    _ = send(packet([255; 4]))
+    var seen = List<Text>()
+    for _ in 0..300 {
+      _ = seen.push_unique(poll("status", "state"))
+      wait(10ms)
+    }
+
+    expect seen == [
+      "warming, warming, warming, on",
+      "on, warming, warming, on",
+      "on, on, warming, on",
+      "on, on, on, on",
+    ]
+    expect poll("phases", "peak") == "40.00, 0.00, 0.00"
+  })
+}
+
+test "a switched circuit stays out until there's room for all of its surge" {
+  with_rack([stage_circuit(1, 4600, "high"), stage_circuit(2, 690, "low", "switched")], () => {
+    order("level 1 255")
+    wait(3s)
+    order("level 2 255")
+    wait(1s)
+    expect poll("status 2", "state output") == "reduced 0.0"
+
+    order("level 1 0")
+    wait(1s)
+    order("level 1 255")
+    wait(3s)
+    expect poll("status", "state output") == "on 100.0, on 100.0"
+  })
+}

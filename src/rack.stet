@@ -1,8 +1,10 @@
 // The whole rack: three phases and their circuits.
 import ./circuit { Circuit }
+import ./phase { Phase }
 import ./rig { CircuitNumber, Rig }
+import ./units { microamps_per_amp }
 
-pub type Rack { circuits: List<Circuit> }
+pub type Rack { pub readonly phases: List<Phase> }
 
 pub data NoSuchCircuit {}
 
@@ -22,36 +24,47 @@ pub fn Rack.new(rig: Rig) -> Rack {
     if not numbers.add(wiring.number) { fail BadRig.repeated_number(wiring.number) }
   }
 
-  Rack { circuits: rig.circuits.map(wiring => Circuit(wiring, rig.volts)) }
+  in_order = rig.circuits.sorted_by(wiring => wiring.number)
+  var phases = List<Phase>()
+  for at, amps in rig.phase_limit_amps {
+    circuits =
+      in_order.filter(wiring => wiring.phase == at + 1).map(wiring => Circuit(wiring, rig.volts))
+    phases.push(Phase(at + 1, amps * microamps_per_amp, circuits))
+  }
+
+  Rack { phases }
 }
 
-pub fn Rack.circuit(self, number: Int) -> read Circuit? {
-  @circuits.first_where(circuit => circuit.number == number)
+// Returns the positions of a circuit's phase, and of the circuit in that phase.
+fn Rack.locate(self, number: Int) -> (Size, Size) {
+  for phase_at, phase in @phases {
+    if phase.circuits.find_where(circuit => circuit.number == number) is some(at) {
+      return (phase_at, at)
+    }
+  }
+
+  fail NoSuchCircuit {}
 }
 
-pub fn Rack.numbers(self) -> List<CircuitNumber> {
-  @circuits.map(circuit => circuit.number).sorted()
-}
-
-fn Rack.change_circuit<E>(edit self, number: Int, change: fn(edit Circuit) fails E) {
-  edit circuit = @circuits.first_where(each => each.number == number) else fail NoSuchCircuit {}
-  change(edit circuit)
+// Returns a copy of every circuit, in order.
+pub fn Rack.circuits(self) -> List<Circuit> {
+  @phases.flat_map(phase => phase.circuits).sorted_by(circuit => circuit.number)
 }
 
 pub fn Rack.set_level(edit self, number: Int, level: u8) {
-  @change_circuit(number, circuit => circuit.set_level(level))
+  (phase, at) = @locate(number)
+  @phases[phase].set_level(at, level)
 }
 
-pub fn Rack.reset(edit self, number: Int) { @change_circuit(number, circuit => circuit.reset()) }
+pub fn Rack.reset(edit self, number: Int) {
+  (phase, at) = @locate(number)
+  @phases[phase].reset(at)
+}
 
-// Takes each circuit's level from its slot. A circuit that the frame is too short for holds its
-// level.
 pub fn Rack.follow(edit self, levels: [u8]) {
-  for edit circuit in @circuits {
-    if levels.get(circuit.number - 1) is some(level) { circuit.set_level(level) }
-  }
+  for edit phase in @phases { phase.follow(levels) }
 }
 
 pub fn Rack.tick(edit self) {
-  for edit circuit in @circuits { circuit.tick() }
+  for edit phase in @phases { phase.tick() }
 }

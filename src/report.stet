@@ -2,6 +2,7 @@
 import ./breaker { trip_heat }
 import ./circuit { Circuit }
 import ./curve { full_drive }
+import ./phase { Phase }
 import ./rack { Rack }
 import ./rig { CircuitNumber }
 import ./units { microamps_per_amp }
@@ -30,12 +31,25 @@ fn circuit_line(circuit: Circuit) -> Text {
 // go on from.
 pub fn status(rack: Rack, first: CircuitNumber) -> Text {
   var page = ""
-  for number in rack.numbers() {
-    if number < first { continue }
-    line = circuit_line(rack.circuit(number) else panic("the rack listed this number"))
-    if page.size + line.size > max_page_size { return "{page}next={number}\n" }
+  for circuit in rack.circuits() {
+    if circuit.number < first { continue }
+    line = circuit_line(circuit)
+    if page.size + line.size > max_page_size { return "{page}next={circuit.number}\n" }
     page.add(line)
   }
 
   page
 }
+
+fn phase_line(phase: Phase) -> Text {
+  fields = [
+    "phase={phase.number}",
+    "amps={amps(phase.current())}",
+    "peak={amps(phase.peak)}",
+    "limit={amps(phase.limit)}",
+    "reduced={phase.circuits.count(circuit => circuit.state is :reduced)}",
+  ]
+  "{fields.join(" ")}\n"
+}
+
+pub fn phases(rack: Rack) -> Text { rack.phases.map(phase_line).join("") }

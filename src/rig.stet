@@ -1,6 +1,7 @@
 // The rig file, which says how the rack is supplied and what hangs on each circuit.
 import json { Json }
 import ./curve { Curve }
+import ./sharing { Priority }
 
 pub const max_lamps = 12
 
@@ -19,6 +20,7 @@ pub data Wiring {
   phase: PhaseNumber,
   lamps: LampList,
   breaker_amps: Amps = 10,
+  priority: Priority = :normal,
   curve: Curve = :linear,
   preheat_percent: PreheatPercent = 3,  // the least voltage that a dimmed circuit is given
 }

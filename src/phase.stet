@@ -1,0 +1,35 @@
+// One phase of the supply, and the circuits that it feeds.
+import ./circuit { Circuit }
+import ./rig { PhaseNumber }
+import ./sharing
+
+pub type Phase {
+  pub readonly number: PhaseNumber,
+  pub readonly limit: Size,
+  pub readonly circuits: List<Circuit>,
+  pub readonly peak: Size = 0,  // the most that it has carried in any tick
+}
+
+pub fn Phase.new(number: PhaseNumber, limit: Size, take circuits: List<Circuit>) -> Phase {
+  Phase { number, limit, circuits }
+}
+
+pub fn Phase.current(self) -> Size { @circuits.sum(circuit => circuit.current) }
+
+// Takes each circuit's level from its slot. A circuit that the frame is too short for holds its
+// level.
+pub fn Phase.follow(edit self, levels: [u8]) {
+  for edit circuit in @circuits {
+    if levels.get(circuit.number - 1) is some(level) { circuit.set_level(level) }
+  }
+}
+
+pub fn Phase.set_level(edit self, at: Size, level: u8) { @circuits[at].set_level(level) }
+
+pub fn Phase.reset(edit self, at: Size) { @circuits[at].reset() }
+
+pub fn Phase.tick(edit self) {
+  grants = sharing.share(@circuits.map(circuit => circuit.demand()), @limit)
+  for at, edit circuit in @circuits { circuit.tick(grants[at]) }
+  @peak = max(@peak, @current())
+}
