@@ -56,7 +56,12 @@ fn Circuit.wanted_drive(self) -> Drive {
 
 fn Circuit.full_current(self) -> Int { @lamps.sum(lamp => lamp.full_current(@volts)) }
 
-fn Circuit.rated_current(self) -> Int { @lamps.sum(lamp => lamp.rated_current(@volts)) }
+pub fn Circuit.rated_current(self) -> Int { @lamps.sum(lamp => lamp.rated_current(@volts)) }
+
+// What has to be kept for this circuit, once it's warm, whatever the stage is doing.
+pub fn Circuit.safety_current(self) -> Int {
+  if @priority is :safety { @rated_current() } else { 0 }
+}
 
 fn Circuit.wanted_current(self) -> Size { (@full_current() * @wanted_drive()).ceil_div(full_drive) }
 

@@ -4,7 +4,7 @@ import ./rig { LampWatts, Volts }
 import ./units { microamps_per_amp, tick_ms }
 
 // A cold filament draws this many times the current of a hot one.
-const cold_surge = 10
+pub const cold_surge = 10
 
 // A filament's temperature runs from 0, which is the room's, to `hot`, where full voltage holds it.
 // Resistance and power are on the same scale, so each is `hot` in a lamp that's at full.

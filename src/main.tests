@@ -266,3 +266,24 @@ test "a switched circuit stays out until there's room for all of its surge" {
     expect poll("status", "state output") == "on 100.0, on 100.0"
   })
 }
+
+test "a rig whose safety lighting doesn't fit is refused" {
+  expect complaint_about([stage_circuit(1, 5000, "safety"), stage_circuit(2, 4300, "safety")])
+    .contains("phase 1 can't carry its safety lighting")
+}
+
+test "a rig with a switched circuit that could never start is refused" {
+  circuits = [
+    stage_circuit(1, 460, "safety"),
+    stage_circuit(2, 900, each("high", "safety"), "switched"),
+  ]
+  expect complaint_about([circuits[0], circuits[1]]).contains("switched circuit 2 would never fit")
+}
+
+test "the largest switched circuit that's accepted does start, beside the safety lighting" {
+  with_rack([stage_circuit(1, 460, "safety"), stage_circuit(2, 874, "low", "switched")], () => {
+    _ = send(packet([255, 255]))
+    wait(10s)
+    expect poll("status", "state") == "on, on"
+  })
+}

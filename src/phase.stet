@@ -1,6 +1,7 @@
 // One phase of the supply, and the circuits that it feeds.
 import ./circuit { Circuit }
-import ./rig { PhaseNumber }
+import ./lamp { cold_surge }
+import ./rig { CircuitNumber, PhaseNumber }
 import ./sharing
 
 pub type Phase {
@@ -10,7 +11,33 @@ pub type Phase {
   pub readonly peak: Size = 0,  // the most that it has carried in any tick
 }
 
+// A load that the phase could never serve.
+pub type Overload = safety(PhaseNumber) | switched(CircuitNumber)
+
+pub Overload is Shown {
+  fn text(self) -> LogLine {
+    match self {
+      :safety(phase) => "phase {phase} can't carry its safety lighting"
+      :switched(circuit) => "the cold surge of switched circuit {circuit} would never fit its phase"
+    }
+  }
+}
+
+// Checks that all the safety lighting can be at full, and that any switched circuit can start
+// beside it.
+fn check_load(number: PhaseNumber, limit: Size, circuits: [Circuit]) {
+  safety = circuits.sum(circuit => circuit.safety_current())
+  if safety > limit { fail Overload.safety(number) }
+  for circuit in circuits {
+    room = limit - (safety - circuit.safety_current())
+    if circuit.curve is :switched and cold_surge * circuit.rated_current() > room {
+      fail Overload.switched(circuit.number)
+    }
+  }
+}
+
 pub fn Phase.new(number: PhaseNumber, limit: Size, take circuits: List<Circuit>) -> Phase {
+  check_load(number, limit, circuits)
   Phase { number, limit, circuits }
 }
 

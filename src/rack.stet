@@ -8,20 +8,16 @@ pub type Rack { pub readonly phases: List<Phase> }
 
 pub data NoSuchCircuit {}
 
-pub type BadRig = repeated_number(CircuitNumber)
+pub data RepeatedNumber { number: CircuitNumber }
 
-pub BadRig is Shown {
-  fn text(self) -> LogLine {
-    match self {
-      :repeated_number(number) => "circuit {number} is listed twice"
-    }
-  }
+pub RepeatedNumber is Shown {
+  fn text(self) -> LogLine { "circuit {@number} is listed twice" }
 }
 
 pub fn Rack.new(rig: Rig) -> Rack {
   var numbers = Set<Int>()
   for wiring in rig.circuits {
-    if not numbers.add(wiring.number) { fail BadRig.repeated_number(wiring.number) }
+    if not numbers.add(wiring.number) { fail RepeatedNumber { number: wiring.number } }
   }
 
   in_order = rig.circuits.sorted_by(wiring => wiring.number)
