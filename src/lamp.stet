@@ -41,7 +41,9 @@ pub fn Lamp.rated_current(self, volts: Volts) -> Int { @watts * microamps_per_am
 
 // What the lamp would draw at this moment, if it were given full voltage.
 pub fn Lamp.full_current(self, volts: Volts) -> Int {
-  @rated_current(volts) * hot / resistance(@warmth)
+  // A filament only approaches `hot`. Rounding its resistance up lets it reach its rated current,
+  // so that a phase can be loaded exactly to its limit.
+  @rated_current(volts) * hot / resistance(@warmth).round_up(hot / 100_000)
 }
 
 // Runs the lamp for one tick.

@@ -287,3 +287,14 @@ test "the largest switched circuit that's accepted does start, beside the safety
     expect poll("status", "state") == "on, on"
   })
 }
+
+test "a phase that's loaded exactly to its limit ends with nothing reduced" {
+  with_rack(
+    [stage_circuit(1, 4600, "safety"), stage_circuit(2, 4600, each("safety", "low"))],
+    () => {
+      _ = send(packet([255, 255]))
+      wait(30s)
+      expect poll("status", "state amps") == "on 20.00, on 20.00"
+    },
+  )
+}
