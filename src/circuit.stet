@@ -2,7 +2,7 @@
 import ./breaker { Breaker }
 import ./curve { Curve, Drive, full_drive }
 import ./lamp { Lamp, settled_share }
-import ./rig { CircuitNumber, PhaseNumber, Volts, Wiring }
+import ./rig { CircuitNumber, LampWatts, PhaseNumber, Volts, Wiring, max_lamps }
 import ./sharing { Demand, Kind, Priority }
 
 pub type State =
@@ -31,6 +31,8 @@ pub type Circuit {
   pub readonly current: Size = 0,
 }
 
+pub data NoSuchSocket {}
+
 pub fn Circuit.new(wiring: Wiring, volts: Volts) -> Circuit {
   Circuit {
     number: wiring.number,
@@ -47,6 +49,21 @@ pub fn Circuit.new(wiring: Wiring, volts: Volts) -> Circuit {
 pub fn Circuit.set_level(edit self, level: u8) { @level = level }
 
 pub fn Circuit.reset(edit self) { @breaker.reset() }
+
+// Sockets are numbered from 1, in the order of the rig file.
+pub fn Circuit.blow(edit self, socket: Int) {
+  if not (1 <= socket <= @lamps.size) { fail NoSuchSocket {} }
+  @lamps[socket - 1].blow()
+}
+
+// Puts a cold lamp in a socket, which may be the one after the last. A working lamp of that wattage
+// is left where it is, so it's safe for a desk to ask twice.
+pub fn Circuit.fit(edit self, socket: Int, watts: LampWatts) {
+  if not (1 <= socket <= min(@lamps.size + 1, max_lamps)) { fail NoSuchSocket {} }
+  if socket > @lamps.size { return @lamps.push(Lamp(watts)) }
+  edit lamp = @lamps[socket - 1]
+  if lamp.is_blown or lamp.watts != watts { lamp = Lamp(watts) }
+}
 
 fn Circuit.is_lit(self) -> Bool { @curve.drive(@level) > @preheat }
 

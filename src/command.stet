@@ -1,9 +1,11 @@
 // The text commands. Each is one datagram, and its reply is another, which begins with `ok` or
 // `error` and then repeats the command, so that a desk can tell which one it answers.
 import ./breaker { StillHot }
+import ./circuit { NoSuchSocket }
+import ./phase { Overload }
 import ./rack { NoSuchCircuit, Rack }
 import ./report
-import ./rig { CircuitNumber }
+import ./rig { CircuitNumber, LampWatts }
 
 const max_command_size = 64
 
@@ -12,9 +14,17 @@ table Verb | usage: Str {
   phases   | "phases"
   level    | "level CIRCUIT LEVEL"
   reset    | "reset CIRCUIT"
+  blow     | "blow CIRCUIT SOCKET"
+  fit      | "fit CIRCUIT SOCKET WATTS"
 }
 
-type Command = status(CircuitNumber) | phases | level(circuit: Int, level: u8) | reset(circuit: Int)
+type Command =
+  | status(CircuitNumber)
+  | phases
+  | level(circuit: Int, level: u8)
+  | reset(circuit: Int)
+  | blow(circuit: Int, socket: Int)
+  | fit(circuit: Int, socket: Int, watts: LampWatts)
 
 fn first_circuit(numbers: [Int]) -> CircuitNumber? {
   match numbers {
@@ -33,6 +43,8 @@ fn parse(verb: Verb, arguments: [Str]) -> Command? {
     (:phases, []) => :phases
     (:level, [circuit, level]) => :level(circuit, try u8.of(level))
     (:reset, [circuit]) => :reset(circuit)
+    (:blow, [circuit, socket]) => :blow(circuit, socket)
+    (:fit, [circuit, socket, watts]) => :fit(circuit, socket, try LampWatts.of(watts))
     else => none
   }
 }
@@ -44,6 +56,8 @@ fn run(edit rack: Rack, command: Command) -> Text {
     :phases => return report.phases(rack)
     :level(circuit, level) => rack.set_level(circuit, level)
     :reset(circuit) => rack.reset(circuit)
+    :blow(circuit, socket) => rack.blow(circuit, socket)
+    :fit(circuit, socket, watts) => rack.fit(circuit, socket, watts)
   }
 
   ""
@@ -58,9 +72,11 @@ pub fn answer(edit rack: Rack, datagram: [u8]) -> Text? {
   command = parse(verb, words[1..]) else return "error {verb.name}: usage is {verb.usage}\n"
   echo = words.join(" ")
   lines = run(edit rack, command) catch e {
-    reason = match e {
+    reason: Text = match e {
       NoSuchCircuit(_) => "there's no such circuit"
       StillHot(_) => "the breaker is still hot"
+      NoSuchSocket(_) => "there's no such socket"
+      Overload(overload) => "{overload}"
     }
 
     return "error {echo}: {reason}\n"

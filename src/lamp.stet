@@ -12,9 +12,15 @@ const hot = 1_000_000_000
 
 type Warmth = Int where 0 <= it <= hot
 
-pub type Lamp { pub readonly watts: LampWatts, warmth: Warmth = 0 }
+pub type Lamp {
+  pub readonly watts: LampWatts,
+  pub readonly is_blown: Bool = false,
+  warmth: Warmth = 0,
+}
 
 pub fn Lamp.new(watts: LampWatts) -> Lamp { Lamp { watts } }
+
+pub fn Lamp.blow(edit self) { @is_blown = true }
 
 fn resistance(warmth: Warmth) -> Int { (hot + (cold_surge - 1) * warmth) / cold_surge }
 
@@ -37,7 +43,9 @@ pub fn settled_share(drive: Drive) -> Int {
   drive * hot / resistance(warmer)
 }
 
-pub fn Lamp.rated_current(self, volts: Volts) -> Int { @watts * microamps_per_amp / volts }
+pub fn Lamp.rated_current(self, volts: Volts) -> Int {
+  if @is_blown { 0 } else { @watts * microamps_per_amp / volts }
+}
 
 // What the lamp would draw at this moment, if it were given full voltage.
 pub fn Lamp.full_current(self, volts: Volts) -> Int {

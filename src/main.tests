@@ -298,3 +298,38 @@ test "a phase that's loaded exactly to its limit ends with nothing reduced" {
     },
   )
 }
+
+test "blowing and fitting lamps changes the current" {
+  with_rack([`{"number": 1, "phase": 1, "lamps": [920, 460]}`], () => {
+    order("level 1 255")
+    steps = [
+      ("blow 1 1", "2.00"),
+      ("blow 1 1", "2.00"),
+      ("fit 1 3 230", "3.00"),
+      ("fit 1 1 920", "7.00"),
+    ]
+    for (command, amps) in steps {
+      order(command)
+      wait(3s)
+      expect poll("status", "amps") == amps
+    }
+
+    order("fit 1 1 920")
+    wait(10ms)
+    expect poll("status", "amps") == "7.00"
+  })
+}
+
+test "a lamp is refused if it has no socket, or would overload the safety lighting" {
+  with_rack([stage_circuit(1, 4600, "safety")], () => {
+    for command in ["blow 1 0", "blow 1 2", "fit 1 0 100", "fit 1 3 100"] {
+      expect send(command) == "error {command}: there's no such socket\n"
+    }
+
+    expect send("fit 1 2 5000") == "error fit 1 2 5000: phase 1 can't carry its safety lighting\n"
+    expect send("blow 1 2").starts_with("error")
+
+    for socket in 2..=12 { order("fit 1 {socket} 25") }
+    expect send("fit 1 13 25").starts_with("error")
+  })
+}

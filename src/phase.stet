@@ -1,7 +1,7 @@
 // One phase of the supply, and the circuits that it feeds.
 import ./circuit { Circuit }
 import ./lamp { cold_surge }
-import ./rig { CircuitNumber, PhaseNumber }
+import ./rig { CircuitNumber, LampWatts, PhaseNumber }
 import ./sharing
 
 pub type Phase {
@@ -54,6 +54,15 @@ pub fn Phase.follow(edit self, levels: [u8]) {
 pub fn Phase.set_level(edit self, at: Size, level: u8) { @circuits[at].set_level(level) }
 
 pub fn Phase.reset(edit self, at: Size) { @circuits[at].reset() }
+
+pub fn Phase.blow(edit self, at: Size, socket: Int) { @circuits[at].blow(socket) }
+
+pub fn Phase.fit(edit self, at: Size, socket: Int, watts: LampWatts) {
+  var refitted = copy @circuits
+  refitted[at].fit(socket, watts)
+  check_load(@number, @limit, refitted)
+  @circuits = refitted
+}
 
 pub fn Phase.tick(edit self) {
   grants = sharing.share(@circuits.map(circuit => circuit.demand()), @limit)

@@ -1,7 +1,7 @@
 // The whole rack: three phases and their circuits.
 import ./circuit { Circuit }
 import ./phase { Phase }
-import ./rig { CircuitNumber, Rig }
+import ./rig { CircuitNumber, LampWatts, Rig }
 import ./units { microamps_per_amp }
 
 pub type Rack { pub readonly phases: List<Phase> }
@@ -55,6 +55,16 @@ pub fn Rack.set_level(edit self, number: Int, level: u8) {
 pub fn Rack.reset(edit self, number: Int) {
   (phase, at) = @locate(number)
   @phases[phase].reset(at)
+}
+
+pub fn Rack.blow(edit self, number: Int, socket: Int) {
+  (phase, at) = @locate(number)
+  @phases[phase].blow(at, socket)
+}
+
+pub fn Rack.fit(edit self, number: Int, socket: Int, watts: LampWatts) {
+  (phase, at) = @locate(number)
+  @phases[phase].fit(at, socket, watts)
 }
 
 pub fn Rack.follow(edit self, levels: [u8]) {
