@@ -1,0 +1,77 @@
+// Finds lost lamps. It's told only what a real rack would know: the voltage that a dimmer puts out,
+// and the current on its meter.
+import ./curve { Drive, full_drive }
+import ./lamp { settled_share }
+import ./rig { Volts }
+import ./units { microamps_per_amp, ticks_per_second }
+
+const meter_step = 1000
+const dimmest_measurable = full_drive / 4
+
+// A filament draws the wrong current for its voltage until it has settled. It's taken to have done
+// so once both have stayed this close to where they were a second ago.
+const settling_ticks = ticks_per_second
+const drive_drift = 50
+const current_drift = 2 * meter_step
+
+// This is about half of the smallest lamp.
+const least_change_watts = 12
+
+pub type Unknown = too_dim | settling
+
+// Each number is the difference from the normal load, in watts.
+pub type Finding = unknown(Unknown) | normal | lost(Size) | extra(Size)
+
+data Reading { drive: Drive = 0, current: Size = 0 }
+
+fn Reading.is_near(self, other: Reading) -> Bool {
+  (@drive - other.drive).abs() <= drive_drift and (@current - other.current).abs() <= current_drift
+}
+
+pub type Monitor {
+  volts: Volts,
+  latest: Reading = Reading {},
+  anchor: Reading = Reading {},  // the reading that all the later ones have been near
+  ticks_near_anchor: Int = 0,
+  pub readonly normal_watts: Size? = none,
+}
+
+pub fn Monitor.new(volts: Volts) -> Monitor { Monitor { volts } }
+
+fn Monitor.obstacle(self) -> Unknown? {
+  if @latest.drive < dimmest_measurable { return :too_dim }
+  if @ticks_near_anchor < settling_ticks { :settling } else { none }
+}
+
+// The rated wattage of the lamps that would draw the latest reading.
+fn Monitor.measured_watts(self) -> Size {
+  rated_current = @latest.current * full_drive / settled_share(@latest.drive)
+  (rated_current * @volts + microamps_per_amp / 2) / microamps_per_amp
+}
+
+// Takes one tick's reading. The first one that can be trusted is learned as the normal load.
+pub fn Monitor.observe(edit self, drive: Drive, current: Size) {
+  @latest = Reading { drive, current: current - current % meter_step }
+  if not @latest.is_near(@anchor) {
+    @anchor = @latest
+    @ticks_near_anchor = 0
+  } else if @ticks_near_anchor < settling_ticks {
+    @ticks_near_anchor += 1
+  }
+
+  if @normal_watts is none and @obstacle() is none { @normal_watts = @measured_watts() }
+}
+
+// Forgets the normal load, and learns it from readings that are still to come.
+pub fn Monitor.relearn(edit self) {
+  @normal_watts = none
+  @ticks_near_anchor = 0
+}
+
+pub fn Monitor.finding(self) -> Finding {
+  if @obstacle() is some(reason) { return :unknown(reason) }
+  normal = @normal_watts else panic("a reading that can be trusted has been learned")
+  change = @measured_watts() - normal
+  if change.abs() < least_change_watts { return :normal }
+  if change < 0 { :lost(-change) } else { :extra(change) }
+}
