@@ -2,6 +2,7 @@
 import ./breaker { Breaker }
 import ./curve { Curve, Drive, full_drive }
 import ./lamp { Lamp, settled_share }
+import ./monitor { Monitor }
 import ./rig { CircuitNumber, LampWatts, PhaseNumber, Volts, Wiring, max_lamps }
 import ./sharing { Demand, Kind, Priority }
 
@@ -22,6 +23,7 @@ pub type Circuit {
   preheat: Drive,
   lamps: List<Lamp>,
   pub readonly breaker: Breaker,
+  pub readonly monitor: Monitor,
 
   pub readonly level: u8 = 0,  // what the desk last asked for
 
@@ -43,12 +45,15 @@ pub fn Circuit.new(wiring: Wiring, volts: Volts) -> Circuit {
     preheat: if wiring.curve is :switched { 0 } else { wiring.preheat_percent * full_drive / 100 },
     lamps: wiring.lamps.map(watts => Lamp(watts)),
     breaker: Breaker(wiring.breaker_amps),
+    monitor: Monitor(volts),
   }
 }
 
 pub fn Circuit.set_level(edit self, level: u8) { @level = level }
 
 pub fn Circuit.reset(edit self) { @breaker.reset() }
+
+pub fn Circuit.relearn(edit self) { @monitor.relearn() }
 
 // Sockets are numbered from 1, in the order of the rig file.
 pub fn Circuit.blow(edit self, socket: Int) {
@@ -134,4 +139,6 @@ pub fn Circuit.tick(edit self, grant: Size) {
     @drive = 0
     @current = 0
   }
+
+  @monitor.observe(@drive, @current)
 }

@@ -11,18 +11,22 @@ const max_command_size = 64
 
 table Verb | usage: Str {
   status   | "status [FIRST_CIRCUIT]"
+  faults   | "faults [FIRST_CIRCUIT]"
   phases   | "phases"
   level    | "level CIRCUIT LEVEL"
   reset    | "reset CIRCUIT"
+  learn    | "learn CIRCUIT"
   blow     | "blow CIRCUIT SOCKET"
   fit      | "fit CIRCUIT SOCKET WATTS"
 }
 
 type Command =
   | status(CircuitNumber)
+  | faults(CircuitNumber)
   | phases
   | level(circuit: Int, level: u8)
   | reset(circuit: Int)
+  | learn(circuit: Int)
   | blow(circuit: Int, socket: Int)
   | fit(circuit: Int, socket: Int, watts: LampWatts)
 
@@ -40,9 +44,11 @@ fn parse(verb: Verb, arguments: [Str]) -> Command? {
 
   match (verb, numbers[..]) {
     (:status, _) => :status(try first_circuit(numbers))
+    (:faults, _) => :faults(try first_circuit(numbers))
     (:phases, []) => :phases
     (:level, [circuit, level]) => :level(circuit, try u8.of(level))
     (:reset, [circuit]) => :reset(circuit)
+    (:learn, [circuit]) => :learn(circuit)
     (:blow, [circuit, socket]) => :blow(circuit, socket)
     (:fit, [circuit, socket, watts]) => :fit(circuit, socket, try LampWatts.of(watts))
     else => none
@@ -53,9 +59,11 @@ fn parse(verb: Verb, arguments: [Str]) -> Command? {
 fn run(edit rack: Rack, command: Command) -> Text {
   match command {
     :status(first) => return report.status(rack, first)
+    :faults(first) => return report.faults(rack, first)
     :phases => return report.phases(rack)
     :level(circuit, level) => rack.set_level(circuit, level)
     :reset(circuit) => rack.reset(circuit)
+    :learn(circuit) => rack.relearn(circuit)
     :blow(circuit, socket) => rack.blow(circuit, socket)
     :fit(circuit, socket, watts) => rack.fit(circuit, socket, watts)
   }

@@ -333,3 +333,72 @@ test "a lamp is refused if it has no socket, or would overload the safety lighti
     expect send("fit 1 13 25").starts_with("error")
   })
 }
+
+test "a poll names the circuit that lost a lamp, and the lamp's likely wattage" {
+  with_rack([wash, spot], () => {
+    expect poll("status", "normal lamps why")
+      == "unlearned unknown too_dim, unlearned unknown too_dim"
+    order("level 1 255")
+    wait(200ms)
+    expect poll("status", "lamps why") == "unknown settling, unknown too_dim"
+    wait(3s)
+    expect poll("status", "normal lamps") == "1650 ok, unlearned unknown"
+
+    order("level 1 30")
+    order("blow 1 2")
+    wait(10s)
+    expect send("faults") == "ok faults\nfaults=0 unknown=2\n"
+
+    order("level 1 128")
+    wait(10s)
+    expect send("faults") == """
+      ok faults
+      faults=1 unknown=1
+      circuit=1 phase=1 level=128 state=on output=50.2 amps=2.84 heat=5.7 normal=1650 lamps=lost watts=650 likely=1x650
+
+      """
+
+    order("blow 1 1")
+    wait(2s)
+    expect poll("faults", "watts likely") == "1650 mixed"
+  })
+}
+
+test "a load that has changed is a fault until it's put back or learned" {
+  with_rack([wash], () => {
+    order("level 1 255")
+    wait(3s)
+    order("fit 1 2 1200")
+    wait(3s)
+    expect poll("faults", "lamps watts") == "extra 550"
+
+    order("learn 1")
+    wait(2s)
+    expect poll("status", "normal lamps") == "2200 ok"
+
+    order("blow 1 2")
+    wait(2s)
+    expect poll("faults", "likely") == "1x1200"
+
+    order("fit 1 2 1200")
+    wait(3s)
+    expect send("faults") == "ok faults\nfaults=0 unknown=0\n"
+  })
+}
+
+test "a circuit that has been reduced or has tripped isn't said to have lost a lamp" {
+  overloaded = `{"number": 3, "phase": 2, "lamps": [2000, 2000]}`
+  with_rack([stage_circuit(1, 5000, "high"), stage_circuit(2, 5000, "low"), overloaded], () => {
+    _ = send(packet([0, 255, 255]))
+    wait(5s)
+    order("level 1 255")
+    for _ in 0..100 {
+      wait(200ms)
+      expect poll("status", "likely") == ""
+    }
+
+    expect poll("status", "state normal lamps")
+      == "on 5000 ok, reduced 5000 ok, tripped 4000 unknown"
+    expect poll("faults", "circuit") == "3"
+  })
+}

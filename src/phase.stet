@@ -55,6 +55,8 @@ pub fn Phase.set_level(edit self, at: Size, level: u8) { @circuits[at].set_level
 
 pub fn Phase.reset(edit self, at: Size) { @circuits[at].reset() }
 
+pub fn Phase.relearn(edit self, at: Size) { @circuits[at].relearn() }
+
 pub fn Phase.blow(edit self, at: Size, socket: Int) { @circuits[at].blow(socket) }
 
 pub fn Phase.fit(edit self, at: Size, socket: Int, watts: LampWatts) {

@@ -2,9 +2,10 @@
 import ./circuit { Circuit }
 import ./phase { Phase }
 import ./rig { CircuitNumber, LampWatts, Rig }
+import ./stock { Stock }
 import ./units { microamps_per_amp }
 
-pub type Rack { pub readonly phases: List<Phase> }
+pub type Rack { pub readonly phases: List<Phase>, pub readonly stock: Stock }
 
 pub data NoSuchCircuit {}
 
@@ -15,9 +16,10 @@ pub RepeatedNumber is Shown {
 }
 
 pub fn Rack.new(rig: Rig) -> Rack {
-  var numbers = Set<Int>()
+  var numbers = Set<Int>(), stock = Stock()
   for wiring in rig.circuits {
     if not numbers.add(wiring.number) { fail RepeatedNumber { number: wiring.number } }
+    for watts in wiring.lamps { stock.add(watts) }
   }
 
   in_order = rig.circuits.sorted_by(wiring => wiring.number)
@@ -28,7 +30,7 @@ pub fn Rack.new(rig: Rig) -> Rack {
     phases.push(Phase(at + 1, amps * microamps_per_amp, circuits))
   }
 
-  Rack { phases }
+  Rack { phases, stock }
 }
 
 // Returns the positions of a circuit's phase, and of the circuit in that phase.
@@ -57,6 +59,11 @@ pub fn Rack.reset(edit self, number: Int) {
   @phases[phase].reset(at)
 }
 
+pub fn Rack.relearn(edit self, number: Int) {
+  (phase, at) = @locate(number)
+  @phases[phase].relearn(at)
+}
+
 pub fn Rack.blow(edit self, number: Int, socket: Int) {
   (phase, at) = @locate(number)
   @phases[phase].blow(at, socket)
@@ -65,6 +72,7 @@ pub fn Rack.blow(edit self, number: Int, socket: Int) {
 pub fn Rack.fit(edit self, number: Int, socket: Int, watts: LampWatts) {
   (phase, at) = @locate(number)
   @phases[phase].fit(at, socket, watts)
+  @stock.add(watts)
 }
 
 pub fn Rack.follow(edit self, levels: [u8]) {

@@ -2,9 +2,11 @@
 import ./breaker { trip_heat }
 import ./circuit { Circuit }
 import ./curve { full_drive }
+import ./monitor { Finding }
 import ./phase { Phase }
 import ./rack { Rack }
 import ./rig { CircuitNumber }
+import ./stock { Stock }
 import ./units { microamps_per_amp }
 
 // This leaves room for a reply's first and last lines in a datagram that Ethernet won't fragment.
@@ -14,7 +16,19 @@ fn percent(part: Int, whole: Int) -> Text { (100.0 * F64(part) / F64(whole)).to_
 
 fn amps(current: Int) -> Text { (F64(current) / F64(microamps_per_amp)).to_fixed(2) }
 
-fn circuit_line(circuit: Circuit) -> Text {
+fn lamp_fields(finding: Finding, stock: Stock) -> Text {
+  match finding {
+    :unknown(reason) => "lamps=unknown why={reason.name}"
+    :normal => "lamps=ok"
+    :extra(watts) => "lamps=extra watts={watts}"
+    :lost(watts) => {
+      likely = stock.explain(watts).map(guess => "{guess.count}x{guess.watts}") else "mixed"
+      "lamps=lost watts={watts} likely={likely}"
+    }
+  }
+}
+
+fn circuit_line(circuit: Circuit, stock: Stock) -> Text {
   fields = [
     "circuit={circuit.number}",
     "phase={circuit.phase}",
@@ -23,22 +37,38 @@ fn circuit_line(circuit: Circuit) -> Text {
     "output={percent(circuit.drive, full_drive)}",
     "amps={amps(circuit.current)}",
     "heat={percent(circuit.breaker.heat, trip_heat)}",
+    "normal={circuit.monitor.normal_watts.map(watts => "{watts}") else "unlearned"}",
+    lamp_fields(circuit.monitor.finding(), stock),
   ]
   "{fields.join(" ")}\n"
 }
 
-// Lists circuits in order, starting at `first`. If they don't all fit, the last line says where to
-// go on from.
-pub fn status(rack: Rack, first: CircuitNumber) -> Text {
+// If the circuits don't all fit, the last line says where to go on from.
+fn page_of(circuits: [Circuit], first: CircuitNumber, stock: Stock) -> Text {
   var page = ""
-  for circuit in rack.circuits() {
+  for circuit in circuits {
     if circuit.number < first { continue }
-    line = circuit_line(circuit)
+    line = circuit_line(circuit, stock)
     if page.size + line.size > max_page_size { return "{page}next={circuit.number}\n" }
     page.add(line)
   }
 
   page
+}
+
+pub fn status(rack: Rack, first: CircuitNumber) -> Text {
+  page_of(rack.circuits(), first, rack.stock)
+}
+
+// The totals include the circuits that can't be measured, so that an empty list isn't taken for
+// good news.
+pub fn faults(rack: Rack, first: CircuitNumber) -> Text {
+  circuits = rack.circuits()
+  faulty = circuits.filter(
+    circuit => circuit.breaker.is_tripped or circuit.monitor.finding() is :lost(_) | :extra(_)
+  )
+  unknown = circuits.count(circuit => circuit.monitor.finding() is :unknown(_))
+  "faults={faulty.size} unknown={unknown}\n{page_of(faulty, first, rack.stock)}"
 }
 
 fn phase_line(phase: Phase) -> Text {
