@@ -1,4 +1,5 @@
 // These tests run the real main on a simulated network and clock, and see only what a desk would.
+import tasks
 import server/scenarios {
   checkpoint, run_command, send_sigterm, udp_connect_to, wait, write_bytes, write_file,
 }
@@ -400,5 +401,34 @@ test "a circuit that has been reduced or has tripped isn't said to have lost a l
     expect poll("status", "state normal lamps")
       == "on 5000 ok, reduced 5000 ok, tripped 4000 unknown"
     expect poll("faults", "circuit") == "3"
+  })
+}
+
+test "a flood of commands is cut off, but frames are still followed" {
+  with_rack([wash], () => {
+    since = checkpoint()
+    answers = tasks.map_index(20, at => {
+      sender = "sender-{at}"
+      udp_connect_to(sender, 8090)
+      var answered = 0
+      while answered < 200 and send("phases", from: sender) != "" { answered += 1 }
+      answered
+    })
+
+    expect 1000 <= answers.sum() <= 1000 + (checkpoint().at - since.at) / 2
+
+    _ = send(packet([77, 0]))
+    expect poll("status", "level") == "77"
+  })
+}
+
+test "desks that send at once each get their own reply, and no command is lost" {
+  with_rack([wash, spot], () => {
+    commands = ["level 1 10", "level 7 70", "fit 1 3 100", "blow 7 1"]
+    for command in commands { udp_connect_to(command, 8090) }
+    replies = simulate(only: [], () => tasks.map(commands, command => send(command, from: command)))
+    expect replies == commands.map(command => "ok {command}\n")
+    expect poll("status", "level") == "10, 70"
+    order("blow 1 3")
   })
 }

@@ -1,6 +1,7 @@
 // The loop that owns the rack. It handles one datagram at a time, so there's no state to share.
 import net
 import tasks
+import server/rate
 import ./artnet
 import ./command
 import ./rack { Rack }
@@ -16,6 +17,15 @@ const batch_interval = 100ms
 
 // After a longer stall, such as a suspended machine, the rack goes on from where it was.
 const max_backlog = 5s
+
+// A reply can be far larger than its command, and a sender's address can be forged. This limits how
+// much anyone can be flooded with, and how much of the rack's time one address can take.
+const command_rate: rate.Rate = rate.Rate { name: "commands", n: 500, burst: 1000 }
+
+fn may_command(sender: net.Peer) -> Bool {
+  endpoint = sender.endpoint() else panic("a UDP sender has an address")
+  rate.spend(command_rate, "{endpoint.address}", 1)
+}
 
 pub type Server { rack: Rack, frames: artnet.Receiver, simulated_until: MonotonicTime }
 
@@ -39,7 +49,7 @@ fn Server.catch_up(edit self, now: MonotonicTime) {
 fn Server.handle(edit self, socket: net.Socket, sender: net.Peer, datagram: [u8]) {
   if artnet.parse(datagram) is some(frame) {
     if @frames.accept(frame, sender, Clock.monotonic()) { @rack.follow(frame.levels) }
-  } else if command.answer(edit @rack, datagram) is some(reply) {
+  } else if may_command(sender) and command.answer(edit @rack, datagram) is some(reply) {
     _ = Udp.reply(socket, sender, reply)  // A desk that misses its reply asks again.
   }
 }
