@@ -1,0 +1,94 @@
+#!/usr/bin/env python3
+"""Runs the built rack over real sockets, with the largest rig that it accepts."""
+import json
+import os
+import random
+import socket
+import struct
+import subprocess
+import time
+
+CIRCUITS = 512
+LIMIT = 1000
+WATTAGES = [25, 40, 60, 100, 150, 300, 500, 575, 650, 1000, 2000, 5000]
+WATCHED = 512  # the only safety circuit
+
+
+def wiring(number):
+    return {
+        "number": number,
+        "phase": number % 3 + 1,
+        "lamps": WATTAGES if number == WATCHED else [5000] * 12,
+        "breaker_amps": 1000,
+        "priority": "safety" if number == WATCHED else ["high", "normal", "low"][number // 3 % 3],
+        "curve": ["linear", "square", "s_curve"][number // 9 % 3],
+    }
+
+
+def send_frame(levels):
+    header = b"Art-Net\0" + struct.pack("<H", 0x5000) + struct.pack(">HBBHH", 14, 0, 0, 0, len(levels))
+    desk.send(header + bytes(levels))
+
+
+def ask(command):
+    desk.send(command.encode())
+    reply = desk.recv(65536).decode()
+    assert len(reply) <= 1400, len(reply)
+    first, *lines = reply.splitlines()
+    assert first == f"ok {command}", reply
+    return [dict(field.split("=") for field in line.split()) for line in lines]
+
+
+def wait_for(**wanted):
+    deadline = time.monotonic() + 20
+    while True:
+        line = ask(f"status {WATCHED}")[0]
+        if wanted.items() <= line.items():
+            return
+        assert time.monotonic() < deadline, line
+        time.sleep(0.1)
+
+
+def check():
+    # The stage flashes at the full DMX rate, while the safety circuit stays at full.
+    chance = random.Random(1)
+    for _ in range(3 * 44):
+        send_frame([chance.choice([0, 40, 255]) for _ in range(CIRCUITS - 1)] + [255])
+        time.sleep(1 / 44)
+
+    send_frame([255] * CIRCUITS)
+    wait_for(state="on", normal=str(sum(WATTAGES)), lamps="ok")
+    ask(f"blow {WATCHED} 8")
+    wait_for(lamps="lost", likely="1x575")
+
+    # Junk of any size is ignored.
+    for size in [0, 1, 17, 64, 530, 1024, 65000]:
+        desk.send(chance.randbytes(size))
+
+    listed, first = [], "1"
+    while first:
+        page = ask(f"status {first}")
+        listed += [int(line["circuit"]) for line in page if "circuit" in line]
+        first = page[-1].get("next")
+    assert listed == list(range(1, CIRCUITS + 1))
+
+    assert ask("faults")[0]["faults"] == "1"
+    for phase in ask("phases"):
+        assert LIMIT - 1 <= float(phase["amps"]) <= float(phase["peak"]) <= LIMIT, phase
+
+
+with open("rig.json", "w") as file:
+    circuits = [wiring(number) for number in range(1, CIRCUITS + 1)]
+    json.dump({"volts": 100, "phase_limit_amps": [LIMIT] * 3, "circuits": circuits}, file)
+
+command = [os.environ["PROGRAM"], "--listen", "127.0.0.1:0", "--rig", "rig.json"]
+rack = subprocess.Popen(command, stdout=subprocess.PIPE, text=True)
+try:
+    desk = socket.socket(socket.AF_INET, socket.SOCK_DGRAM)
+    desk.settimeout(10)
+    desk.connect(("127.0.0.1", int(rack.stdout.readline().rsplit(":", 1)[1])))
+    check()
+    rack.terminate()
+    assert rack.wait(10) == 0
+finally:
+    rack.kill()
