@@ -1,0 +1,111 @@
+// Random shows on one crowded phase, with the rules checked after every tick.
+import ./breaker { trip_heat }
+import ./curve { Curve, full_drive }
+import ./rig { Wiring }
+import ./sharing { Priority }
+
+const limit_amps = 30
+
+table Unit  | priority: Priority | curve: Curve | watts: LampWatts | breaker_amps: Int {
+  aisles    | :safety            | :square      | 1000             | 16
+  exits     | :safety            | :switched    | 100              | 6
+  key       | :high              | :linear      | 2000             | 20
+  work      | :normal            | :switched    | 200              | 6
+  fill      | :normal            | :s_curve     | 2000             | 6
+  cyclorama | :low               | :linear      | 1200             | 16
+}
+
+fn Unit.number(self) -> CircuitNumber { Int(self) + 1 }
+
+fn rack_of(units: [Unit]) -> Rack {
+  circuits = units.map(unit => Wiring {
+    number: unit.number(),
+    phase: 1,
+    lamps: [unit.watts, unit.watts],
+    breaker_amps: unit.breaker_amps,
+    priority: unit.priority,
+    curve: unit.curve,
+  })
+
+  Rack(Rig { phase_limit_amps: [limit_amps; 3], circuits })
+}
+
+type Action = all_on | blackout | level(Unit, u8) | reset(Unit) | blow(Unit) | relamp(Unit)
+
+// A refusal is fine, since the checks look at what happened.
+fn Rack.act(edit self, action: Action) {
+  match action {
+    :all_on => @follow([255; 6])
+    :blackout => @follow([0; 6])
+    :level(unit, level) => @set_level(unit.number(), level) catch _ {}
+    :reset(unit) => @reset(unit.number()) catch _ {}
+    :blow(unit) => @blow(unit.number(), 1) catch _ {}
+    :relamp(unit) => @fit(unit.number(), 1, unit.watts) catch _ {}
+  }
+}
+
+fn check_show(cues: [(Action, Int)]) {
+  var rack = rack_of(Unit.all), safety_only = rack_of([:aisles, :exits])
+  var was_ever_blown = [false; 6], must_be_off = [false; 6]
+  for (action, ticks) in cues {
+    if action is :blow(unit) { was_ever_blown[Int(unit)] = true }
+    if action is :reset(unit) and rack.phases[0].circuits[Int(unit)].breaker.heat <= trip_heat / 2 {
+      must_be_off[Int(unit)] = false
+    }
+
+    rack.act(action)
+    safety_only.act(action)
+    for _ in 0..ticks {
+      rack.tick()
+      safety_only.tick()
+      circuits = rack.phases[0].circuits
+      expect circuits.sum(circuit => circuit.current) <= limit_amps * microamps_per_amp
+      for at, alone in safety_only.phases[0].circuits { expect circuits[at].drive == alone.drive }
+
+      for at, circuit in circuits {
+        if circuit.breaker.heat >= trip_heat { must_be_off[at] = true }
+        expect must_be_off[at] == (circuit.state is :tripped)
+        if must_be_off[at] { expect circuit.drive == 0 and circuit.current == 0 }
+        if circuit.curve is :switched { expect circuit.drive == 0 or circuit.drive == full_drive }
+        if circuit.state is :on { expect circuit.drive == circuit.curve.drive(circuit.level) }
+
+        finding = circuit.monitor.finding()
+        if circuit.drive < full_drive / 4 { expect finding == :unknown(:too_dim) }
+        if not was_ever_blown[at] { expect finding is :normal | :unknown(_) }
+      }
+    }
+  }
+}
+
+test "a show that trips a breaker and resets it keeps the rules" {
+  check_show([
+    (:all_on, 500),
+    (:level(:key, 0), 1000),
+    (:reset(:fill), 2000),
+    (:reset(:fill), 300),
+    (:blackout, 5),
+    (:all_on, 300),
+  ])
+}
+
+test "any show keeps the rules" (cues: List<(Action, u8)>) {
+  check_show(cues.first_items(12).map(((action, length)) => (action, 1 + 3 * Int(length))))
+}
+
+test "a lamp that's blown in the middle of any show is found" (cues: List<(Action, u8)>) {
+  var rack = rack_of(Unit.all)
+  rack.set_level(Unit.key.number(), 200)
+  for _ in 0..500 { rack.tick() }
+
+  rack.blow(Unit.key.number(), 2)
+  for (action, ticks) in cues.first_items(12) {
+    rack.act(action)
+    for _ in 0..ticks { rack.tick() }
+  }
+
+  rack.act(:relamp(:key))
+  rack.act(:all_on)
+  for _ in 0..500 { rack.tick() }
+  expect rack.circuits()[Int(Unit.key)].monitor.finding() is :lost(watts)
+    and rack.stock.explain(watts)?.watts == Unit.key.watts
+}
