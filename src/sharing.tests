@@ -63,6 +63,16 @@ test "sharing keeps its rules" (asks: List<(Priority, Kind, u8, u8)>, limit: u8)
       expect if is_switched { room < one.wanted } else { room == 0 }
     }
 
+    // A switched circuit is never kept off for the sake of less important ones.
+    if is_switched and grants[at] < one.wanted {
+      var available = room
+      for other_at, other in demands {
+        if Int(other.priority) > Int(one.priority) { available += grants[other_at] }
+      }
+
+      expect available < one.wanted
+    }
+
     if one.kind is :dimmed and grants[at] < one.steady {
       for other_at, other in demands {
         if Int(other.priority) > Int(one.priority) { expect grants[other_at] == 0 }
