@@ -1,9 +1,12 @@
 // A thermal circuit breaker. Its heat follows the square of the current, with a lag.
 import ./rig { Amps }
-import ./units { microamps_per_amp, ticks_per_second }
+import ./units { Current, microamps_per_amp, ticks_per_second }
 
 // Heat is counted in billionths of what the rated current would bring the breaker to.
 const rated_heat = 1_000_000_000
+
+// The most is from a thousand times the rated current.
+pub type Heat = Int where 0 <= it <= 1_000_000 * rated_heat
 
 // A breaker can carry 113% of its rating forever, and 1.13 squared is 1.28.
 pub const trip_heat = 1_280_000_000
@@ -13,7 +16,7 @@ const lag_ticks = 20 * ticks_per_second
 
 pub type Breaker {
   pub readonly rating: Amps,
-  pub readonly heat: Size = 0,
+  pub readonly heat: Heat = 0,
   pub readonly is_tripped: Bool = false,
 }
   claim @is_tripped or @heat < trip_heat
@@ -23,7 +26,7 @@ pub data StillHot {}
 pub fn Breaker.new(rating: Amps) -> Breaker { Breaker { rating } }
 
 // Runs the breaker for one tick.
-pub fn Breaker.carry(edit self, current: Size) {
+pub fn Breaker.carry(edit self, current: Current) {
   claim @is_tripped == (old @is_tripped or @heat >= trip_heat)
 
   thousandths = current * 1000 / (@rating * microamps_per_amp)

@@ -1,10 +1,11 @@
 // One dimmer, and what hangs on it.
-import ./breaker { Breaker }
+import ./breaker { Breaker, trip_heat }
 import ./curve { Curve, Drive, full_drive }
 import ./lamp { Lamp, settled_share }
 import ./monitor { Monitor }
 import ./rig { CircuitNumber, LampWatts, PhaseNumber, Volts, Wiring, max_lamps }
 import ./sharing { Demand, Kind, Priority }
+import ./units { Current, Load }
 
 pub type State =
   | off
@@ -30,8 +31,24 @@ pub type Circuit {
   // These describe the latest tick.
   pub readonly state: State = :off,
   pub readonly drive: Drive = 0,
-  pub readonly current: Size = 0,
+  pub readonly current: Current = 0,
 }
+  claim @lamps.size <= max_lamps
+
+  // A switched circuit gets full power or none.
+  claim if @curve is :switched { @preheat == 0 and (@drive == 0 or @drive == full_drive) }
+
+  // A tripped circuit is off, and only a reset brings it back, once its breaker has cooled.
+  claim if @breaker.is_tripped { @drive == 0 and @current == 0 }
+  claim every method except [reset] {
+    if old @breaker.is_tripped { @breaker.is_tripped }
+  }
+  claim every method {
+    if old @breaker.is_tripped and 2 * old @breaker.heat > trip_heat { @breaker.is_tripped }
+  }
+
+  // The monitor's findings are about the voltage that the dimmer is really putting out.
+  claim @monitor.drive() == @drive
 
 pub data NoSuchSocket {}
 
@@ -72,24 +89,24 @@ pub fn Circuit.fit(edit self, socket: Int, watts: LampWatts) {
 
 fn Circuit.is_lit(self) -> Bool { @curve.drive(@level) > @preheat }
 
-fn Circuit.wanted_drive(self) -> Drive {
+pub fn Circuit.wanted_drive(self) -> Drive {
   if @breaker.is_tripped { 0 } else { max(@curve.drive(@level), @preheat) }
 }
 
-fn Circuit.full_current(self) -> Int { @lamps.sum(lamp => lamp.full_current(@volts)) }
+fn Circuit.full_current(self) -> Load { @lamps.sum(lamp => lamp.full_current(@volts)) }
 
-pub fn Circuit.rated_current(self) -> Int { @lamps.sum(lamp => lamp.rated_current(@volts)) }
+pub fn Circuit.rated_current(self) -> Load { @lamps.sum(lamp => lamp.rated_current(@volts)) }
 
 // What has to be kept for this circuit, once it's warm, whatever the stage is doing.
-pub fn Circuit.safety_current(self) -> Int {
+pub fn Circuit.safety_current(self) -> Load {
   if @priority is :safety { @rated_current() } else { 0 }
 }
 
-fn Circuit.wanted_current(self) -> Size { (@full_current() * @wanted_drive()).ceil_div(full_drive) }
+fn Circuit.wanted_current(self) -> Load { (@full_current() * @wanted_drive()).ceil_div(full_drive) }
 
 // A lamp that was given exactly its settled current would never quite get there, so this allows a
 // thousandth more.
-fn Circuit.steady_current(self) -> Size {
+fn Circuit.steady_current(self) -> Load {
   settled = @rated_current() * settled_share(@wanted_drive()) / full_drive
   min(@wanted_current(), settled + settled.ceil_div(1000))
 }
@@ -103,6 +120,8 @@ fn Circuit.kind(self) -> Kind {
 }
 
 pub fn Circuit.demand(self) -> Demand {
+  claim result.priority == @priority
+
   Demand {
     priority: @priority,
     kind: @kind(),
@@ -112,12 +131,12 @@ pub fn Circuit.demand(self) -> Demand {
 }
 
 // The highest drive, up to the one that's wanted, that draws no more than `grant`.
-fn Circuit.drive_within(self, grant: Size) -> Drive {
+fn Circuit.drive_within(self, grant: Current) -> Drive {
   if grant >= @wanted_current() { return @wanted_drive() }
   if @curve is :switched { 0 } else { grant * full_drive / @full_current() }
 }
 
-fn Circuit.state_within(self, grant: Size) -> State {
+fn Circuit.state_within(self, grant: Current) -> State {
   if not @is_lit() {
     return if @drive_within(grant) > 0 { :preheat } else { :off }
   }
@@ -127,10 +146,17 @@ fn Circuit.state_within(self, grant: Size) -> State {
 }
 
 // Runs the circuit for one tick, in which it may draw up to `grant`.
-pub fn Circuit.tick(edit self, grant: Size) {
+pub fn Circuit.tick(edit self, grant: Current) {
+  claim @current <= grant
+  claim @drive <= max(@curve.drive(@level), @preheat)
+  claim if grant >= (old self).demand().wanted and not @breaker.is_tripped {
+    @drive == max(@curve.drive(@level), @preheat)
+  }
+
   @state = @state_within(grant)
+  full_current = @full_current()
   @drive = @drive_within(grant)
-  @current = @full_current() * @drive / full_drive
+  @current = full_current * @drive / full_drive
   for edit lamp in @lamps { lamp.burn(@drive) }
 
   @breaker.carry(@current)

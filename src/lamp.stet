@@ -34,6 +34,8 @@ fn net_power(warmth: Warmth, drive: Drive) -> Int {
 
 // The current of any lamp that has settled at `drive`, in millionths of its rated current.
 pub fn settled_share(drive: Drive) -> Int {
+  claim drive <= result <= cold_surge * drive
+
   var cooler: Warmth = 0, warmer: Warmth = hot
   while warmer - cooler > 1 {
     middle = (cooler + warmer) / 2

@@ -2,6 +2,8 @@
 //
 // A simulated rack of theater dimmers, which takes level frames and commands on one UDP port.
 
+must only panic explicitly
+
 import cli
 import io
 import net

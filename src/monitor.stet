@@ -3,7 +3,7 @@
 import ./curve { Drive, full_drive }
 import ./lamp { settled_share }
 import ./rig { Volts }
-import ./units { microamps_per_amp, ticks_per_second }
+import ./units { Load, microamps_per_amp, ticks_per_second }
 
 const meter_step = 1000
 const dimmest_measurable = full_drive / 4
@@ -22,10 +22,23 @@ pub type Unknown = too_dim | settling
 // Each number is the difference from the normal load, in watts.
 pub type Finding = unknown(Unknown) | normal | lost(Size) | extra(Size)
 
-data Reading { drive: Drive = 0, current: Size = 0 }
+data Reading { drive: Drive = 0, current: Load = 0 }
 
 fn Reading.is_near(self, other: Reading) -> Bool {
   (@drive - other.drive).abs() <= drive_drift and (@current - other.current).abs() <= current_drift
+}
+
+fn Reading.obstacle(self, steady_ticks: Int) -> Unknown? {
+  if @drive < dimmest_measurable { return :too_dim }
+  if steady_ticks < settling_ticks { :settling } else { none }
+}
+
+// The rated wattage of the lamps that would settle at this reading.
+fn Reading.watts(self, volts: Volts) -> Size {
+  require @drive >= dimmest_measurable
+
+  rated_current = @current * full_drive / settled_share(@drive)
+  (rated_current * volts + microamps_per_amp / 2) / microamps_per_amp
 }
 
 pub type Monitor {
@@ -35,22 +48,21 @@ pub type Monitor {
   ticks_near_anchor: Int = 0,
   pub readonly normal_watts: Size? = none,
 }
+  claim @normal_watts is not none or @latest.obstacle(@ticks_near_anchor) is not none
 
 pub fn Monitor.new(volts: Volts) -> Monitor { Monitor { volts } }
 
-fn Monitor.obstacle(self) -> Unknown? {
-  if @latest.drive < dimmest_measurable { return :too_dim }
-  if @ticks_near_anchor < settling_ticks { :settling } else { none }
-}
-
-// The rated wattage of the lamps that would draw the latest reading.
-fn Monitor.measured_watts(self) -> Size {
-  rated_current = @latest.current * full_drive / settled_share(@latest.drive)
-  (rated_current * @volts + microamps_per_amp / 2) / microamps_per_amp
-}
+pub fn Monitor.drive(self) -> Drive { @latest.drive }
 
 // Takes one tick's reading. The first one that can be trusted is learned as the normal load.
-pub fn Monitor.observe(edit self, drive: Drive, current: Size) {
+pub fn Monitor.observe(edit self, drive: Drive, current: Load) {
+  claim @drive() == drive
+
+  // A loss is never learned as the new normal, and nothing is learned from a dim circuit.
+  claim if old @normal_watts is not none or 4 * drive < full_drive {
+    @normal_watts == old @normal_watts
+  }
+
   @latest = Reading { drive, current: current - current % meter_step }
   if not @latest.is_near(@anchor) {
     @anchor = @latest
@@ -59,7 +71,9 @@ pub fn Monitor.observe(edit self, drive: Drive, current: Size) {
     @ticks_near_anchor += 1
   }
 
-  if @normal_watts is none and @obstacle() is none { @normal_watts = @measured_watts() }
+  if @normal_watts is none and @latest.obstacle(@ticks_near_anchor) is none {
+    @normal_watts = @latest.watts(@volts)
+  }
 }
 
 // Forgets the normal load, and learns it from readings that are still to come.
@@ -69,9 +83,11 @@ pub fn Monitor.relearn(edit self) {
 }
 
 pub fn Monitor.finding(self) -> Finding {
-  if @obstacle() is some(reason) { return :unknown(reason) }
+  claim (result is :unknown(:too_dim)) == (4 * @drive() < full_drive)
+
+  if @latest.obstacle(@ticks_near_anchor) is some(reason) { return :unknown(reason) }
   normal = @normal_watts else panic("a reading that can be trusted has been learned")
-  change = @measured_watts() - normal
+  change = @latest.watts(@volts) - normal
   if change.abs() < least_change_watts { return :normal }
   if change < 0 { :lost(-change) } else { :extra(change) }
 }

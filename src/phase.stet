@@ -3,13 +3,18 @@ import ./circuit { Circuit }
 import ./lamp { cold_surge }
 import ./rig { CircuitNumber, LampWatts, PhaseNumber }
 import ./sharing
+import ./units { Current, max_circuits }
 
 pub type Phase {
   pub readonly number: PhaseNumber,
-  pub readonly limit: Size,
+  pub readonly limit: Current,
   pub readonly circuits: List<Circuit>,
-  pub readonly peak: Size = 0,  // the most that it has carried in any tick
+  pub readonly peak: Current = 0,  // the most that it has carried in any tick
 }
+  claim @circuits.size <= max_circuits
+
+  // No phase ever carries more than its limit.
+  claim @circuits.sum(circuit => circuit.current) <= @limit and @peak <= @limit
 
 // A load that the phase could never serve.
 pub type Overload = safety(PhaseNumber) | switched(CircuitNumber)
@@ -25,7 +30,9 @@ pub Overload is Shown {
 
 // Checks that all the safety lighting can be at full, and that any switched circuit can start
 // beside it.
-fn check_load(number: PhaseNumber, limit: Size, circuits: [Circuit]) {
+fn check_load(number: PhaseNumber, limit: Current, circuits: [Circuit]) {
+  require circuits.size <= max_circuits
+
   safety = circuits.sum(circuit => circuit.safety_current())
   if safety > limit { fail Overload.safety(number) }
   for circuit in circuits {
@@ -36,12 +43,15 @@ fn check_load(number: PhaseNumber, limit: Size, circuits: [Circuit]) {
   }
 }
 
-pub fn Phase.new(number: PhaseNumber, limit: Size, take circuits: List<Circuit>) -> Phase {
+pub fn Phase.new(number: PhaseNumber, limit: Current, take circuits: List<Circuit>) -> Phase {
+  require circuits.size <= max_circuits
+  proved require every circuit in circuits { circuit.current == 0 }
+
   check_load(number, limit, circuits)
   Phase { number, limit, circuits }
 }
 
-pub fn Phase.current(self) -> Size { @circuits.sum(circuit => circuit.current) }
+pub fn Phase.current(self) -> Current { @circuits.sum(circuit => circuit.current) }
 
 // Takes each circuit's level from its slot. A circuit that the frame is too short for holds its
 // level.
@@ -51,15 +61,33 @@ pub fn Phase.follow(edit self, levels: [u8]) {
   }
 }
 
-pub fn Phase.set_level(edit self, at: Size, level: u8) { @circuits[at].set_level(level) }
+pub fn Phase.set_level(edit self, at: Size, level: u8) {
+  require at < @circuits.size
 
-pub fn Phase.reset(edit self, at: Size) { @circuits[at].reset() }
+  @circuits[at].set_level(level)
+}
 
-pub fn Phase.relearn(edit self, at: Size) { @circuits[at].relearn() }
+pub fn Phase.reset(edit self, at: Size) {
+  require at < @circuits.size
 
-pub fn Phase.blow(edit self, at: Size, socket: Int) { @circuits[at].blow(socket) }
+  @circuits[at].reset()
+}
+
+pub fn Phase.relearn(edit self, at: Size) {
+  require at < @circuits.size
+
+  @circuits[at].relearn()
+}
+
+pub fn Phase.blow(edit self, at: Size, socket: Int) {
+  require at < @circuits.size
+
+  @circuits[at].blow(socket)
+}
 
 pub fn Phase.fit(edit self, at: Size, socket: Int, watts: LampWatts) {
+  require at < @circuits.size
+
   var refitted = copy @circuits
   refitted[at].fit(socket, watts)
   check_load(@number, @limit, refitted)
@@ -67,6 +95,13 @@ pub fn Phase.fit(edit self, at: Size, socket: Int, watts: LampWatts) {
 }
 
 pub fn Phase.tick(edit self) {
+  // If the safety lighting alone would fit the phase, all of it is driven as the desk asked.
+  claim if (old @circuits).sum(circuit => circuit.demand().for_safety()) <= @limit {
+    every circuit in @circuits {
+      if circuit.priority is :safety { circuit.drive == circuit.wanted_drive() }
+    }
+  }
+
   grants = sharing.share(@circuits.map(circuit => circuit.demand()), @limit)
   for at, edit circuit in @circuits { circuit.tick(grants[at]) }
   @peak = max(@peak, @current())

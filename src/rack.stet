@@ -35,6 +35,10 @@ pub fn Rack.new(rig: Rig) -> Rack {
 
 // Returns the positions of a circuit's phase, and of the circuit in that phase.
 fn Rack.locate(self, number: Int) -> (Size, Size) {
+  claim if succeeds {
+    result.0 < @phases.size and result.1 < @phases[result.0].circuits.size
+  }
+
   for phase_at, phase in @phases {
     if phase.circuits.find_where(circuit => circuit.number == number) is some(at) {
       return (phase_at, at)

@@ -2,11 +2,12 @@
 import json { Json }
 import ./curve { Curve }
 import ./sharing { Priority }
+import ./units { max_circuits }
 
 pub const max_lamps = 12
 
 // A circuit's number is also its slot in a level frame.
-pub type CircuitNumber = Int where 1 <= it <= 512
+pub type CircuitNumber = Int where 1 <= it <= max_circuits
 pub type PhaseNumber = Int where 1 <= it <= 3
 pub type Universe = Int where 0 <= it <= 32_767
 pub type Volts = Int where 100 <= it <= 250
@@ -25,9 +26,11 @@ pub data Wiring {
   preheat_percent: PreheatPercent = 3,  // the least voltage that a dimmed circuit is given
 }
 
+pub type WiringList = List<Wiring> where it.size <= max_circuits
+
 pub data Rig is Json {
   universe: Universe = 0,
   volts: Volts = 230,
   phase_limit_amps: [Amps; 3],
-  circuits: List<Wiring>,
+  circuits: WiringList,
 }

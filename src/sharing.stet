@@ -1,4 +1,5 @@
 // Decides how much of a phase's current each circuit may draw in one tick.
+import ./units { Current, Load, max_circuits, max_current }
 
 // Safety lighting comes first, and the rest is stage lighting, from most important to least.
 pub type Priority = safety | high | normal | low
@@ -10,7 +11,7 @@ pub type Kind =
   | preheat  // a dimmed circuit that isn't meant to give light
 
 // `wanted` is what a circuit would draw now. `steady` leaves out the surge of a cold filament.
-pub data Demand { priority: Priority, kind: Kind, wanted: Size, steady: Size }
+pub data Demand { priority: Priority, kind: Kind, wanted: Load, steady: Load }
   where steady <= wanted
 
 const no_demand: Demand = Demand { priority: :low, kind: :preheat, wanted: 0, steady: 0 }
@@ -20,14 +21,19 @@ fn Demand.belongs(self, priority: Priority, kind: Kind) -> Bool {
 }
 
 // What each circuit has been granted so far, and what's left of the supply.
-type Supply { grants: List<Size>, room: Size }
+type Supply { grants: List<Current>, room: Current }
 
-fn Supply.grant(edit self, at: Size, current: Size) {
+fn Supply.grant(edit self, at: Size, current: Current) {
+  proved require at < @grants.size and current <= @room and @grants.sum() + @room <= max_current
   claim @room == old @room - current
   claim @grants.sum() + @room == (old @grants).sum() + old @room
 
   @grants[at] += current
   @room -= current
+}
+
+spec fn Supply.fits(self, demands: [Demand]) -> Bool {
+  @grants.size == demands.size <= max_circuits and @grants.sum() + @room <= max_current
 }
 
 // Says that only circuits of this priority and kind were granted anything, and that it came out of
@@ -52,7 +58,7 @@ spec fn serves(
 
 // A switched circuit can't be eased on, so it needs room for its surge too.
 fn Supply.grant_whole(edit self, demands: [Demand], priority: Priority, kind: Kind) {
-  proved require @grants.size == demands.size
+  proved require @fits(demands)
   claim serves(old self, self, demands, priority, kind)
   claim every at, demand in demands {
     if demand.belongs(priority, kind) {
@@ -66,13 +72,13 @@ fn Supply.grant_whole(edit self, demands: [Demand], priority: Priority, kind: Ki
   }
 }
 
-fn Demand.steady_at(self, priority: Priority) -> Size {
+fn Demand.steady_at(self, priority: Priority) -> Load {
   if @belongs(priority, :dimmed) { @steady } else { 0 }
 }
 
 // One circuit's part of the room, when it and those after it need `unserved` in all. What's lost to
 // rounding stays in the room for those others.
-fn portion(steady: Size, unserved: Size, room: Size) -> Size {
+fn portion(steady: Load, unserved: Size, room: Current) -> Current {
   proved require steady <= unserved
   claim result <= steady and result <= room
   claim if unserved <= room { result == steady } else { room - result <= unserved - steady }
@@ -82,7 +88,7 @@ fn portion(steady: Size, unserved: Size, room: Size) -> Size {
 
 // Gives dimmed circuits their steady current, or else the same fraction of it each.
 fn Supply.grant_steady(edit self, demands: [Demand], priority: Priority) {
-  proved require @grants.size == demands.size
+  proved require @fits(demands)
   claim serves(old self, self, demands, priority, :dimmed)
   claim every at, demand in demands {
     @grants[at] <= old @grants[at] + demand.steady_at(priority)
@@ -108,7 +114,8 @@ fn Supply.grant_steady(edit self, demands: [Demand], priority: Priority) {
 
 // Gives what's left to one circuit after another, which is what staggers their surges.
 fn Supply.grant_rest(edit self, demands: [Demand], priority: Priority, kind: Kind) {
-  proved require @grants.size == demands.size
+  proved require @fits(demands)
+  proved require every at, demand in demands { @grants[at] <= demand.wanted }
   claim serves(old self, self, demands, priority, kind)
   claim every at, demand in demands {
     if demand.belongs(priority, kind) {
@@ -130,7 +137,7 @@ pub spec fn is_served(demand: Demand, grant: Int, left_over: Int) -> Bool {
 }
 
 // While a dimmed circuit is short of its steady current, no less important circuit gets any.
-pub spec fn respects_priority(demands: [Demand], grants: [Size]) -> Bool {
+pub spec fn respects_priority(demands: [Demand], grants: [Current]) -> Bool {
   grants.size == demands.size and every at in 0..demands.size {
     every other in 0..demands.size {
       if demands[at].kind is :dimmed
@@ -142,14 +149,33 @@ pub spec fn respects_priority(demands: [Demand], grants: [Size]) -> Bool {
   }
 }
 
+// What one circuit goes without counts against the total.
+proof fn shortfall_counts(demands: [Demand], grants: [Current]) {
+  require grants.size == demands.size
+  require every at, demand in demands { grants[at] <= demand.wanted }
+
+  claim grants.sum() <= demands.sum(demand => demand.wanted)
+  claim every at, demand in demands {
+    grants.sum() + (demand.wanted - grants[at]) <= demands.sum(each => each.wanted)
+  }
+
+  if demands.size > 0 {
+    shortfall_counts(demands[..demands.size - 1], grants[..grants.size - 1])
+  }
+}
+
 // Every circuit's steady current comes before any dimmer's surge, so that lamps which are already
 // lit don't dip while others warm.
-fn share_by_priority(demands: [Demand], limit: Size) -> List<Size> {
+fn share_by_priority(demands: [Demand], limit: Current) -> List<Current> {
+  proved require demands.size <= max_circuits
   claim result.size == demands.size and result.sum() <= limit
   claim every at, demand in demands { is_served(demand, result[at], limit - result.sum()) }
   claim respects_priority(demands, result)
+  claim if demands.sum(demand => demand.wanted) <= limit {
+    every at, demand in demands { result[at] == demand.wanted }
+  }
 
-  var supply = Supply { grants: List.filled(demands.size, Size(0)), room: limit }
+  var supply = Supply { grants: List.filled(demands.size, Current(0)), room: limit }
   for priority in Priority.all {
     supply.grant_whole(demands, priority, :switched_on)
     supply.grant_whole(demands, priority, :switched_off)
@@ -158,6 +184,7 @@ fn share_by_priority(demands: [Demand], limit: Size) -> List<Size> {
 
   for priority in Priority.all { supply.grant_rest(demands, priority, :dimmed) }
   for priority in Priority.all { supply.grant_rest(demands, priority, :preheat) }
+  proof shortfall_counts(demands, supply.grants)
   supply.grants
 }
 
@@ -169,9 +196,14 @@ fn stage_part(demands: [Demand]) -> List<Demand> {
   demands.map(demand => if demand.priority is :safety { no_demand } else { demand })
 }
 
+pub spec fn Demand.for_safety(self) -> Int {
+  if @priority is :safety { @wanted } else { 0 }
+}
+
 // Returns a grant for each demand. Safety lighting is served as if it had the phase to itself,
 // surges and all, and the stage shares what that leaves.
-pub fn share(demands: [Demand], limit: Size) -> List<Size> {
+pub fn share(demands: [Demand], limit: Current) -> List<Current> {
+  proved require demands.size <= max_circuits
   claim result.size == demands.size and result.sum() <= limit
   claim every at, demand in demands { is_served(demand, result[at], limit - result.sum()) }
   claim respects_priority(demands, result)
@@ -181,14 +213,22 @@ pub fn share(demands: [Demand], limit: Size) -> List<Size> {
     }
   }
 
+  claim if demands.sum(demand => demand.for_safety()) <= limit {
+    every at, demand in demands {
+      if demand.priority is :safety { result[at] == demand.wanted }
+    }
+  }
+
+  prove safety_part(demands).sum(demand => demand.wanted)
+    == demands.sum(demand => demand.for_safety())
   safety = share_by_priority(safety_part(demands), limit)
   stage = share_by_priority(stage_part(demands), limit - safety.sum())
   List.filled_by(demands.size, at => safety[at] + stage[at])
 }
 
 // Whatever the stage asks for, safety lighting is granted the same.
-pub proof fn safety_ignores_the_stage(a: [Demand], b: [Demand], limit: Size) {
-  require a.size == b.size
+pub proof fn safety_ignores_the_stage(a: [Demand], b: [Demand], limit: Current) {
+  require a.size == b.size <= max_circuits
   require every at in 0..a.size {
     a[at] == b[at] or (a[at].priority is not :safety and b[at].priority is not :safety)
   }
