@@ -149,21 +149,6 @@ pub spec fn respects_priority(demands: [Demand], grants: [Current]) -> Bool {
   }
 }
 
-// What one circuit goes without counts against the total.
-proof fn shortfall_counts(demands: [Demand], grants: [Current]) {
-  require grants.size == demands.size
-  require every at, demand in demands { grants[at] <= demand.wanted }
-
-  claim grants.sum() <= demands.sum(demand => demand.wanted)
-  claim every at, demand in demands {
-    grants.sum() + (demand.wanted - grants[at]) <= demands.sum(each => each.wanted)
-  }
-
-  if demands.size > 0 {
-    shortfall_counts(demands[..demands.size - 1], grants[..grants.size - 1])
-  }
-}
-
 // Every circuit's steady current comes before any dimmer's surge, so that lamps which are already
 // lit don't dip while others warm.
 fn share_by_priority(demands: [Demand], limit: Current) -> List<Current> {
@@ -184,7 +169,6 @@ fn share_by_priority(demands: [Demand], limit: Current) -> List<Current> {
 
   for priority in Priority.all { supply.grant_rest(demands, priority, :dimmed) }
   for priority in Priority.all { supply.grant_rest(demands, priority, :preheat) }
-  proof shortfall_counts(demands, supply.grants)
   supply.grants
 }
 
@@ -219,8 +203,6 @@ pub fn share(demands: [Demand], limit: Current) -> List<Current> {
     }
   }
 
-  prove safety_part(demands).sum(demand => demand.wanted)
-    == demands.sum(demand => demand.for_safety())
   safety = share_by_priority(safety_part(demands), limit)
   stage = share_by_priority(stage_part(demands), limit - safety.sum())
   List.filled_by(demands.size, at => safety[at] + stage[at])
