@@ -156,15 +156,15 @@ pub fn Circuit.tick(edit self, grant: Current) {
   @state = @state_within(grant)
   full_current = @full_current()
   @drive = @drive_within(grant)
-  @current = full_current * @drive / full_drive
-  for edit lamp in @lamps { lamp.burn(@drive) }
 
+  // The breaker answers to the last tick's current, so whatever the lamps get is counted as drawn.
   @breaker.carry(@current)
   if @breaker.is_tripped {
     @state = :tripped
     @drive = 0
-    @current = 0
   }
 
+  @current = full_current * @drive / full_drive
+  for edit lamp in @lamps { lamp.burn(@drive) }
   @monitor.observe(@drive, @current)
 }
