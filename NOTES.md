@@ -14,3 +14,19 @@
 5. A tripped breaker stays off until it has cooled and been reset.
 6. A circuit that is too dim to measure is reported as unknown, and never as good or bad.
 7. A lost lamp is reported with its likely wattage, and a healthy circuit is never said to have lost one.
+
+## Other rules
+- The rack moves in ticks of 10 ms, so a command shows in the output and the current from the next tick.
+- Levels hold when a desk falls silent, and so do the slots that a short frame doesn't reach.
+- With several desks, the latest frame wins. A frame is dropped if its sequence number is behind that of the latest one, when that came from the same sender in the last second.
+- Dimmed circuits of one priority that are reduced each get the same fraction of their steady current.
+- A stage dimmer's surge uses only spare current, by priority and then by circuit number. So on a full phase, a cold lamp comes up over a second or more.
+- A switched circuit's surge can't be spread out, so it may briefly dip dimmed circuits of its own priority, and any of a lower one. So may a safety circuit's surge dip the stage.
+- A switched circuit that's on keeps its place ahead of one of the same priority that's starting.
+- A stage circuit loses its preheat before any lit dimmer is reduced. A safety circuit's preheat comes ahead of the stage.
+- A breaker carries 113% of its rating forever, trips in about 8 seconds at twice its rating, and takes about 14 seconds to cool. Resetting one that hasn't tripped does nothing.
+- A load that's within 12 W of normal is `ok`. A lost lamp stays reported, whenever the circuit can be measured, until it's replaced or `learn` is sent.
+- Lost lamps are found from the output voltage and a 1 mA meter alone. The likely wattage is chosen from all those in the rig file or fitted since, on any circuit.
+- `fit` is refused if the rig file would have been refused with that lamp. Fitting a working lamp's own wattage leaves it as it is.
+- A command has at most 64 bytes. One address may send 500 a second, in bursts of 1,000, and any more are dropped. Frames have no such limit.
+- If the process stalls for over 5 seconds, the rack logs that and goes on from where it was.
