@@ -66,21 +66,40 @@ test "a poll lists the circuits in order" {
   })
 }
 
+// Follows a poll from page to page, as a desk would, and returns the circuits that it lists.
+fn all_pages(verb: Str) -> List<Int> {
+  var listed = List<Int>(), first = 1
+  loop {
+    page = send("{verb} {first}")
+    expect page.size <= 1400
+    listed += page.words().filter_map(field => (try field.strip_prefix("circuit=")).to_int())
+    next = page.trim().cut_text("next=").1?.to_int() else return listed
+    expect next > first
+    first = next
+  }
+}
+
 test "a long list comes in pages that each fit one packet, and miss no circuit" {
   circuits = List.filled_by(512, i => `{"phase": 1, "lamps": [], "number": ` + "{i + 1}}")
   with_rack(circuits.map(circuit => circuit[..]), () => {
-    var listed = List<Text>(), first = "1"
-    loop {
-      page = send("status {first}")
-      expect page.size <= 1400
-      for line in page.lines() {
-        if line.starts_with("circuit=") { listed.push(line.cut(' ').0) }
-      }
+    expect all_pages("status") == List.filled_by(512, i => i + 1)
+  })
+}
 
-      first = page.trim().cut_text("next=").1 else break
-    }
+test "faults come in pages too, and each page counts all of them" {
+  circuits =
+    List.filled_by(40, i => "\{\"number\": {i + 1}, \"phase\": {i % 3 + 1}, \"lamps\": [100]}")
+  with_rack(circuits.map(circuit => circuit[..]), () => {
+    _ = send(packet([255; 39]))
+    wait(3s)
+    blown = List.filled_by(40, i => i + 1).filter(number => number % 4 != 0)
+    for number in blown { order("blow {number} 1") }
+    wait(2s)
 
-    expect listed == List.filled_by(512, i => "circuit={i + 1}")
+    expect poll("faults", "next") != ""
+    expect all_pages("faults") == blown
+    expect poll("faults 36", "faults unknown circuit") == "30 1, 37, 38, 39"
+    expect send("faults 40") == "ok faults 40\nfaults=30 unknown=1\n"
   })
 }
 
