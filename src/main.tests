@@ -1,7 +1,7 @@
 // These tests run the real main on a simulated network and clock, and see only what a desk would.
 import tasks
 import server/scenarios {
-  checkpoint, run_command, send_sigterm, udp_connect_to, wait, write_bytes, write_file,
+  checkpoint, main_host, run_command, send_sigterm, udp_connect_to, wait, write_bytes, write_file,
 }
 import ./artnet { packet }
 
@@ -450,4 +450,30 @@ test "desks that send at once each get their own reply, and no command is lost" 
     expect poll("status", "level") == "10, 70"
     order("blow 1 3")
   })
+}
+
+// Freezes the rack, and checks how much of that time it then simulates. Its clock is read from a
+// tripped breaker, which takes 13.9 s to cool.
+fn check_stall(stall: Duration, simulated: Duration) {
+  with_rack([`{"number": 1, "phase": 1, "lamps": [4600]}`], () => {
+    order("level 1 255")
+    while poll("status", "state") != "tripped" { wait(10ms) }
+
+    since = checkpoint()
+    main_host().pause(stall)
+    wait(stall + 13.4s - simulated)
+    expect send("reset 1") == "error reset 1: the breaker is still hot\n"
+    wait(700ms)
+    order("reset 1")
+    expect since.was_logged("the rack was stalled") == (simulated < stall)
+  })
+}
+
+test "the rack catches up on a stall of up to 5 seconds" {
+  stall = each(0s, 600ms, 4.8s)
+  check_stall(stall, simulated: stall)
+}
+
+test "after a longer stall, the rack says so and goes on from where it was" {
+  check_stall(each(5.1s, 60s), simulated: 0s)
 }
