@@ -27,14 +27,23 @@ fn resistance(warmth: Warmth) -> Int { (hot + (cold_surge - 1) * warmth) / cold_
 // The power that a filament gains, less what it loses. At full it loses a twentieth by conduction,
 // and radiates the rest, which goes by the fourth power of its temperature.
 fn net_power(warmth: Warmth, drive: Drive) -> Int {
+  // It fades out toward each end of the scale, so one tick can't take a filament past either.
+  claim -warmth <= result <= 14 * (hot - warmth)
+
   gained = drive * drive / full_drive * (hot / full_drive) * hot / resistance(warmth)
   squared = warmth * warmth / hot
+  prove resistance(warmth) >= warmth and resistance(warmth) >= hot / 10
+  prove (hot + 10 * (hot - warmth)) * resistance(warmth) >= hot * hot
+  prove gained <= hot + 10 * (hot - warmth)
+  prove hot - 2 * (hot - warmth) <= squared <= warmth
+  prove hot - 2 * (hot - squared) <= squared * squared / hot <= squared
   gained - (warmth + 19 * (squared * squared / hot)) / 20
 }
 
 // The current of any lamp that has settled at `drive`, in millionths of its rated current.
 pub fn settled_share(drive: Drive) -> Int {
   claim drive <= result <= cold_surge * drive
+  claim terminates
 
   var cooler: Warmth = 0, warmer: Warmth = hot
   while warmer - cooler > 1 {
@@ -59,6 +68,5 @@ pub fn Lamp.full_current(self, volts: Volts) -> Int {
 // Runs the lamp for one tick.
 pub fn Lamp.burn(edit self, drive: Drive) {
   inertia_ms = 300 + @watts / 5  // A bigger lamp has a thicker filament.
-  warmth = @warmth + net_power(@warmth, drive) * tick_ms / inertia_ms
-  @warmth = Warmth.of(warmth) else panic("a tick is too short for a filament to overshoot")
+  @warmth += net_power(@warmth, drive) * tick_ms / inertia_ms
 }

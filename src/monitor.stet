@@ -84,6 +84,7 @@ pub fn Monitor.relearn(edit self) {
 
 pub fn Monitor.finding(self) -> Finding {
   claim (result is :unknown(:too_dim)) == (4 * @drive() < full_drive)
+  claim never panics
 
   if @latest.obstacle(@ticks_near_anchor) is some(reason) { return :unknown(reason) }
   normal = @normal_watts else panic("a reading that can be trusted has been learned")

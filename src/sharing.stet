@@ -160,6 +160,8 @@ fn share_by_priority(demands: [Demand], limit: Current) -> List<Current> {
     every at, demand in demands { result[at] == demand.wanted }
   }
 
+  claim never panics
+
   var supply = Supply { grants: List.filled(demands.size, Current(0)), room: limit }
   for priority in Priority.all {
     supply.grant_whole(demands, priority, :switched_on)
