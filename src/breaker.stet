@@ -35,6 +35,12 @@ pub fn Breaker.carry(edit self, current: Current) {
   if @heat >= trip_heat { @is_tripped = true }
 }
 
+pub fn Breaker.after_tick(self, current: Current) -> Breaker {
+  var breaker = self
+  breaker.carry(current)
+  breaker
+}
+
 // Does nothing to a breaker that hasn't tripped, so it's safe for a desk to ask twice.
 pub fn Breaker.reset(edit self) {
   claim fails == (old @is_tripped and old @heat > trip_heat / 2)

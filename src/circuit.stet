@@ -47,6 +47,9 @@ pub type Circuit {
     if old @breaker.is_tripped and 2 * old @breaker.heat > trip_heat { @breaker.is_tripped }
   }
 
+  // Only a tick, which its phase has granted current for, changes what a circuit puts out.
+  claim every method except [tick] { @drive == old @drive and @current == old @current }
+
   // The monitor's findings are about the voltage that the dimmer is really putting out.
   claim @monitor.drive() == @drive
 
@@ -145,8 +148,18 @@ fn Circuit.state_within(self, grant: Current) -> State {
   if grant >= @steady_current() { :warming } else { :reduced }
 }
 
+// Says that a tick hid nothing: every lamp was given the circuit's voltage, the current that's
+// counted is what they drew at it, and the breaker was warmed by the tick before.
+pub spec fn Circuit.accounts_for_tick(self, before: Circuit) -> Bool {
+  @lamps.size == before.lamps.size
+    and every at, lamp in before.lamps { @lamps[at] == lamp.after_tick(@drive) }
+    and @current == before.lamps.sum(lamp => lamp.full_current(before.volts)) * @drive / full_drive
+    and @breaker == before.breaker.after_tick(before.current)
+}
+
 // Runs the circuit for one tick, in which it may draw up to `grant`.
 pub fn Circuit.tick(edit self, grant: Current) {
+  claim @accounts_for_tick(old self)
   claim @current <= grant
   claim @drive <= max(@curve.drive(@level), @preheat)
   claim if grant >= (old self).demand().wanted and not @breaker.is_tripped {

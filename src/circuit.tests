@@ -14,3 +14,18 @@ test "preheat takes over 40% off the surge of a cold lamp" {
   expect first_surge(0) == 40_000_000
   expect first_surge(3) < 24_000_000
 }
+
+test "the current that's counted is what the lamps drew, even in the tick that trips the breaker" {
+  var circuit = Circuit(Wiring { number: 1, phase: 1, lamps: [5000], breaker_amps: 2 }, 250)
+  var lamp = Lamp(5000)
+  circuit.set_level(255)
+  grant = each(plenty, 30_000_000)
+  for _ in 0..ticks_per_second {
+    circuit.tick(grant)
+    expect circuit.current == lamp.full_current(250) * circuit.drive / full_drive
+    lamp.burn(circuit.drive)
+    expect circuit.lamps == [lamp]
+  }
+
+  expect circuit.state is :tripped
+}

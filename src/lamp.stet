@@ -60,6 +60,8 @@ pub fn Lamp.rated_current(self, volts: Volts) -> Int {
 
 // What the lamp would draw at this moment, if it were given full voltage.
 pub fn Lamp.full_current(self, volts: Volts) -> Int {
+  claim @rated_current(volts) <= result <= cold_surge * @rated_current(volts)
+
   // A filament only approaches `hot`. Rounding its resistance up lets it reach its rated current,
   // so that a phase can be loaded exactly to its limit.
   @rated_current(volts) * hot / resistance(@warmth).round_up(hot / 100_000)
@@ -69,4 +71,10 @@ pub fn Lamp.full_current(self, volts: Volts) -> Int {
 pub fn Lamp.burn(edit self, drive: Drive) {
   inertia_ms = 300 + @watts / 5  // A bigger lamp has a thicker filament.
   @warmth += net_power(@warmth, drive) * tick_ms / inertia_ms
+}
+
+pub spec fn Lamp.after_tick(self, drive: Drive) -> Lamp {
+  var lamp = self
+  lamp.burn(drive)
+  lamp
 }

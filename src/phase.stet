@@ -95,6 +95,10 @@ pub fn Phase.fit(edit self, at: Size, socket: Int, watts: LampWatts) {
 }
 
 pub fn Phase.tick(edit self) {
+  // The currents that are held within the limit are the ones that the lamps really drew.
+  claim @circuits.size == (old @circuits).size
+  claim every at, circuit in @circuits { circuit.accounts_for_tick(old @circuits[at]) }
+
   // If the safety lighting alone would fit the phase, all of it is driven as the desk asked.
   claim if (old @circuits).sum(circuit => circuit.demand().for_safety()) <= @limit {
     every circuit in @circuits {
