@@ -98,11 +98,15 @@ pub fn Circuit.wanted_drive(self) -> Drive {
 
 fn Circuit.full_current(self) -> Load { @lamps.sum(lamp => lamp.full_current(@volts)) }
 
-pub fn Circuit.rated_current(self) -> Load { @lamps.sum(lamp => lamp.rated_current(@volts)) }
+fn Circuit.rated_current(self) -> Load { @lamps.sum(lamp => lamp.rated_current(@volts)) }
+
+pub fn Circuit.nameplate_current(self) -> Load {
+  @lamps.sum(lamp => lamp.nameplate_current(@volts))
+}
 
 // What has to be kept for this circuit, once it's warm, whatever the stage is doing.
 pub fn Circuit.safety_current(self) -> Load {
-  if @priority is :safety { @rated_current() } else { 0 }
+  if @priority is :safety { @nameplate_current() } else { 0 }
 }
 
 fn Circuit.wanted_current(self) -> Load { (@full_current() * @wanted_drive()).ceil_div(full_drive) }

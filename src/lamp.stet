@@ -54,8 +54,11 @@ pub fn settled_share(drive: Drive) -> Int {
   drive * hot / resistance(warmer)
 }
 
+// What a lamp of this wattage draws at full, whether or not this one has blown.
+pub fn Lamp.nameplate_current(self, volts: Volts) -> Int { @watts * microamps_per_amp / volts }
+
 pub fn Lamp.rated_current(self, volts: Volts) -> Int {
-  if @is_blown { 0 } else { @watts * microamps_per_amp / volts }
+  if @is_blown { 0 } else { @nameplate_current(volts) }
 }
 
 // What the lamp would draw at this moment, if it were given full voltage.

@@ -354,6 +354,19 @@ test "a lamp is refused if it has no socket, or would overload the safety lighti
   })
 }
 
+test "a blown lamp keeps its room on the phase, so that it can always be replaced" {
+  with_rack([stage_circuit(1, 2000, "safety"), stage_circuit(2, 700, "low", "switched")], () => {
+    no_room = "the cold surge of switched circuit 2 would never fit its phase"
+    order("blow 1 1")
+    expect send("fit 2 1 900") == "error fit 2 1 900: {no_room}\n"
+    order("fit 1 1 2000")
+
+    order("blow 2 1")
+    expect send("fit 1 2 1000") == "error fit 1 2 1000: {no_room}\n"
+    order("fit 2 1 700")
+  })
+}
+
 test "a poll names the circuit that lost a lamp, and the lamp's likely wattage" {
   with_rack([wash, spot], () => {
     expect poll("status", "normal lamps why")

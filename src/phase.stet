@@ -29,7 +29,7 @@ pub Overload is Shown {
 }
 
 // Checks that all the safety lighting can be at full, and that any switched circuit can start
-// beside it.
+// beside it. Blown lamps count too, so that there's always room to replace them.
 fn check_load(number: PhaseNumber, limit: Current, circuits: [Circuit]) {
   require circuits.size <= max_circuits
 
@@ -37,7 +37,7 @@ fn check_load(number: PhaseNumber, limit: Current, circuits: [Circuit]) {
   if safety > limit { fail Overload.safety(number) }
   for circuit in circuits {
     room = limit - (safety - circuit.safety_current())
-    if circuit.curve is :switched and cold_surge * circuit.rated_current() > room {
+    if circuit.curve is :switched and cold_surge * circuit.nameplate_current() > room {
       fail Overload.switched(circuit.number)
     }
   }
