@@ -92,7 +92,13 @@ pub fn Circuit.fit(edit self, socket: Int, watts: LampWatts) {
 
 fn Circuit.is_lit(self) -> Bool { @curve.drive(@level) > @preheat }
 
-pub fn Circuit.wanted_drive(self) -> Drive {
+// A circuit whose breaker is about to trip wants nothing, so that no other is reduced for it.
+fn Circuit.wanted_drive(self) -> Drive {
+  if @breaker.after_tick(@current).is_tripped { 0 } else { max(@curve.drive(@level), @preheat) }
+}
+
+// What the latest tick should have put out, if there was current enough.
+pub spec fn Circuit.due_drive(self) -> Int {
   if @breaker.is_tripped { 0 } else { max(@curve.drive(@level), @preheat) }
 }
 

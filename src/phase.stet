@@ -102,7 +102,7 @@ pub fn Phase.tick(edit self) {
   // If the safety lighting alone would fit the phase, all of it is driven as the desk asked.
   claim if (old @circuits).sum(circuit => circuit.demand().for_safety()) <= @limit {
     every circuit in @circuits {
-      if circuit.priority is :safety { circuit.drive == circuit.wanted_drive() }
+      if circuit.priority is :safety { circuit.drive == circuit.due_drive() }
     }
   }
 
