@@ -9,8 +9,7 @@ const meter_step = 1000
 const dimmest_measurable = full_drive / 4
 
 // A filament draws the wrong current for its voltage until it has settled. It's taken to have done
-// so once both have stayed this close to where they were a second ago.
-const settling_ticks = ticks_per_second
+// so once both have stayed this close to where they were, for as long as `settling_ticks` says.
 const drive_drift = 50
 const current_drift = 2 * meter_step
 
@@ -28,9 +27,16 @@ fn Reading.is_near(self, other: Reading) -> Bool {
   (@drive - other.drive).abs() <= drive_drift and (@current - other.current).abs() <= current_drift
 }
 
-fn Reading.obstacle(self, steady_ticks: Int) -> Unknown? {
+// A new voltage can leave one filament cooling while another warms, and their total current then
+// holds still for a while before they've settled. That lasts longer the dimmer they are.
+fn settling_ticks(drive: Drive, is_new_drive: Bool) -> Int {
+  if not is_new_drive { return ticks_per_second }
+  ticks_per_second * full_drive / max(drive, dimmest_measurable)
+}
+
+fn Reading.obstacle(self, ticks_to_settle: Size) -> Unknown? {
   if @drive < dimmest_measurable { return :too_dim }
-  if steady_ticks < settling_ticks { :settling } else { none }
+  if ticks_to_settle > 0 { :settling } else { none }
 }
 
 // The rated wattage of the lamps that would settle at this reading.
@@ -45,10 +51,11 @@ pub type Monitor {
   volts: Volts,
   latest: Reading = Reading {},
   anchor: Reading = Reading {},  // the reading that all the later ones have been near
-  ticks_near_anchor: Int = 0,
+  ticks_to_settle: Size = ticks_per_second,
+  is_new_drive: Bool = true,  // whether the lamps have yet to settle at the latest voltage
   pub readonly normal_watts: Size? = none,
 }
-  claim @normal_watts is not none or @latest.obstacle(@ticks_near_anchor) is not none
+  claim @normal_watts is not none or @latest.obstacle(@ticks_to_settle) is not none
 
 pub fn Monitor.new(volts: Volts) -> Monitor { Monitor { volts } }
 
@@ -63,15 +70,17 @@ pub fn Monitor.observe(edit self, drive: Drive, current: Load) {
     @normal_watts == old @normal_watts
   }
 
+  if drive != @latest.drive { @is_new_drive = true }
   @latest = Reading { drive, current: current - current % meter_step }
   if not @latest.is_near(@anchor) {
     @anchor = @latest
-    @ticks_near_anchor = 0
-  } else if @ticks_near_anchor < settling_ticks {
-    @ticks_near_anchor += 1
+    @ticks_to_settle = settling_ticks(drive, @is_new_drive)
+  } else if @ticks_to_settle > 0 {
+    @ticks_to_settle -= 1
   }
 
-  if @normal_watts is none and @latest.obstacle(@ticks_near_anchor) is none {
+  if @ticks_to_settle == 0 { @is_new_drive = false }
+  if @normal_watts is none and @latest.obstacle(@ticks_to_settle) is none {
     @normal_watts = @latest.watts(@volts)
   }
 }
@@ -79,14 +88,14 @@ pub fn Monitor.observe(edit self, drive: Drive, current: Load) {
 // Forgets the normal load, and learns it from readings that are still to come.
 pub fn Monitor.relearn(edit self) {
   @normal_watts = none
-  @ticks_near_anchor = 0
+  @ticks_to_settle = max(@ticks_to_settle, ticks_per_second)
 }
 
 pub fn Monitor.finding(self) -> Finding {
   claim (result is :unknown(:too_dim)) == (4 * @drive() < full_drive)
   claim never panics
 
-  if @latest.obstacle(@ticks_near_anchor) is some(reason) { return :unknown(reason) }
+  if @latest.obstacle(@ticks_to_settle) is some(reason) { return :unknown(reason) }
   normal = @normal_watts else panic("a reading that can be trusted has been learned")
   change = @latest.watts(@volts) - normal
   if change.abs() < least_change_watts { return :normal }

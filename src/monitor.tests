@@ -62,6 +62,19 @@ test "a slow fade raises no false alarm" {
   }
 }
 
+test "a lamp that's cooling beside one that's warming raises no false alarm" {
+  var bench = Bench([5000, each(1000, 2000, 4000)], 250)
+  _ = bench.hold(full_drive, 5 * ticks_per_second)
+
+  // After this blackout, only the big lamp is hotter than a quarter of full voltage will keep it.
+  _ = bench.hold(0, 160)
+  for _ in 0..40 {
+    _ = bench.hold(0, 1)
+    var relit = copy bench
+    expect relit.hold(251_000, long_enough) == [Finding.unknown(:settling), :normal]
+  }
+}
+
 type Measurable = Int where 250_000 <= it <= full_drive
 
 fn check_loss(
