@@ -1,3 +1,4 @@
+import ./circuit { State }
 import ./curve { Curve, full_drive }
 import ./rig { Wiring }
 import ./sharing { Priority }
@@ -10,6 +11,46 @@ fn wired(watts: LampWatts, priority: Priority, curve: Curve = :linear) -> Wiring
 // Its 20 A are enough for 5,000 W.
 fn phase_of(wirings: [Wiring]) -> Phase {
   Phase(1, 20 * microamps_per_amp, wirings.map(wiring => Circuit(wiring, 250)))
+}
+
+fn Phase.hold(edit self, levels: [u8], ticks: Int) {
+  for at, level in levels { @set_level(at, level) }
+  for _ in 0..ticks { @tick() }
+}
+
+fn Phase.states(self) -> List<State> { @circuits.map(circuit => circuit.state) }
+
+test "even the faintest glow comes ahead of less important lighting" {
+  // The first three are each curve's lowest level that's above the preheat.
+  (curve, level) =
+    each((Curve.linear, 8), (Curve.square, 45), (Curve.s_curve, 27), (Curve.linear, 40))
+  var phase = phase_of([wired(5000, :low), wired(1000, :high, curve)])
+  phase.hold([255, 0], 5 * ticks_per_second)
+  phase.hold([255, u8(level)], 120 * ticks_per_second)
+  expect phase.states() == [State.reduced, :on]
+  expect phase.circuits[1].drive == curve.drive(u8(level))
+}
+
+test "preheat gives way to any lit dimmer, unless it's for safety lighting" {
+  var phase = phase_of([wired(5000, :low), wired(1000, :high), wired(1000, :safety)])
+  level: u8 = each(0, 7)
+  phase.hold([255, level, level], 5 * ticks_per_second)
+  expect phase.states() == [State.reduced, :off, :preheat]
+}
+
+test "a switched circuit that's on keeps its place, except from a more important one" {
+  on = each(0, 1)
+  starting = 1 - on
+  priority = each(Priority.normal, :high)
+  var wirings = List.filled(2, wired(500, :normal, :switched))
+  wirings[starting].priority = priority
+  var phase = phase_of(wirings)
+  phase.set_level(on, 255)
+  phase.hold([], ticks_per_second)
+
+  phase.hold([255, 255], 1)
+  winner = if priority is :high { starting } else { on }
+  expect phase.circuits[winner].drive == full_drive and phase.circuits[1 - winner].drive == 0
 }
 
 test "a circuit that trips leaves its current to the others in that very tick" {
