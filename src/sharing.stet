@@ -149,28 +149,158 @@ pub spec fn respects_priority(demands: [Demand], grants: [Current]) -> Bool {
   }
 }
 
+// Within a priority, switched circuits that are on come first, and then those that are starting.
+pub spec fn Demand.rank(self) -> Int {
+  3 * Int(@priority) + match @kind {
+    :switched_on => 0
+    :switched_off => 1
+    :dimmed | :preheat => 2
+  }
+}
+
+pub spec fn granted_up_to(rank: Int, demands: [Demand], grants: [Current]) -> Int {
+  range_list(0, demands.size)
+    .sum(at => if demands[at].rank() <= rank { grants.get(at) else 0 } else { 0 })
+}
+
+// Says that a circuit wouldn't fit even if all those that rank below it gave way.
+pub spec fn is_outranked(demand: Demand, demands: [Demand], grants: [Current], limit: Int) -> Bool {
+  granted_up_to(demand.rank(), demands, grants) + demand.wanted > limit
+}
+
+pub spec fn respects_rank(demands: [Demand], grants: [Current], limit: Int) -> Bool {
+  grants.size == demands.size and every at, demand in demands {
+    if demand.kind is :switched_on | :switched_off and grants[at] < demand.wanted {
+      is_outranked(demand, demands, grants, limit)
+    }
+  }
+}
+
+proof fn all_is_granted_up_to(rank: Int, demands: [Demand], grants: [Current]) {
+  require grants.size == demands.size
+  require every at, demand in demands { demand.rank() <= rank or grants[at] == 0 }
+
+  claim granted_up_to(rank, demands, grants) == grants.sum()
+}
+
+proof fn granted_grows(demands: [Demand], before: [Current], after: [Current]) {
+  require before.size == demands.size and after.size == demands.size
+  require every at in 0..demands.size { before[at] <= after[at] }
+
+  claim every rank: Int {
+    granted_up_to(rank, demands, before) <= granted_up_to(rank, demands, after)
+  }
+}
+
+// Says that a circuit has had its turn, in which a dimmer gets no more than its steady current.
+spec fn Supply.gave_turn(self, demands: [Demand], demand: Demand, grant: Int) -> Bool {
+  match demand.kind {
+    :switched_on | :switched_off => grant == demand.wanted
+      or (grant == 0
+        and @room < demand.wanted
+        and is_outranked(demand, demands, @grants, @grants.sum() + @room))
+    :dimmed => grant == demand.steady or (grant < demand.steady and @room == 0)
+    :preheat => grant == 0
+  }
+}
+
+fn Supply.give_turn(edit self, demands: [Demand], priority: Priority) {
+  proved require @fits(demands)
+  proved require every at, demand in demands {
+    Int(demand.priority) < Int(priority) or @grants[at] == 0
+  }
+
+  claim @grants.size == demands.size and @room <= old @room
+  claim @grants.sum() + @room == (old @grants).sum() + old @room
+  claim every at, demand in demands {
+    if demand.priority == priority {
+      @grants[at] <= old @room and @gave_turn(demands, demand, @grants[at])
+    } else {
+      @grants[at] == old @grants[at]
+    }
+  }
+
+  @grant_whole(demands, priority, :switched_on)
+  spec after_on = @grants
+  proof all_is_granted_up_to(3 * Int(priority), demands, after_on)
+  @grant_whole(demands, priority, :switched_off)
+  spec after_off = @grants
+  proof all_is_granted_up_to(3 * Int(priority) + 1, demands, after_off)
+  @grant_steady(demands, priority)
+  proof granted_grows(demands, after_on, @grants)
+  proof granted_grows(demands, after_off, @grants)
+}
+
+// Serves switched circuits, and the steady current of dimmed ones.
+fn give_turns(demands: [Demand], limit: Current) -> Supply {
+  proved require demands.size <= max_circuits
+  claim result.grants.size == demands.size and result.grants.sum() + result.room == limit
+  claim every at, demand in demands { result.gave_turn(demands, demand, result.grants[at]) }
+  claim respects_priority(demands, result.grants)
+
+  var supply = Supply { grants: List.filled(demands.size, Current(0)), room: limit }
+  for turn, priority in Priority.all {
+    invariant supply.grants.size == demands.size and supply.grants.sum() + supply.room == limit
+    invariant every at, demand in demands {
+      if Int(demand.priority) < turn {
+        supply.gave_turn(demands, demand, supply.grants[at])
+      } else {
+        supply.grants[at] == 0
+      }
+    }
+
+    invariant respects_priority(demands, supply.grants)
+
+    spec before = supply.grants
+    prove Int(priority) == turn
+    supply.give_turn(demands, priority)
+    proof granted_grows(demands, before, supply.grants)
+  }
+
+  supply
+}
+
+// Gives what's left to circuits of one kind, in order of priority.
+fn Supply.give_spare(edit self, demands: [Demand], kind: Kind) {
+  proved require @fits(demands)
+  proved require every at, demand in demands { @grants[at] <= demand.wanted }
+  claim @grants.size == demands.size and @room <= old @room
+  claim @grants.sum() + @room == (old @grants).sum() + old @room
+  claim every at, demand in demands {
+    old @grants[at] <= @grants[at] <= demand.wanted
+      and (@grants[at] == old @grants[at] or (demand.kind == kind and old @room > 0))
+      and (demand.kind != kind or @grants[at] == demand.wanted or @room == 0)
+  }
+
+  for priority in Priority.all { @grant_rest(demands, priority, kind) }
+}
+
 // Every circuit's steady current comes before any dimmer's surge, so that lamps which are already
 // lit don't dip while others warm.
 fn share_by_priority(demands: [Demand], limit: Current) -> List<Current> {
   proved require demands.size <= max_circuits
+  claim never panics
   claim result.size == demands.size and result.sum() <= limit
   claim every at, demand in demands { is_served(demand, result[at], limit - result.sum()) }
   claim respects_priority(demands, result)
+  claim respects_rank(demands, result, limit)
+  claim every at, demand in demands {
+    every other_at, other in demands {
+      if demand.kind is :dimmed and result[at] < demand.wanted and other.kind is :preheat {
+        result[other_at] == 0
+      }
+    }
+  }
+
   claim if demands.sum(demand => demand.wanted) <= limit {
     every at, demand in demands { result[at] == demand.wanted }
   }
 
-  claim never panics
-
-  var supply = Supply { grants: List.filled(demands.size, Current(0)), room: limit }
-  for priority in Priority.all {
-    supply.grant_whole(demands, priority, :switched_on)
-    supply.grant_whole(demands, priority, :switched_off)
-    supply.grant_steady(demands, priority)
-  }
-
-  for priority in Priority.all { supply.grant_rest(demands, priority, :dimmed) }
-  for priority in Priority.all { supply.grant_rest(demands, priority, :preheat) }
+  var supply = give_turns(demands, limit)
+  spec after_turns = supply.grants
+  supply.give_spare(demands, :dimmed)
+  supply.give_spare(demands, :preheat)
+  proof granted_grows(demands, after_turns, supply.grants)
   supply.grants
 }
 
@@ -186,6 +316,22 @@ pub spec fn Demand.for_safety(self) -> Int {
   if @priority is :safety { @wanted } else { 0 }
 }
 
+// A stage circuit gets nothing while a safety dimmer is short of anything, and no preheat while a
+// lit dimmer is.
+pub spec fn respects_surges(demands: [Demand], grants: [Current]) -> Bool {
+  grants.size == demands.size and every at, demand in demands {
+    every other_at, other in demands {
+      if grants[at] < demand.wanted and other.priority is not :safety and grants[other_at] > 0 {
+        match demand.kind {
+          :switched_on | :switched_off => true
+          :dimmed => demand.priority is not :safety and other.kind is not :preheat
+          :preheat => demand.priority is not :safety
+        }
+      }
+    }
+  }
+}
+
 // Returns a grant for each demand. Safety lighting is served as if it had the phase to itself,
 // surges and all, and the stage shares what that leaves.
 pub fn share(demands: [Demand], limit: Current) -> List<Current> {
@@ -193,6 +339,8 @@ pub fn share(demands: [Demand], limit: Current) -> List<Current> {
   claim result.size == demands.size and result.sum() <= limit
   claim every at, demand in demands { is_served(demand, result[at], limit - result.sum()) }
   claim respects_priority(demands, result)
+  claim respects_rank(demands, result, limit)
+  claim respects_surges(demands, result)
   claim every at, demand in demands {
     if demand.priority is :safety {
       result[at] == share_by_priority(safety_part(demands), limit)[at]
@@ -207,7 +355,23 @@ pub fn share(demands: [Demand], limit: Current) -> List<Current> {
 
   safety = share_by_priority(safety_part(demands), limit)
   stage = share_by_priority(stage_part(demands), limit - safety.sum())
-  List.filled_by(demands.size, at => safety[at] + stage[at])
+  grants: List<Current> = List.filled_by(demands.size, at => safety[at] + stage[at])
+  prove every at, demand in demands {
+    if demand.priority is :safety { stage[at] == 0 } else { safety[at] == 0 }
+  }
+
+  prove every rank: Int {
+    granted_up_to(rank, safety_part(demands), safety) <= granted_up_to(rank, demands, grants)
+  }
+
+  prove every rank: Int {
+    if rank >= 3 {
+      safety.sum() + granted_up_to(rank, stage_part(demands), stage)
+        == granted_up_to(rank, demands, grants)
+    }
+  }
+
+  grants
 }
 
 // Whatever the stage asks for, safety lighting is granted the same.
