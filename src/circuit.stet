@@ -97,11 +97,6 @@ fn Circuit.wanted_drive(self) -> Drive {
   if @breaker.after_tick(@current).is_tripped { 0 } else { max(@curve.drive(@level), @preheat) }
 }
 
-// What the latest tick should have put out, if there was current enough.
-pub spec fn Circuit.due_drive(self) -> Int {
-  if @breaker.is_tripped { 0 } else { max(@curve.drive(@level), @preheat) }
-}
-
 fn Circuit.full_current(self) -> Load { @lamps.sum(lamp => lamp.full_current(@volts)) }
 
 fn Circuit.rated_current(self) -> Load { @lamps.sum(lamp => lamp.rated_current(@volts)) }
@@ -158,18 +153,71 @@ fn Circuit.state_within(self, grant: Current) -> State {
   if grant >= @steady_current() { :warming } else { :reduced }
 }
 
+// What the latest tick should have put out, if there was current enough.
+pub spec fn Circuit.due_drive(self) -> Drive {
+  if @breaker.is_tripped { 0 } else { max(@curve.drive(@level), @preheat) }
+}
+
+pub spec fn Circuit.is_held_back(self) -> Bool { @drive < @due_drive() }
+
+pub spec fn Circuit.is_lit_dimmer(self) -> Bool {
+  @curve is not :switched and @due_drive() > @preheat
+}
+
+pub spec fn Circuit.current_at_full(self) -> Int { @lamps.sum(lamp => lamp.full_current(@volts)) }
+
+// What the lamps would draw once they had settled at the voltage that's due.
+pub spec fn Circuit.settled_current(self) -> Int {
+  @lamps.sum(lamp => lamp.rated_current(@volts)) * settled_share(@due_drive()) / full_drive
+}
+
+// A dimmer's voltage moves in steps, so it may draw this much less than it's allowed. That's a
+// millionth of its current at full, and a microamp.
+pub spec fn Circuit.rounding(self) -> Int { @current_at_full() / full_drive + 1 }
+
+// Says that the state which a poll reports agrees with the output.
+pub spec fn Circuit.has_true_state(self) -> Bool {
+  if @breaker.is_tripped { return @state is :tripped }
+  if @due_drive() == @preheat {
+    return @state == if @drive > 0 { State.preheat } else { :off }
+  }
+
+  if @is_held_back() { @state is :warming | :reduced } else { @state is :on }
+}
+
 // Says that a tick hid nothing: every lamp was given the circuit's voltage, the current that's
 // counted is what they drew at it, and the breaker was warmed by the tick before.
 pub spec fn Circuit.accounts_for_tick(self, before: Circuit) -> Bool {
   @lamps.size == before.lamps.size
     and every at, lamp in before.lamps { @lamps[at] == lamp.after_tick(@drive) }
-    and @current == before.lamps.sum(lamp => lamp.full_current(before.volts)) * @drive / full_drive
+    and @current == before.current_at_full() * @drive / full_drive
     and @breaker == before.breaker.after_tick(before.current)
+}
+
+// Says how a tick's output answers to the demand that was made for it, and to the grant.
+pub spec fn Circuit.used_grant(self, before: Circuit, demand: Demand, grant: Int) -> Bool {
+  @priority == before.priority
+    and @curve == before.curve
+    and demand.priority == @priority
+    and (demand.kind is :switched_on) == (@curve is :switched and before.drive > 0)
+    and (demand.kind is :switched_off) == (@curve is :switched and before.drive == 0)
+    and (@breaker.is_tripped or (demand.kind is :dimmed) == @is_lit_dimmer())
+    and (@current == 0 or not @breaker.is_tripped)
+    and demand.wanted <= before.current_at_full()
+    and @current <= grant
+    and (min(grant, demand.wanted) <= @current + before.rounding()
+      or (@curve is :switched and grant < demand.wanted))
+    and @is_held_back() == (grant < demand.wanted)
+    and if @is_lit_dimmer() and demand.steady <= grant < demand.wanted {
+      @state is :warming and grant >= @settled_current()
+    }
 }
 
 // Runs the circuit for one tick, in which it may draw up to `grant`.
 pub fn Circuit.tick(edit self, grant: Current) {
   claim @accounts_for_tick(old self)
+  claim @used_grant(old self, (old self).demand(), grant)
+  claim @has_true_state()
   claim @current <= grant
   claim @drive <= max(@curve.drive(@level), @preheat)
   claim if grant >= (old self).demand().wanted and not @breaker.is_tripped {

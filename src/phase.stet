@@ -2,7 +2,8 @@
 import ./circuit { Circuit }
 import ./lamp { cold_surge }
 import ./rig { CircuitNumber, LampWatts, PhaseNumber }
-import ./sharing
+import ./rules
+import ./sharing { Demand }
 import ./units { Current, max_circuits }
 
 pub type Phase {
@@ -94,10 +95,55 @@ pub fn Phase.fit(edit self, at: Size, socket: Int, watts: LampWatts) {
   @circuits = refitted
 }
 
+// Carries what's proved of the grants over to what the circuits put out.
+proof fn outputs_follow_grants(
+  before: [Circuit],
+  after: [Circuit],
+  demands: [Demand],
+  grants: [Current],
+  limit: Current,
+) {
+  require before.size == after.size and before.size == demands.size and before.size == grants.size
+  require every at, circuit in after { circuit.used_grant(before[at], demands[at], grants[at]) }
+  require every at, demand in demands {
+    sharing.is_served(demand, grants[at], limit - grants.sum())
+  }
+
+  require grants.sum() <= limit
+  require sharing.respects_priority(demands, grants)
+  require sharing.respects_rank(demands, grants, limit)
+  require sharing.respects_surges(demands, grants)
+
+  claim rules.dims_only_when_full(before, after, limit)
+  claim rules.dims_by_priority(before, after)
+  claim rules.dims_safety_last(after)
+  claim rules.drops_preheat_first(after)
+  claim rules.switches_by_priority(before, after, limit)
+
+  prove every at in 0..after.size { grants[at] <= rules.allowance(before, after, at) }
+  prove grants.sum() <= range_list(0, after.size).sum(at => rules.allowance(before, after, at))
+  prove every at, circuit in before {
+    if circuit.curve is :switched {
+      sharing.granted_up_to(demands[at].rank(), demands, grants)
+        <= rules.allowance_ahead(circuit, before, after)
+    }
+  }
+}
+
 pub fn Phase.tick(edit self) {
   // The currents that are held within the limit are the ones that the lamps really drew.
   claim @circuits.size == (old @circuits).size
   claim every at, circuit in @circuits { circuit.accounts_for_tick(old @circuits[at]) }
+
+  claim every circuit in @circuits {
+    circuit.drive <= circuit.due_drive() and circuit.has_true_state()
+  }
+
+  claim rules.dims_only_when_full(old @circuits, @circuits, @limit)
+  claim rules.dims_by_priority(old @circuits, @circuits)
+  claim rules.dims_safety_last(@circuits)
+  claim rules.drops_preheat_first(@circuits)
+  claim rules.switches_by_priority(old @circuits, @circuits, @limit)
 
   // If the safety lighting alone would fit the phase, all of it is driven as the desk asked.
   claim if (old @circuits).sum(circuit => circuit.demand().for_safety()) <= @limit {
@@ -106,7 +152,10 @@ pub fn Phase.tick(edit self) {
     }
   }
 
-  grants = sharing.share(@circuits.map(circuit => circuit.demand()), @limit)
+  spec before = @circuits
+  demands = @circuits.map(circuit => circuit.demand())
+  grants = sharing.share(demands, @limit)
   for at, edit circuit in @circuits { circuit.tick(grants[at]) }
+  proof outputs_follow_grants(before, @circuits, demands, grants, @limit)
   @peak = max(@peak, @current())
 }

@@ -1,0 +1,79 @@
+// Who may be held back for whom, in terms of what a phase's circuits put out in a tick. These don't
+// mention demands or grants, so that a slip in working those out can't be in the rules too.
+import ./circuit { Circuit }
+
+// The most that a circuit was allowed, judging by what it drew.
+pub spec fn allowance(before: [Circuit], after: [Circuit], at: Int) -> Int {
+  if 0 <= at < before.size and at < after.size {
+    after[at].current + before[at].rounding()
+  } else {
+    0
+  }
+}
+
+// A dimmer is held back only if its phase is full.
+pub spec fn dims_only_when_full(before: [Circuit], after: [Circuit], limit: Int) -> Bool {
+  every circuit in after {
+    if circuit.curve is not :switched and circuit.is_held_back() {
+      range_list(0, after.size).sum(at => allowance(before, after, at)) >= limit
+    }
+  }
+}
+
+// While any less important circuit draws current, a lit dimmer is held back only in its surge.
+pub spec fn dims_by_priority(before: [Circuit], after: [Circuit]) -> Bool {
+  before.size == after.size and every at, circuit in after {
+    every other in after {
+      if circuit.is_lit_dimmer()
+          and Int(other.priority) > Int(circuit.priority)
+          and other.current > 0 {
+        not circuit.is_held_back()
+          or (circuit.state is :warming
+            and allowance(before, after, at) >= circuit.settled_current())
+      }
+    }
+  }
+}
+
+// The stage draws nothing while a safety dimmer is held back, even in its surge or its preheat.
+pub spec fn dims_safety_last(circuits: [Circuit]) -> Bool {
+  every circuit in circuits {
+    every other in circuits {
+      if circuit.priority is :safety and circuit.curve is not :switched and circuit.is_held_back() {
+        other.priority is :safety or other.current == 0
+      }
+    }
+  }
+}
+
+// The stage draws no preheat while any lit dimmer is held back.
+pub spec fn drops_preheat_first(circuits: [Circuit]) -> Bool {
+  every circuit in circuits {
+    every other in circuits {
+      if circuit.is_lit_dimmer() and circuit.is_held_back() and other.current > 0 {
+        other.priority is :safety or other.curve is :switched or other.is_lit_dimmer()
+      }
+    }
+  }
+}
+
+// A switched circuit gives way to more important circuits, and to switched ones of its own
+// priority, unless it's on and they're only starting.
+pub spec fn gives_way(switched: Circuit, other: Circuit) -> Bool {
+  if other.priority != switched.priority { return Int(other.priority) < Int(switched.priority) }
+  other.curve is :switched and (other.drive > 0 or switched.drive == 0)
+}
+
+pub spec fn allowance_ahead(switched: Circuit, before: [Circuit], after: [Circuit]) -> Int {
+  range_list(0, before.size)
+    .sum(at => if gives_way(switched, before[at]) { allowance(before, after, at) } else { 0 })
+}
+
+// A switched circuit is kept off only if it doesn't fit beside those that it gives way to.
+pub spec fn switches_by_priority(before: [Circuit], after: [Circuit], limit: Int) -> Bool {
+  before.size == after.size and every at, circuit in before {
+    if circuit.curve is :switched and after[at].is_held_back() {
+      allowance_ahead(circuit, before, after) + circuit.current_at_full() > limit
+    }
+  }
+}
