@@ -47,15 +47,38 @@ pub type Circuit {
     if old @breaker.is_tripped and 2 * old @breaker.heat > trip_heat { @breaker.is_tripped }
   }
 
+  // A circuit stays wired as it was, and only the desk moves its level.
+  claim every method { @is_wired_like(old self) }
+  claim every method except [set_level] { @level == old @level }
+
   // Only a tick, which its phase has granted current for, changes what a circuit puts out.
   claim every method except [tick] { @drive == old @drive and @current == old @current }
 
   // The monitor's findings are about the voltage that the dimmer is really putting out.
   claim @monitor.drive() == @drive
+  claim every method except [relearn] {
+    if old @monitor.normal_watts is not none { @monitor.normal_watts == old @monitor.normal_watts }
+  }
 
 pub data NoSuchSocket {}
 
+pub spec fn Circuit.is_wired_as(self, wiring: Wiring, volts: Volts) -> Bool {
+  @number == wiring.number
+    and @phase == wiring.phase
+    and @curve == wiring.curve
+    and @priority == wiring.priority
+    and @breaker.rating == wiring.breaker_amps
+    and @volts == volts
+}
+
+pub spec fn Circuit.is_wired_like(self, other: Circuit) -> Bool {
+  (@number, @phase, @curve, @priority) == (other.number, other.phase, other.curve, other.priority)
+    and (@breaker.rating, @volts, @preheat) == (other.breaker.rating, other.volts, other.preheat)
+}
+
 pub fn Circuit.new(wiring: Wiring, volts: Volts) -> Circuit {
+  claim result.is_wired_as(wiring, volts)
+
   Circuit {
     number: wiring.number,
     phase: wiring.phase,

@@ -57,6 +57,15 @@ fn parse(verb: Verb, arguments: [Str]) -> Command? {
 
 // Returns the lines that follow the first one in the reply.
 fn run(edit rack: Rack, command: Command) -> Text {
+  // Only a `reset` that names a tripped circuit closes its breaker.
+  claim every phase_at, phase in (old rack).phases {
+    every at, circuit in phase.circuits {
+      if circuit.breaker.is_tripped and command != :reset(circuit.number) {
+        rack.phases[phase_at].circuits[at].breaker.is_tripped
+      }
+    }
+  }
+
   match command {
     :status(first) => return report.status(rack, first)
     :faults(first) => return report.faults(rack, first)

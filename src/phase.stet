@@ -17,6 +17,31 @@ pub type Phase {
   // No phase ever carries more than its limit.
   claim @circuits.sum(circuit => circuit.current) <= @limit and @peak <= @limit
 
+  claim every method { @is_wired_like(old self) }
+  claim every method except [reset] { @keeps_trips(old self) }
+  claim every method except [relearn] { @keeps_normal_loads(old self) }
+
+pub spec fn Phase.is_wired_like(self, before: Phase) -> Bool {
+  @number == before.number
+    and @limit == before.limit
+    and @circuits.size == before.circuits.size
+    and every at, circuit in before.circuits { @circuits[at].is_wired_like(circuit) }
+}
+
+pub spec fn Phase.keeps_trips(self, before: Phase) -> Bool {
+  @circuits.size == before.circuits.size and every at, circuit in before.circuits {
+    if circuit.breaker.is_tripped { @circuits[at].breaker.is_tripped }
+  }
+}
+
+pub spec fn Phase.keeps_normal_loads(self, before: Phase) -> Bool {
+  @circuits.size == before.circuits.size and every at, circuit in before.circuits {
+    if circuit.monitor.normal_watts is not none {
+      @circuits[at].monitor.normal_watts == circuit.monitor.normal_watts
+    }
+  }
+}
+
 // A load that the phase could never serve.
 pub type Overload = safety(PhaseNumber) | switched(CircuitNumber)
 

@@ -6,6 +6,18 @@ import ./stock { Stock }
 import ./units { microamps_per_amp }
 
 pub type Rack { pub readonly phases: List<Phase>, pub readonly stock: Stock }
+  // Nothing changes a limit, a priority or a curve, only a reset closes a breaker, and only
+  // relearning changes a normal load.
+  claim every method {
+    @phases.size == (old @phases).size
+      and every at, phase in @phases { phase.is_wired_like(old @phases[at]) }
+  }
+  claim every method except [reset] {
+    every at, phase in @phases { phase.keeps_trips(old @phases[at]) }
+  }
+  claim every method except [relearn] {
+    every at, phase in @phases { phase.keeps_normal_loads(old @phases[at]) }
+  }
 
 pub data NoSuchCircuit {}
 
@@ -16,6 +28,18 @@ pub RepeatedNumber is Shown {
 }
 
 pub fn Rack.new(rig: Rig) -> Rack {
+  // The limits and priorities that the rules are proved for are the ones in the rig file.
+  claim if succeeds {
+    result.phases.size == 3 and every at, phase in result.phases {
+      phase.number == at + 1
+        and phase.limit == rig.phase_limit_amps[at] * 1_000_000
+        and every circuit in phase.circuits {
+          circuit.phase == phase.number
+            and any wiring in rig.circuits { circuit.is_wired_as(wiring, rig.volts) }
+        }
+    }
+  }
+
   var numbers = Set<Int>(), stock = Stock()
   for wiring in rig.circuits {
     if not numbers.add(wiring.number) { fail RepeatedNumber { number: wiring.number } }
@@ -36,7 +60,13 @@ pub fn Rack.new(rig: Rig) -> Rack {
 // Returns the positions of a circuit's phase, and of the circuit in that phase.
 fn Rack.locate(self, number: Int) -> (Size, Size) {
   claim if succeeds {
-    result.0 < @phases.size and result.1 < @phases[result.0].circuits.size
+    result.0 < @phases.size
+      and result.1 < @phases[result.0].circuits.size
+      and @phases[result.0].circuits[result.1].number == number
+  } else {
+    every phase in @phases {
+      every circuit in phase.circuits { circuit.number != number }
+    }
   }
 
   for phase_at, phase in @phases {
@@ -59,6 +89,12 @@ pub fn Rack.set_level(edit self, number: Int, level: u8) {
 }
 
 pub fn Rack.reset(edit self, number: Int) {
+  claim every phase_at, phase in old @phases {
+    every at, circuit in phase.circuits {
+      if circuit.number != number { @phases[phase_at].circuits[at] == circuit }
+    }
+  }
+
   (phase, at) = @locate(number)
   @phases[phase].reset(at)
 }
