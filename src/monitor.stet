@@ -95,6 +95,18 @@ pub fn Monitor.finding(self) -> Finding {
   claim (result is :unknown(:too_dim)) == (4 * @drive() < full_drive)
   claim never panics
 
+  // Once it has settled, a load that's 12 W or more from normal is reported, and no other is.
+  claim if 4 * @drive() >= full_drive and @ticks_to_settle == 0 {
+    @normal_watts is some(learned) and match result {
+      :normal => (@latest.watts(@volts) - learned).abs() < 12
+      :lost(watts) => watts >= 12 and @latest.watts(@volts) == learned - watts
+      :extra(watts) => watts >= 12 and @latest.watts(@volts) == learned + watts
+      :unknown(_) => false
+    }
+  } else {
+    result is :unknown(_)
+  }
+
   if @latest.obstacle(@ticks_to_settle) is some(reason) { return :unknown(reason) }
   normal = @normal_watts else panic("a reading that can be trusted has been learned")
   change = @latest.watts(@volts) - normal

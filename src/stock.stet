@@ -14,6 +14,21 @@ pub fn Stock.add(edit self, watts: LampWatts) { _ = @wattages.push_unique(watts)
 
 // Returns the fewest lamps of one wattage that explain a loss, or none if no one wattage does.
 pub fn Stock.explain(self, lost_watts: Size) -> Guess? {
+  claim if result is some(guess) {
+    1 <= guess.count <= 12
+      and @wattages.has(guess.watts)
+      and (guess.count * guess.watts - lost_watts).abs() <= 5
+      and every watts in @wattages {
+        (guess.count * guess.watts - lost_watts).abs() <= (guess.count * watts - lost_watts).abs()
+      }
+  }
+
+  claim every lamps in 1..=12 {
+    every watts in @wattages {
+      if (lamps * watts - lost_watts).abs() <= 5 { result is some(guess) and guess.count <= lamps }
+    }
+  }
+
   for count in 1..=max_lamps {
     nearest = try @wattages.min_by(watts => (count * watts - lost_watts).abs())
     if (count * nearest - lost_watts).abs() <= tolerance_watts {
