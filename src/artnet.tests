@@ -30,3 +30,14 @@ test "sequence numbers wrap from 255 to 1, and 0 is never late" {
   expect not comes_before(5, 4) and not comes_before(1, 255) and not comes_before(5, 5)
   expect not comes_before(0, 5) and not comes_before(250, 0)
 }
+
+test "a sequence number is late if it's less than half of a round behind" {
+  expect comes_before(1, 128) and not comes_before(128, 1)
+  expect comes_before(129, 1) and not comes_before(1, 129)
+}
+
+test "a later version of Art-Net is accepted" {
+  var bytes = packet([1, 2])
+  bytes[11] = 15
+  expect parse(bytes) is not none
+}

@@ -9,13 +9,15 @@ with scenarios
 
 const arguments: List<Text> = ["--listen", "127.0.0.1:8090", "--rig", "rig.json"]
 
-fn rig_file(circuits: [Str]) -> Text {
-  `{"phase_limit_amps": [40, 40, 40], "circuits": [` + circuits.join(",") + "]}"
+fn rig_file(circuits: [Str], supply: Str = `"phase_limit_amps": [40, 40, 40]`) -> Text {
+  "\{{supply}, \"circuits\": [{circuits.join(",")}]}"
 }
 
-fn with_rack(circuits: [Str], scenario: fn()) {
+fn with_rack(circuits: [Str], scenario: fn()) { with_rig(rig_file(circuits), scenario) }
+
+fn with_rig(file: Str, scenario: fn()) {
   settings = arguments.map(argument => argument[..])
-  scenarios.run(main, settings: settings, files: [("rig.json", rig_file(circuits))], () => {
+  scenarios.run(main, settings: settings, files: [("rig.json", file)], () => {
     udp_connect_to("desk", 8090)
     scenario()
   })
@@ -70,7 +72,7 @@ test "a poll lists the circuits in order" {
 fn all_pages(verb: Str) -> List<Int> {
   var listed = List<Int>(), first = 1
   loop {
-    page = send("{verb} {first}")
+    page = send("{verb} {first.zero_pad(57)}")  // A reply repeats its command, so use the longest.
     expect page.size <= 1400
     listed += page.words().filter_map(field => (try field.strip_prefix("circuit=")).to_int())
     next = page.trim().cut_text("next=").1?.to_int() else return listed
@@ -111,6 +113,25 @@ test "a bad command is told its usage, and anything else gets no reply" {
 
     for noise in ["ok status\n", "error status: no", "hello", " "] { expect send(noise) == "" }
     expect send([0xff, 0]) == ""
+  })
+}
+
+test "a command with too few numbers or too many is refused" {
+  with_rack([wash], () => {
+    for command in [
+      "phases 1", "level 1", "level 1 2 3", "reset", "learn 1 1", "blow 1", "fit 1 1",
+    ] {
+      verb = command.cut(' ').0
+      expect send(command).starts_with("error {verb}: usage is {verb}")
+    }
+  })
+}
+
+test "a command may have 64 bytes, and no more" {
+  with_rack([wash], () => {
+    expect send("level 1 10".pad_end(64)) == "ok level 1 10\n"
+    expect send("level 1 20".pad_end(65)) == ""
+    expect poll("status", "level") == "10"
   })
 }
 
@@ -156,6 +177,25 @@ test "a frame sets the circuits that it reaches, if it's for this universe" {
     _ = send(packet([11, 0]))
     _ = send(packet([99, 0], universe: 1))
     expect poll("status", "level") == "11, 70"
+  })
+}
+
+test "a full frame for the rig's own universe reaches the last circuit" {
+  last = `{"number": 512, "phase": 3, "lamps": []}`
+  with_rig(rig_file([last], `"phase_limit_amps": [1, 1, 1], "universe": 291`), () => {
+    _ = send(packet([7; 512], universe: 291))
+    _ = send(packet([9; 512], universe: 0))
+    expect poll("status", "level") == "7"
+  })
+}
+
+test "a frame counts as overtaken for just one second" {
+  (delay, level) = each((850ms, "20"), (950ms, "10"))
+  with_rack([wash], () => {
+    _ = send(packet([20, 0], sequence: 50))  // This waits 100 ms for a reply.
+    wait(delay)
+    _ = send(packet([10, 0], sequence: 49))
+    expect poll("status", "level") == level
   })
 }
 
@@ -451,6 +491,22 @@ test "a flood of commands is cut off, but frames are still followed" {
 
     _ = send(packet([77, 0]))
     expect poll("status", "level") == "77"
+  })
+}
+
+test "a desk may send a burst of 1,000 commands, and 500 more after a second" {
+  with_rack([wash], () => {
+    for at in 0..100 { udp_connect_to("sender-{at}", 8090) }
+    for count in [1000, 500] {
+      since = checkpoint()
+      replies = tasks.map_index(
+        100,
+        at => List.filled_by(count / 100, _ => send("reset 1", from: "sender-{at}")),
+      )
+      expect replies.sum(own => own.count(reply => reply == "ok reset 1\n")) == count
+      expect checkpoint().at - since.at <= 100  // Any slower, and it wouldn't be a burst.
+      wait(1s)
+    }
   })
 }
 

@@ -77,6 +77,23 @@ def check():
         assert LIMIT - 1 <= float(phase["amps"]) <= float(phase["peak"]) <= LIMIT, phase
 
 
+def check_flood():
+    """One address that uses up its commands leaves another's alone."""
+    with socket.socket(socket.AF_INET, socket.SOCK_DGRAM) as flooder:
+        flooder.bind(("127.0.0.2", 0))
+        flooder.connect(desk.getpeername())
+        flooder.settimeout(0.1)
+        for _ in range(3000):
+            flooder.send(b"phases")
+            try:
+                flooder.recv(65536)
+            except socket.timeout:
+                break
+
+    for _ in range(300):
+        ask("phases")
+
+
 with open("rig.json", "w") as file:
     circuits = [wiring(number) for number in range(1, CIRCUITS + 1)]
     json.dump({"volts": 100, "phase_limit_amps": [LIMIT] * 3, "circuits": circuits}, file)
@@ -88,6 +105,7 @@ try:
     desk.settimeout(10)
     desk.connect(("127.0.0.1", int(rack.stdout.readline().rsplit(":", 1)[1])))
     check()
+    check_flood()
     rack.terminate()
     assert rack.wait(10) == 0
 finally:
