@@ -220,6 +220,19 @@ test "a second desk takes over, whatever its sequence numbers" {
   })
 }
 
+test "the rig's voltage and preheat are used, and a phase remembers its peak" {
+  circuits = [
+    `{"number": 1, "phase": 1, "lamps": [300], "preheat_percent": 0}`,
+    `{"number": 2, "phase": 2, "lamps": [], "preheat_percent": 10}`,
+  ]
+  with_rig(rig_file(circuits, `"phase_limit_amps": [30, 20, 10], "volts": 120`), () => {
+    order("level 1 255")
+    wait(2s)
+    expect poll("status", "output") == "100.0, 10.0"
+    expect poll("phases", "amps peak limit") == "2.50 25.00 30.00, 0.00 0.00 20.00, 0.00 0.00 10.00"
+  })
+}
+
 test "a lamp settles at its rated current, and an idle one is kept warm unless it's switched" {
   switched = `{"number": 2, "phase": 2, "lamps": [500], "curve": "switched"}`
   unheated = `{"number": 3, "phase": 3, "lamps": [500], "preheat_percent": 0}`
@@ -308,6 +321,35 @@ test "cold lamps that are snapped on come up in turn, and a lit one doesn't dip"
       "on, on, on, on",
     ]
     expect poll("phases", "peak") == "40.00, 0.00, 0.00"
+  })
+}
+
+test "surges go by circuit number whatever the rig file's order, and don't count as reduced" {
+  with_rack([stage_circuit(2, 2000, "normal"), stage_circuit(1, 700, "normal")], () => {
+    order("level 2 255")
+    order("level 1 255")
+    wait(20ms)
+    expect poll("status", "state") == "on, warming"
+    expect poll("phases", "reduced") == "0, 0, 0"
+  })
+}
+
+test "a circuit with no priority gives way equally with a normal one" {
+  plain = `{"number": 2, "phase": 1, "lamps": [5000], "breaker_amps": 32}`
+  with_rack([stage_circuit(1, 5000, "normal"), plain], () => {
+    _ = send(packet([255, 255]))
+    wait(10s)
+    expect poll("status", "state amps") == "reduced 20.00, reduced 20.00"
+  })
+}
+
+test "a switched safety circuit may have the whole phase for its surge" {
+  with_rack([stage_circuit(1, 5000, "high"), stage_circuit(2, 920, "safety", "switched")], () => {
+    order("level 1 255")
+    wait(3s)
+    order("level 2 255")
+    wait(10ms)
+    expect poll("status 2", "state") == "on"
   })
 }
 
@@ -414,6 +456,7 @@ test "a poll names the circuit that lost a lamp, and the lamp's likely wattage" 
     order("level 1 255")
     wait(200ms)
     expect poll("status", "lamps why") == "unknown settling, unknown too_dim"
+    expect poll("faults", "unknown") == "2"
     wait(3s)
     expect poll("status", "normal lamps") == "1650 ok, unlearned unknown"
 
@@ -456,6 +499,28 @@ test "a load that has changed is a fault until it's put back or learned" {
     order("fit 1 2 1200")
     wait(3s)
     expect send("faults") == "ok faults\nfaults=0 unknown=0\n"
+  })
+}
+
+test "learning one circuit again doesn't hide another's lost lamp" {
+  with_rack([wash, `{"number": 2, "phase": 1, "lamps": [500, 300]}`], () => {
+    _ = send(packet([255, 255]))
+    wait(5s)
+    for number in 1..=2 { order("blow {number} 2") }
+    order("learn 2")
+    wait(2s)
+    expect poll("status", "normal lamps") == "1650 lost, 500 ok"
+  })
+}
+
+test "a lamp that was refused is never the likely one" {
+  with_rack([wash], () => {
+    order("level 1 255")
+    wait(3s)
+    expect send("fit 1 9 1650") == "error fit 1 9 1650: there's no such socket\n"
+    for socket in 1..=2 { order("blow 1 {socket}") }
+    wait(2s)
+    expect poll("faults", "watts likely") == "1650 mixed"
   })
 }
 

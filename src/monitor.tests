@@ -21,6 +21,8 @@ fn Bench.hold(edit self, drive: Drive, ticks: Int) -> List<Finding> {
   findings
 }
 
+type Measurable = Int where 250_000 <= it <= full_drive
+
 const long_enough = 25 * ticks_per_second
 
 fn is_healthy(findings: [Finding]) -> Bool {
@@ -75,7 +77,30 @@ test "a lamp that's cooling beside one that's warming raises no false alarm" {
   }
 }
 
-type Measurable = Int where 250_000 <= it <= full_drive
+test "a load that's learned just after any run of levels is right to within 3 W" (
+  lamps: LampList,
+  volts: Volts,
+  cues: List<(u8, u8)>,
+  drive: Measurable,
+) {
+  var bench = Bench(lamps, volts)
+  for (level, ticks) in cues.first_items(6) { _ = bench.hold(full_drive * Int(level) / 255, ticks) }
+  bench.monitor.relearn()
+  _ = bench.hold(drive, long_enough)
+  expect bench.monitor.normal_watts is some(watts) and (watts - lamps.sum()).abs() <= 3
+}
+
+test "a big lamp that's replaced at a low level raises no alarm while it warms" {
+  var bench = Bench([5000], 250)
+  _ = bench.hold(250_000, long_enough)
+  bench.lamps[0] = Lamp(5000)
+  var relearned = copy bench
+  expect bench.hold(250_000, long_enough) == [Finding.unknown(:settling), :normal]
+
+  relearned.monitor.relearn()
+  _ = relearned.hold(250_000, long_enough)
+  expect relearned.monitor.normal_watts is some(watts) and (watts - 5000).abs() <= 3
+}
 
 fn check_loss(
   lost: LampWatts,

@@ -31,6 +31,14 @@ test "even the faintest glow comes ahead of less important lighting" {
   expect phase.circuits[1].drive == curve.drive(u8(level))
 }
 
+test "a cold lamp on a full phase takes hardly more than its steady current from a lit one" {
+  var phase = phase_of([wired(2500, :low), wired(2500, :high)])
+  phase.hold([255, 0], 5 * ticks_per_second)
+  phase.hold([255, 255], 1)
+  expect phase.circuits[1].state is :warming
+  expect 9_980_000 <= phase.circuits[0].current <= 10_000_000
+}
+
 test "preheat gives way to any lit dimmer, unless it's for safety lighting" {
   var phase = phase_of([wired(5000, :low), wired(1000, :high), wired(1000, :safety)])
   level: u8 = each(0, 7)
