@@ -44,6 +44,27 @@ fn Rack.act(edit self, action: Action) {
   }
 }
 
+fn check_priorities(circuits: [Circuit]) {
+  spare = limit_amps * microamps_per_amp - circuits.sum(circuit => circuit.current)
+  for circuit in circuits {
+    asked = circuit.curve.drive(circuit.level)
+    if circuit.curve is :switched or circuit.state is :tripped or circuit.drive >= asked {
+      continue
+    }
+
+    expect spare < 1000
+
+    // A cold lamp draws its steady current at a tenth of its voltage, or more.
+    is_lit = asked > 3 * full_drive / 100
+    if is_lit
+        and circuits.any(
+          other => Int(other.priority) > Int(circuit.priority) and other.current > 0
+        ) {
+      expect circuit.state is :warming and circuit.drive >= asked / 10
+    }
+  }
+}
+
 fn check_show(cues: [(Action, Int)]) {
   var rack = rack_of(Unit.all), safety_only = rack_of([:aisles, :exits])
   var was_ever_blown = [false; 6], must_be_off = [false; 6]
@@ -61,6 +82,7 @@ fn check_show(cues: [(Action, Int)]) {
       circuits = rack.phases[0].circuits
       expect circuits.sum(circuit => circuit.current) <= limit_amps * microamps_per_amp
       for at, alone in safety_only.phases[0].circuits { expect circuits[at].drive == alone.drive }
+      check_priorities(circuits)
 
       for at, circuit in circuits {
         if circuit.breaker.heat >= trip_heat { must_be_off[at] = true }
@@ -86,6 +108,10 @@ test "a show that trips a breaker and resets it keeps the rules" {
     (:blackout, 5),
     (:all_on, 300),
   ])
+}
+
+test "a show with a glow on a full phase keeps the rules" {
+  check_show([(:all_on, 300), (:level(:key, 20), 300), (:level(:fill, 40), 300)])
 }
 
 test "any show keeps the rules" (cues: List<(Action, u8)>) {
