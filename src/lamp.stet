@@ -32,8 +32,6 @@ fn net_power(warmth: Warmth, drive: Drive) -> Int {
 
   gained = drive * drive / full_drive * (hot / full_drive) * hot / resistance(warmth)
   squared = warmth * warmth / hot
-  prove resistance(warmth) >= warmth and resistance(warmth) >= hot / 10
-  prove (hot + 10 * (hot - warmth)) * resistance(warmth) >= hot * hot
   prove gained <= hot + 10 * (hot - warmth)
   prove hot - 2 * (hot - warmth) <= squared <= warmth
   prove hot - 2 * (hot - squared) <= squared * squared / hot <= squared

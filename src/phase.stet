@@ -146,7 +146,6 @@ proof fn outputs_follow_grants(
   claim rules.switches_by_priority(before, after, limit)
 
   prove every at in 0..after.size { grants[at] <= rules.allowance(before, after, at) }
-  prove grants.sum() <= range_list(0, after.size).sum(at => rules.allowance(before, after, at))
   prove every at, circuit in before {
     if circuit.curve is :switched {
       sharing.granted_up_to(demands[at].rank(), demands, grants)

@@ -240,6 +240,7 @@ fn give_turns(demands: [Demand], limit: Current) -> Supply {
 
   var supply = Supply { grants: List.filled(demands.size, Current(0)), room: limit }
   for turn, priority in Priority.all {
+    // The priorities before this one have had their turn, and the rest have nothing yet.
     invariant supply.grants.size == demands.size and supply.grants.sum() + supply.room == limit
     invariant every at, demand in demands {
       if Int(demand.priority) < turn {
@@ -249,12 +250,12 @@ fn give_turns(demands: [Demand], limit: Current) -> Supply {
       }
     }
 
+    // A dimmer that went short left no room for any later turn.
     invariant respects_priority(demands, supply.grants)
 
     spec before = supply.grants
-    prove Int(priority) == turn
     supply.give_turn(demands, priority)
-    proof granted_grows(demands, before, supply.grants)
+    proof granted_grows(demands, before, supply.grants)  // What didn't fit still doesn't.
   }
 
   supply
