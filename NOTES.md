@@ -4,6 +4,7 @@
 - **May a phase go over its limit for a moment?** SPEC.md doesn't say, so it may not, even for one half-cycle. A switched circuit can't be eased on, so it waits until there is room for its whole cold surge, and a rig in which there could never be room is refused.
 - **What if safety lighting alone needs more than a phase has?** A rig whose warm safety lamps don't fit is refused. If only their cold surges don't fit, safety circuits take turns among themselves.
 - **Does safety lighting obey the desk?** It does, since SPEC.md only forbids reducing it for stage lighting. It starts dark, and its breakers can trip.
+- **Is a level at or below the preheat lighting?** It's taken not to be, so it has no priority: a dimmer is *lit* only when its level calls for more voltage than its preheat. With a preheat of 10%, a high-priority linear circuit at level 25 gives way to a low one that's lit.
 - **Should anything outlast a restart?** Nothing does. Each run is a new, cold rack with its breakers closed and nothing learned, so that a test of a desk can be repeated.
 
 ## Rules that must always hold
