@@ -369,6 +369,27 @@ test "a switched circuit stays out until there's room for all of its surge" {
   })
 }
 
+test "a new lamp in one switched circuit doesn't put out another" {
+  circuits = [
+    stage_circuit(1, 100, "normal", "switched"),
+    stage_circuit(2, 900, "normal", "switched"),
+    stage_circuit(3, 4000, "high"),
+    stage_circuit(4, 4100, "high"),
+  ]
+  with_rack(circuits.map(circuit => circuit[..]), () => {
+    _ = send(packet([255, 255]))
+    wait(2s)
+    _ = send(packet([255; 4]))
+    order("blow 1 1")
+    wait(10s)
+    expect poll("status", "state") == "on, on, on, on"
+
+    order("fit 1 1 100")
+    wait(10s)
+    expect poll("status", "state") == "reduced, on, on, on"
+  })
+}
+
 test "a rig whose safety lighting doesn't fit is refused" {
   expect complaint_about([stage_circuit(1, 5000, "safety"), stage_circuit(2, 4300, "safety")])
     .contains("phase 1 can't carry its safety lighting")
