@@ -64,9 +64,21 @@ pub spec fn gives_way(switched: Circuit, other: Circuit) -> Bool {
   other.curve is :switched and (other.drive > 0 or switched.drive == 0)
 }
 
+// How much of another's allowance a switched circuit has to fit beside. One that's on, and needs no
+// more than it drew, leaves its equals only what they drew too, so no surge of theirs puts it out.
+pub spec fn room_owed(switched: Circuit, other: Circuit, allowed: Int) -> Int {
+  if not gives_way(switched, other) { return 0 }
+  is_steady = switched.drive > 0 and switched.current_at_full() <= switched.current
+  if is_steady and other.priority == switched.priority {
+    min(allowed, other.current)
+  } else {
+    allowed
+  }
+}
+
 pub spec fn allowance_ahead(switched: Circuit, before: [Circuit], after: [Circuit]) -> Int {
   range_list(0, before.size)
-    .sum(at => if gives_way(switched, before[at]) { allowance(before, after, at) } else { 0 })
+    .sum(at => room_owed(switched, before[at], allowance(before, after, at)))
 }
 
 // A switched circuit is kept off only if it doesn't fit beside those that it gives way to.
