@@ -23,7 +23,7 @@
 - Dimmed circuits of one priority that are reduced each get the same fraction of their steady current.
 - A stage dimmer's surge uses only spare current, by priority and then by circuit number. So on a full phase, a cold lamp comes up over a second or more.
 - A switched circuit's surge can't be spread out, so it may briefly dip dimmed circuits of its own priority, and any of a lower one. So may a safety circuit's surge dip the stage.
-- A switched circuit that's on keeps its place ahead of one of the same priority that's starting.
+- A switched circuit that's on keeps its place ahead of one of the same priority that's starting, or that has just been given a cold lamp. If there's no room for that lamp's surge, its own circuit goes out, and waits to start again.
 - A stage circuit loses its preheat before any lit dimmer is reduced. A safety circuit's preheat comes ahead of the stage.
 - A breaker carries 113% of its rating forever, trips in about 8 seconds at twice its rating, and takes about 14 seconds to cool. Resetting one that hasn't tripped does nothing.
 - A load that's within 12 W of normal is `ok`. A lost lamp stays reported, whenever the circuit can be measured, until it's replaced or `learn` is sent.

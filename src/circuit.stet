@@ -4,7 +4,7 @@ import ./curve { Curve, Drive, full_drive }
 import ./lamp { Lamp, settled_share }
 import ./monitor { Monitor }
 import ./rig { CircuitNumber, LampWatts, PhaseNumber, Volts, Wiring, max_lamps }
-import ./sharing { Demand, Kind, Priority }
+import ./sharing { Demand, Kind, Priority, Standing }
 import ./units { Current, Load }
 
 pub type State =
@@ -142,11 +142,13 @@ fn Circuit.steady_current(self) -> Load {
   min(@wanted_current(), settled + settled.ceil_div(1000))
 }
 
-fn Circuit.kind(self) -> Kind {
-  if @curve is :switched {
-    return if @drive > 0 { :switched_on } else { :switched_off }
-  }
+fn Circuit.standing(self) -> Standing {
+  if @drive == 0 { return :off }
+  if @full_current() > @current { :relamped } else { :on }
+}
 
+fn Circuit.kind(self) -> Kind {
+  if @curve is :switched { return :switched(@standing()) }
   if @is_lit() { :dimmed } else { :preheat }
 }
 
@@ -189,6 +191,12 @@ pub spec fn Circuit.is_lit_dimmer(self) -> Bool {
 
 pub spec fn Circuit.current_at_full(self) -> Int { @lamps.sum(lamp => lamp.full_current(@volts)) }
 
+// Says that a switched circuit has power, and would draw no more in the next tick than in the
+// latest.
+pub spec fn Circuit.is_on_without_surge(self) -> Bool {
+  @drive > 0 and @current_at_full() <= @current
+}
+
 // What the lamps would draw once they had settled at the voltage that's due.
 pub spec fn Circuit.settled_current(self) -> Int {
   @lamps.sum(lamp => lamp.rated_current(@volts)) * settled_share(@due_drive()) / full_drive
@@ -222,8 +230,9 @@ pub spec fn Circuit.used_grant(self, before: Circuit, demand: Demand, grant: Int
   @priority == before.priority
     and @curve == before.curve
     and demand.priority == @priority
-    and (demand.kind is :switched_on) == (@curve is :switched and before.drive > 0)
-    and (demand.kind is :switched_off) == (@curve is :switched and before.drive == 0)
+    and (demand.kind is :switched(_)) == (@curve is :switched)
+    and (demand.kind is :switched(:on)) == (@curve is :switched and before.is_on_without_surge())
+    and (demand.kind is :switched(:off)) == (@curve is :switched and before.drive == 0)
     and (@breaker.is_tripped or (demand.kind is :dimmed) == @is_lit_dimmer())
     and (@current == 0 or not @breaker.is_tripped)
     and demand.wanted <= before.current_at_full()

@@ -61,6 +61,15 @@ test "a switched circuit that's on keeps its place, except from a more important
   expect phase.circuits[winner].drive == full_drive and phase.circuits[1 - winner].drive == 0
 }
 
+test "a relamped switched circuit keeps its place ahead of an equal that's waiting to start" {
+  var phase = phase_of([wired(500, :normal, :switched), wired(400, :normal, :switched)])
+  phase.hold([0, 255], ticks_per_second)
+  phase.hold([255, 255], ticks_per_second)
+  phase.fit(1, 2, 25)
+  phase.hold([], 1)
+  expect phase.states() == [State.reduced, :on]
+}
+
 test "a circuit that trips leaves its current to the others in that very tick" {
   overloaded = Wiring { ..wired(2500, each(:safety, :high)), breaker_amps: 5 }
   var phase = phase_of([overloaded, wired(5000, :low)])

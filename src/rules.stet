@@ -68,8 +68,7 @@ pub spec fn gives_way(switched: Circuit, other: Circuit) -> Bool {
 // more than it drew, leaves its equals only what they drew too, so no surge of theirs puts it out.
 pub spec fn room_owed(switched: Circuit, other: Circuit, allowed: Int) -> Int {
   if not gives_way(switched, other) { return 0 }
-  is_steady = switched.drive > 0 and switched.current_at_full() <= switched.current
-  if is_steady and other.priority == switched.priority {
+  if switched.is_on_without_surge() and other.priority == switched.priority {
     min(allowed, other.current)
   } else {
     allowed

@@ -4,9 +4,14 @@ import ./units { Current, Load, max_circuits, max_current }
 // Safety lighting comes first, and the rest is stage lighting, from most important to least.
 pub type Priority = safety | high | normal | low
 
+// Switched circuits of one priority are served in this order.
+pub type Standing =
+  | on        // It had power in the last tick, and needs no more than it drew.
+  | relamped  // It had power, but needs more now, for a cold lamp that has been fitted.
+  | off
+
 pub type Kind =
-  | switched_on   // a switched circuit that had power in the last tick
-  | switched_off  // one that didn't
+  | switched(Standing)
   | dimmed
   | preheat  // a dimmed circuit that isn't meant to give light
 
@@ -131,7 +136,7 @@ fn Supply.grant_rest(edit self, demands: [Demand], priority: Priority, kind: Kin
 // A circuit gets all that it wants, unless what's left over is of no use to it.
 pub spec fn is_served(demand: Demand, grant: Int, left_over: Int) -> Bool {
   grant == demand.wanted or match demand.kind {
-    :switched_on | :switched_off => grant == 0 and left_over < demand.wanted
+    :switched(_) => grant == 0 and left_over < demand.wanted
     :dimmed | :preheat => grant < demand.wanted and left_over == 0
   }
 }
@@ -149,12 +154,11 @@ pub spec fn respects_priority(demands: [Demand], grants: [Current]) -> Bool {
   }
 }
 
-// Within a priority, switched circuits that are on come first, and then those that are starting.
+// Within a priority, switched circuits come first, by their standing.
 pub spec fn Demand.rank(self) -> Int {
-  3 * Int(@priority) + match @kind {
-    :switched_on => 0
-    :switched_off => 1
-    :dimmed | :preheat => 2
+  4 * Int(@priority) + match @kind {
+    :switched(standing) => Int(standing)
+    :dimmed | :preheat => 3
   }
 }
 
@@ -170,7 +174,7 @@ pub spec fn is_outranked(demand: Demand, demands: [Demand], grants: [Current], l
 
 pub spec fn respects_rank(demands: [Demand], grants: [Current], limit: Int) -> Bool {
   grants.size == demands.size and every at, demand in demands {
-    if demand.kind is :switched_on | :switched_off and grants[at] < demand.wanted {
+    if demand.kind is :switched(_) and grants[at] < demand.wanted {
       is_outranked(demand, demands, grants, limit)
     }
   }
@@ -195,7 +199,7 @@ proof fn granted_grows(demands: [Demand], before: [Current], after: [Current]) {
 // Says that a circuit has had its turn, in which a dimmer gets no more than its steady current.
 spec fn Supply.gave_turn(self, demands: [Demand], demand: Demand, grant: Int) -> Bool {
   match demand.kind {
-    :switched_on | :switched_off => grant == demand.wanted
+    :switched(_) => grant == demand.wanted
       or (grant == 0
         and @room < demand.wanted
         and is_outranked(demand, demands, @grants, @grants.sum() + @room))
@@ -220,14 +224,18 @@ fn Supply.give_turn(edit self, demands: [Demand], priority: Priority) {
     }
   }
 
-  @grant_whole(demands, priority, :switched_on)
+  @grant_whole(demands, priority, :switched(:on))
   spec after_on = @grants
-  proof all_is_granted_up_to(3 * Int(priority), demands, after_on)
-  @grant_whole(demands, priority, :switched_off)
+  proof all_is_granted_up_to(4 * Int(priority), demands, after_on)
+  @grant_whole(demands, priority, :switched(:relamped))
+  spec after_relamped = @grants
+  proof all_is_granted_up_to(4 * Int(priority) + 1, demands, after_relamped)
+  @grant_whole(demands, priority, :switched(:off))
   spec after_off = @grants
-  proof all_is_granted_up_to(3 * Int(priority) + 1, demands, after_off)
+  proof all_is_granted_up_to(4 * Int(priority) + 2, demands, after_off)
   @grant_steady(demands, priority)
   proof granted_grows(demands, after_on, @grants)
+  proof granted_grows(demands, after_relamped, @grants)
   proof granted_grows(demands, after_off, @grants)
 }
 
@@ -324,7 +332,7 @@ pub spec fn respects_surges(demands: [Demand], grants: [Current]) -> Bool {
     every other_at, other in demands {
       if grants[at] < demand.wanted and other.priority is not :safety and grants[other_at] > 0 {
         match demand.kind {
-          :switched_on | :switched_off => true
+          :switched(_) => true
           :dimmed => demand.priority is not :safety and other.kind is not :preheat
           :preheat => demand.priority is not :safety
         }
@@ -366,7 +374,7 @@ pub fn share(demands: [Demand], limit: Current) -> List<Current> {
   }
 
   prove every rank: Int {
-    if rank >= 3 {
+    if rank >= 4 {
       safety.sum() + granted_up_to(rank, stage_part(demands), stage)
         == granted_up_to(rank, demands, grants)
     }

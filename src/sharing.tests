@@ -25,13 +25,13 @@ test "safety lighting takes even its surge from the stage" {
 }
 
 test "a switched circuit that doesn't fit leaves its room to others" {
-  demands = [demand(:high, :switched_off, 50), dimmed(:low, 40)]
+  demands = [demand(:high, :switched(:off), 50), dimmed(:low, 40)]
   expect share(demands, 50) == [50, 0]
   expect share(demands, 49) == [0, 40]
 }
 
 test "a switched circuit that's on isn't put out for an equal that's starting" {
-  demands = [demand(:normal, :switched_off, 50), demand(:normal, :switched_on, 20)]
+  demands = [demand(:normal, :switched(:off), 50), demand(:normal, :switched(:on), 20)]
   expect share(demands, 60) == [0, 20]
 }
 
@@ -54,7 +54,7 @@ test "sharing keeps its rules" (asks: List<(Priority, Kind, u8, u8)>, limit: u8)
   expect room >= 0
 
   for at, one in demands {
-    is_switched = one.kind is :switched_on | :switched_off
+    is_switched = one.kind is :switched(_)
     expect grants[at] <= one.wanted
     if is_switched { expect grants[at] == 0 or grants[at] == one.wanted }
 
