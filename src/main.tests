@@ -422,6 +422,21 @@ test "a phase that's loaded exactly to its limit ends with nothing reduced" {
   )
 }
 
+test "a switched circuit stays on while dimmers fill its phase exactly" {
+  circuits = [
+    stage_circuit(1, 200, "normal", "switched"),
+    stage_circuit(2, 5000, "high"),
+    stage_circuit(3, 4000, "high"),
+  ]
+  with_rack(circuits.map(circuit => circuit[..]), () => {
+    order("level 1 255")
+    wait(2s)
+    _ = send(packet([255; 3]))
+    wait(30s)
+    expect poll("status", "state amps") == "on 0.87, on 21.74, on 17.39"
+  })
+}
+
 test "blowing and fitting lamps changes the current" {
   with_rack([`{"number": 1, "phase": 1, "lamps": [920, 460]}`], () => {
     order("level 1 255")
