@@ -80,11 +80,28 @@ pub spec fn allowance_ahead(switched: Circuit, before: [Circuit], after: [Circui
     .sum(at => room_owed(switched, before[at], allowance(before, after, at)))
 }
 
-// A switched circuit is kept off only if it doesn't fit beside those that it gives way to.
+// The most that a circuit may keep from a switched one. For a stage dimmer, that leaves out its
+// surge and its preheat.
+pub spec fn need(before: [Circuit], after: [Circuit], at: Int) -> Int {
+  circuit = after.get(at) else return 0
+  if circuit.priority is :safety or circuit.curve is :switched {
+    return allowance(before, after, at)
+  }
+
+  if circuit.is_lit_dimmer() { circuit.settled_current() } else { 0 }
+}
+
+pub spec fn need_ahead(switched: Circuit, before: [Circuit], after: [Circuit]) -> Int {
+  range_list(0, before.size).sum(at => room_owed(switched, before[at], need(before, after, at)))
+}
+
+// A switched circuit is kept off only if it doesn't fit beside those that it gives way to, both as
+// they are and as the stage dimmers among them will be once they're warm.
 pub spec fn switches_by_priority(before: [Circuit], after: [Circuit], limit: Int) -> Bool {
   before.size == after.size and every at, circuit in before {
     if circuit.curve is :switched and after[at].is_held_back() {
       allowance_ahead(circuit, before, after) + circuit.current_at_full() > limit
+        and need_ahead(circuit, before, after) + circuit.current_at_full() > limit
     }
   }
 }
