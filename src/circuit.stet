@@ -135,11 +135,8 @@ pub fn Circuit.safety_current(self) -> Load {
 
 fn Circuit.wanted_current(self) -> Load { (@full_current() * @wanted_drive()).ceil_div(full_drive) }
 
-// A lamp that was given exactly its settled current would never quite get there, so this allows a
-// thousandth more.
 fn Circuit.steady_current(self) -> Load {
-  settled = @rated_current() * settled_share(@wanted_drive()) / full_drive
-  min(@wanted_current(), settled + settled.ceil_div(1000))
+  min(@wanted_current(), @rated_current() * settled_share(@wanted_drive()) / full_drive)
 }
 
 fn Circuit.standing(self) -> Standing {
@@ -155,12 +152,12 @@ fn Circuit.kind(self) -> Kind {
 pub fn Circuit.demand(self) -> Demand {
   claim result.priority == @priority
 
-  Demand {
-    priority: @priority,
-    kind: @kind(),
-    wanted: @wanted_current(),
-    steady: @steady_current(),
-  }
+  wanted = @wanted_current()
+  steady = @steady_current()
+
+  // A lamp that was given exactly its settled current might never quite get there.
+  margin = min(steady.ceil_div(1000), wanted - steady)
+  Demand { priority: @priority, kind: @kind(), wanted, steady, margin }
 }
 
 // The highest drive, up to the one that's wanted, that draws no more than `grant`.
@@ -236,6 +233,7 @@ pub spec fn Circuit.used_grant(self, before: Circuit, demand: Demand, grant: Int
     and (@breaker.is_tripped or (demand.kind is :dimmed) == @is_lit_dimmer())
     and (@current == 0 or not @breaker.is_tripped)
     and demand.wanted <= before.current_at_full()
+    and demand.steady <= @settled_current()
     and @current <= grant
     and (min(grant, demand.wanted) <= @current + before.rounding()
       or (@curve is :switched and grant < demand.wanted))

@@ -137,6 +137,7 @@ proof fn outputs_follow_grants(
   require grants.sum() <= limit
   require sharing.respects_priority(demands, grants)
   require sharing.respects_rank(demands, grants, limit)
+  require sharing.respects_needs(demands, grants, limit)
   require sharing.respects_surges(demands, grants)
 
   claim rules.dims_only_when_full(before, after, limit)
@@ -150,6 +151,14 @@ proof fn outputs_follow_grants(
     if circuit.curve is :switched {
       sharing.granted_up_to(demands[at].rank(), demands, grants)
         <= rules.allowance_ahead(circuit, before, after)
+    }
+  }
+
+  prove every at, demand in demands { demand.need(grants[at]) <= rules.need(before, after, at) }
+  prove every at, circuit in before {
+    if circuit.curve is :switched {
+      sharing.needed_up_to(demands[at].rank(), demands, grants)
+        <= rules.need_ahead(circuit, before, after)
     }
   }
 }

@@ -39,6 +39,21 @@ test "a cold lamp on a full phase takes hardly more than its steady current from
   expect 9_980_000 <= phase.circuits[0].current <= 10_000_000
 }
 
+test "a dimmer that only just fits beside a switched circuit leaves it on, and reaches its level" (
+  extra_watts: u8,
+) {
+  switched_watts = 25 + Int(extra_watts)
+  spare_watts = each(0, 1, 4, 5)
+  var phase = phase_of([
+    wired(switched_watts, each(:normal, :low), :switched),
+    wired(5000 - switched_watts - spare_watts, :high),
+    wired(1000, :low),
+  ])
+  phase.hold([255, 0, 255], ticks_per_second)
+  phase.hold([255, 255, 255], 15 * ticks_per_second)
+  expect phase.states() == [State.on, :on, :reduced]
+}
+
 test "preheat gives way to any lit dimmer, unless it's for safety lighting" {
   var phase = phase_of([wired(5000, :low), wired(1000, :high), wired(1000, :safety)])
   level: u8 = each(0, 7)

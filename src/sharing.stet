@@ -16,8 +16,10 @@ pub type Kind =
   | preheat  // a dimmed circuit that isn't meant to give light
 
 // `wanted` is what a circuit would draw now. `steady` leaves out the surge of a cold filament.
-pub data Demand { priority: Priority, kind: Kind, wanted: Load, steady: Load }
-  where steady <= wanted
+// `margin` is the little that a warming dimmer needs on top of that, to be sure of reaching its
+// level.
+pub data Demand { priority: Priority, kind: Kind, wanted: Load, steady: Load, margin: Load = 0 }
+  where steady + margin <= wanted
 
 const no_demand: Demand = Demand { priority: :low, kind: :preheat, wanted: 0, steady: 0 }
 
@@ -180,6 +182,26 @@ pub spec fn respects_rank(demands: [Demand], grants: [Current], limit: Int) -> B
   }
 }
 
+// The most that a circuit may keep from a switched one.
+pub spec fn Demand.need(self, grant: Int) -> Int {
+  if @priority is :safety or @kind is :switched(_) { return grant }
+  if @kind is :dimmed { @steady } else { 0 }
+}
+
+pub spec fn needed_up_to(rank: Int, demands: [Demand], grants: [Current]) -> Int {
+  range_list(0, demands.size)
+    .sum(at => if demands[at].rank() <= rank { demands[at].need(grants.get(at) else 0) } else { 0 })
+}
+
+// No stage dimmer's surge, margin or preheat keeps a switched circuit off.
+pub spec fn respects_needs(demands: [Demand], grants: [Current], limit: Int) -> Bool {
+  grants.size == demands.size and every at, demand in demands {
+    if demand.kind is :switched(_) and grants[at] < demand.wanted {
+      needed_up_to(demand.rank(), demands, grants) + demand.wanted > limit
+    }
+  }
+}
+
 proof fn all_is_granted_up_to(rank: Int, demands: [Demand], grants: [Current]) {
   require grants.size == demands.size
   require every at, demand in demands { demand.rank() <= rank or grants[at] == 0 }
@@ -284,23 +306,28 @@ fn Supply.give_spare(edit self, demands: [Demand], kind: Kind) {
   for priority in Priority.all { @grant_rest(demands, priority, kind) }
 }
 
+spec fn is_shared_by_priority(demands: [Demand], grants: [Current], limit: Int) -> Bool {
+  grants.size == demands.size
+    and grants.sum() <= limit
+    and every at, demand in demands { is_served(demand, grants[at], limit - grants.sum()) }
+    and respects_priority(demands, grants)
+    and respects_rank(demands, grants, limit)
+    and respects_needs(demands, grants, limit)
+    and every at, demand in demands {
+      every other_at, other in demands {
+        if demand.kind is :dimmed and grants[at] < demand.wanted and other.kind is :preheat {
+          grants[other_at] == 0
+        }
+      }
+    }
+}
+
 // Every circuit's steady current comes before any dimmer's surge, so that lamps which are already
 // lit don't dip while others warm.
 fn share_by_priority(demands: [Demand], limit: Current) -> List<Current> {
   proved require demands.size <= max_circuits
   claim never panics
-  claim result.size == demands.size and result.sum() <= limit
-  claim every at, demand in demands { is_served(demand, result[at], limit - result.sum()) }
-  claim respects_priority(demands, result)
-  claim respects_rank(demands, result, limit)
-  claim every at, demand in demands {
-    every other_at, other in demands {
-      if demand.kind is :dimmed and result[at] < demand.wanted and other.kind is :preheat {
-        result[other_at] == 0
-      }
-    }
-  }
-
+  claim is_shared_by_priority(demands, result, limit)
   claim if demands.sum(demand => demand.wanted) <= limit {
     every at, demand in demands { result[at] == demand.wanted }
   }
@@ -310,7 +337,39 @@ fn share_by_priority(demands: [Demand], limit: Current) -> List<Current> {
   supply.give_spare(demands, :dimmed)
   supply.give_spare(demands, :preheat)
   proof granted_grows(demands, after_turns, supply.grants)
+  prove every rank: Int {
+    granted_up_to(rank, demands, after_turns) <= needed_up_to(rank, demands, supply.grants)
+  }
+
   supply.grants
+}
+
+fn Demand.with_margin(self) -> Demand { Demand { ..self, steady: @steady + @margin, margin: 0 } }
+
+// Counts each dimmer's margin as steady current, so that less important dimmers leave room for it.
+// They'll recover, but a switched circuit that's put out may never start again, so the margins are
+// dropped if they'd change which of those have power.
+fn share_with_margins(demands: [Demand], limit: Current) -> List<Current> {
+  proved require demands.size <= max_circuits
+  proved require every demand in demands { demand.priority is not :safety }
+  claim is_shared_by_priority(demands, result, limit)
+
+  padded = demands.map(demand => demand.with_margin())
+  with_margins = share_by_priority(padded, limit)
+  without = share_by_priority(demands, limit)
+  for at, demand in demands {
+    if demand.kind is :switched(_) and with_margins[at] != without[at] { return without }
+  }
+
+  prove every rank: Int {
+    granted_up_to(rank, demands, with_margins) == granted_up_to(rank, padded, with_margins)
+  }
+
+  prove every rank: Int {
+    needed_up_to(rank, demands, with_margins) == needed_up_to(rank, demands, without)
+  }
+
+  with_margins
 }
 
 fn safety_part(demands: [Demand]) -> List<Demand> {
@@ -349,6 +408,7 @@ pub fn share(demands: [Demand], limit: Current) -> List<Current> {
   claim every at, demand in demands { is_served(demand, result[at], limit - result.sum()) }
   claim respects_priority(demands, result)
   claim respects_rank(demands, result, limit)
+  claim respects_needs(demands, result, limit)
   claim respects_surges(demands, result)
   claim every at, demand in demands {
     if demand.priority is :safety {
@@ -363,7 +423,7 @@ pub fn share(demands: [Demand], limit: Current) -> List<Current> {
   }
 
   safety = share_by_priority(safety_part(demands), limit)
-  stage = share_by_priority(stage_part(demands), limit - safety.sum())
+  stage = share_with_margins(stage_part(demands), limit - safety.sum())
   grants: List<Current> = List.filled_by(demands.size, at => safety[at] + stage[at])
   prove every at, demand in demands {
     if demand.priority is :safety { stage[at] == 0 } else { safety[at] == 0 }
@@ -377,6 +437,17 @@ pub fn share(demands: [Demand], limit: Current) -> List<Current> {
     if rank >= 4 {
       safety.sum() + granted_up_to(rank, stage_part(demands), stage)
         == granted_up_to(rank, demands, grants)
+    }
+  }
+
+  prove every rank: Int {
+    needed_up_to(rank, safety_part(demands), safety) <= needed_up_to(rank, demands, grants)
+  }
+
+  prove every rank: Int {
+    if rank >= 4 {
+      safety.sum() + needed_up_to(rank, stage_part(demands), stage)
+        == needed_up_to(rank, demands, grants)
     }
   }
 
