@@ -611,6 +611,19 @@ test "a desk may send a burst of 1,000 commands, and 500 more after a second" {
   })
 }
 
+test "datagrams that are ignored don't use up a desk's commands" {
+  art_sync = concat(["Art-Net\0", [0x00, 0x52, 0, 14, 0, 0]])
+  with_rack([wash], () => {
+    for at in 0..100 { udp_connect_to("sender-{at}", 8090) }
+    replies = tasks.map_index(100, at => {
+      for _ in 0..15 { _ = send(art_sync, from: "sender-{at}") }
+      List.filled_by(10, _ => send("reset 1", from: "sender-{at}"))
+    })
+
+    expect replies.sum(own => own.count(reply => reply == "ok reset 1\n")) == 1000
+  })
+}
+
 test "desks that send at once each get their own reply, and no command is lost" {
   with_rack([wash, spot], () => {
     commands = ["level 1 10", "level 7 70", "fit 1 3 100", "blow 7 1"]
