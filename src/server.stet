@@ -47,6 +47,10 @@ fn Server.catch_up(edit self, now: MonotonicTime) {
 }
 
 fn Server.handle(edit self, socket: net.Socket, sender: net.Peer, datagram: [u8]) {
+  // A desk's allowance is spent only on what's answered, and nothing is answered without it.
+  claim after rate.spend(_, _, _) returned true { Udp.reply called }
+  claim before Udp.reply(_, desk, _) { may_command(desk) returned true }
+
   if artnet.parse(datagram) is some(frame) {
     if @frames.accept(frame, sender, Clock.monotonic()) { @rack.follow(frame.levels) }
   } else if may_command(sender) and command.answer(edit @rack, datagram) is some(reply) {
