@@ -29,5 +29,5 @@
 - A load that's within 12 W of normal is `ok`. A lost lamp stays reported, whenever the circuit can be measured, until it's replaced or `learn` is sent.
 - Lost lamps are found from the output voltage and a 1 mA meter alone. The likely wattage is chosen from all those in the rig file or fitted since, on any circuit.
 - `fit` is refused if the rig file would have been refused with that lamp. Blown lamps still count, so each can always be replaced by one of its wattage. Fitting a working lamp's own wattage leaves it as it is.
-- A command has at most 64 bytes. One address may send 500 a second, in bursts of 1,000, and any more are dropped. Frames have no such limit.
+- A command has at most 64 bytes. One address may send 500 a second, in bursts of 1,000, and any more are dropped. Frames and ignored datagrams don't count.
 - If the process stalls for over 5 seconds, the rack logs that and goes on from where it was.

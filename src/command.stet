@@ -80,14 +80,20 @@ fn run(edit rack: Rack, command: Command) -> Text {
   ""
 }
 
-// Returns none unless the datagram begins with a verb. A reply never does, so two servers can't be
-// made to answer each other forever.
-pub fn answer(edit rack: Rack, datagram: [u8]) -> Text? {
+// A datagram that begins with a verb, and so is owed a reply. `command` is none if its arguments
+// are bad.
+pub type Request { verb: Verb, command: Command?, echo: Text }
+
+// A reply never begins with a verb, so two servers can't be made to answer each other forever.
+pub fn read_request(datagram: [u8]) -> Request? {
   if datagram.size > max_command_size { return none }
   words = (try datagram.utf8()).words().list()
   verb = try Verb.from_name(try words.first())
-  command = parse(verb, words[1..]) else return "error {verb.name}: usage is {verb.usage}\n"
-  echo = words.join(" ")
+  Request { verb, command: parse(verb, words[1..]), echo: words.join(" ") }
+}
+
+pub fn Request.answer(self, edit rack: Rack) -> Text {
+  command = @command else return "error {@verb.name}: usage is {@verb.usage}\n"
   lines = run(edit rack, command) catch e {
     reason: Text = match e {
       NoSuchCircuit(_) => "there's no such circuit"
@@ -96,8 +102,8 @@ pub fn answer(edit rack: Rack, datagram: [u8]) -> Text? {
       Overload(overload) => "{overload}"
     }
 
-    return "error {echo}: {reason}\n"
+    return "error {@echo}: {reason}\n"
   }
 
-  "ok {echo}\n{lines}"
+  "ok {@echo}\n{lines}"
 }

@@ -53,7 +53,8 @@ fn Server.handle(edit self, socket: net.Socket, sender: net.Peer, datagram: [u8]
 
   if artnet.parse(datagram) is some(frame) {
     if @frames.accept(frame, sender, Clock.monotonic()) { @rack.follow(frame.levels) }
-  } else if may_command(sender) and command.answer(edit @rack, datagram) is some(reply) {
+  } else if command.read_request(datagram) is some(request) and may_command(sender) {
+    reply = request.answer(edit @rack)
     _ = Udp.reply(socket, sender, reply)  // A desk that misses its reply asks again.
   }
 }
