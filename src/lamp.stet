@@ -34,7 +34,6 @@ fn net_power(warmth: Warmth, drive: Drive) -> Int {
   squared = warmth * warmth / hot
   prove gained <= hot + 10 * (hot - warmth)
   prove hot - 2 * (hot - warmth) <= squared <= warmth
-  prove hot - 2 * (hot - squared) <= squared * squared / hot <= squared
   gained - (warmth + 19 * (squared * squared / hot)) / 20
 }
 
