@@ -2,9 +2,13 @@
 
 ## Open questions
 - **May a phase go over its limit for a moment?** SPEC.md doesn't say, so it may not, even for one half-cycle. A switched circuit can't be eased on, so it waits until there is room for its whole cold surge, and a rig in which there could never be room is refused.
+- **May a switched circuit stay out after a surge that outranks it has passed?** It may, since its lamps have cooled and need more room than they did. On a 9,200 W phase with 7,300 W of high-priority dimmers, snapping on 1,000 W of safety lighting puts out an 800 W switched circuit until the load drops, although all three would fit warm. The alternative is to dip the more important dimmers while it starts.
+- **How long may an important dimmer take to come up on a full phase?** There's no bound, because its surge takes nothing from less important lamps that are lit. A cold 1,000 W lamp takes 2 seconds to reach full, a 5,000 W one takes 30 to reach 25%, and a faint glow can take 4 minutes. The alternative is to dip the less important circuits for its surge.
 - **What if safety lighting alone needs more than a phase has?** A rig whose warm safety lamps don't fit is refused. If only their cold surges don't fit, safety circuits take turns among themselves.
 - **Does safety lighting obey the desk?** It does, since SPEC.md only forbids reducing it for stage lighting. It starts dark, and its breakers can trip.
 - **Is a level at or below the preheat lighting?** It's taken not to be, so it has no priority: a dimmer is *lit* only when its level calls for more voltage than its preheat. With a preheat of 10%, a high-priority linear circuit at level 25 gives way to a low one that's lit.
+- **May the monitor use the lamps that the rig file lists for a circuit?** It doesn't. So a lamp that blows before the load is learned is never reported, and a circuit whose lamps have all blown by then is `normal=0 lamps=ok`. Two lost 1,000 W lamps are `likely=1x2000` if any other circuit has that wattage.
+- **Should `faults` still list a lost lamp once its circuit is too dim to measure?** It doesn't, since SPEC.md calls such a circuit unknown. So a poll during a blackout lists no lost lamps.
 - **Should anything outlast a restart?** Nothing does. Each run is a new, cold rack with its breakers closed and nothing learned, so that a test of a desk can be repeated.
 
 ## Rules that must always hold
@@ -19,13 +23,13 @@
 ## Other rules
 - The rack moves in ticks of 10 ms, so a command shows in the output and the current from the next tick.
 - Levels hold when a desk falls silent, and so do the slots that a short frame doesn't reach.
-- With several desks, the latest frame wins. A frame is dropped if its sequence number is behind that of the latest one, when that came from the same sender in the last second.
+- With several desks, the latest frame wins. A frame is dropped if its sequence number is behind that of the latest one, when that came from the same sender in the last second. A jump of 128 or more counts as behind, so a desk should count each universe separately.
 - Dimmed circuits of one priority that are reduced each get the same fraction of their steady current.
-- A stage dimmer's surge uses only spare current, by priority and then by circuit number. So on a full phase, a cold lamp comes up over a second or more.
-- A switched circuit's surge can't be spread out, so it may briefly dip dimmed circuits of its own priority, and any of a lower one. So may a safety circuit's surge dip the stage.
+- A stage dimmer's surge uses only spare current, by priority and then by circuit number. So on a full phase, a cold lamp comes up slowly.
+- A switched circuit's surge can't be spread out, so it may briefly dip dimmed circuits of its own priority, and any of a lower one. So may a safety circuit's surge dip the stage. A switched circuit that's put out by either has to start again.
 - A switched circuit that's on keeps its place ahead of one of the same priority that's starting, or that has just been given a cold lamp. If there's no room for that lamp's surge, its own circuit goes out, and waits to start again.
 - A stage circuit loses its preheat before any lit dimmer is reduced. A safety circuit's preheat comes ahead of the stage.
-- A breaker carries 113% of its rating forever, trips in about 8 seconds at twice its rating, and takes about 14 seconds to cool. Resetting one that hasn't tripped does nothing.
+- A breaker carries 113% of its rating forever, trips in about 8 seconds at twice its rating, and takes about 14 seconds to cool, or longer if one tick took it far past its tripping heat. Resetting one that hasn't tripped does nothing.
 - A load that's within 12 W of normal is `ok`. A lost lamp stays reported, whenever the circuit can be measured, until it's replaced or `learn` is sent.
 - Lost lamps are found from the output voltage and a 1 mA meter alone. The likely wattage is chosen from all those in the rig file or fitted since, on any circuit.
 - `fit` is refused if the rig file would have been refused with that lamp. Blown lamps still count, so each can always be replaced by one of its wattage. Fitting a working lamp's own wattage leaves it as it is.
