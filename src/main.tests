@@ -516,6 +516,59 @@ test "a poll names the circuit that lost a lamp, and the lamp's likely wattage" 
   })
 }
 
+// A circuit on phase 1 that has the default preheat, and a breaker that won't trip.
+fn circuit_with(
+  number: Int,
+  lamps: [Int],
+  priority: Str = "normal",
+  curve: Str = "linear",
+) -> Text {
+  fields = [
+    `"phase": 1, "breaker_amps": 100`,
+    "\"number\": {number}, \"lamps\": {lamps}",
+    "\"priority\": \"{priority}\", \"curve\": \"{curve}\"",
+  ]
+  "\{{fields.join(", ")}}"
+}
+
+test "a lamp that blows before its circuit is first measured is reported" {
+  with_rack([circuit_with(1, [1000, 650, 650]), circuit_with(2, [500])], () => {
+    order("blow 1 2")
+    order("blow 2 1")
+    expect poll("status", "normal lamps why")
+      == "unlearned unknown too_dim, unlearned unknown too_dim"
+
+    _ = send(packet([255, 255]))
+    wait(6s)
+    expect poll("faults", "faults normal lamps watts likely")
+      == "2, 2300 lost 650 1x650, 500 lost 500 1x500"
+
+    order("fit 1 2 650")
+    order("learn 2")
+    wait(6s)
+    expect poll("status", "normal lamps") == "2300 ok, 0 ok"
+  })
+}
+
+test "a smaller lamp that's fitted before the first measurement isn't a loss" {
+  with_rack([circuit_with(1, [1000])], () => {
+    order("fit 1 1 575")
+    order("level 1 255")
+    wait(6s)
+    expect poll("status", "normal lamps") == "575 ok"
+  })
+}
+
+test "a circuit that's told to learn before it's ever measured accepts what it finds" {
+  with_rack([wash], () => {
+    order("learn 1")
+    order("blow 1 2")
+    order("level 1 255")
+    wait(6s)
+    expect poll("status", "normal lamps") == "1000 ok"
+  })
+}
+
 test "a load that has changed is a fault until it's put back or learned" {
   with_rack([wash], () => {
     order("level 1 255")
