@@ -135,3 +135,43 @@ test "a lamp that's blown in the middle of any show is found" (cues: List<(Actio
   expect rack.circuits()[Int(Unit.key)].monitor.finding() is :lost(watts)
     and rack.stock.explain(watts)?.watts == Unit.key.watts
 }
+
+type Socket { listed: LampWatts, refitted: LampWatts?, blows: Bool }
+
+// The lowest level that can be measured on a linear curve is 64.
+type MeasurableLevel = u8 where it >= 64
+
+test "whatever blows before the first measurement is reported, and nothing else is" (
+  drawn: List<Socket>,
+  level: MeasurableLevel,
+  blown_at_tick: u8,
+) {
+  sockets = drawn.first_items(rig.max_lamps)
+  lamps = sockets.map(socket => socket.listed)
+  wiring = Wiring { number: 1, phase: 1, lamps, breaker_amps: 1000 }
+  var rack = Rack(Rig { phase_limit_amps: [1000; 3], circuits: [wiring] })
+  rack.set_level(1, level)
+  for _ in 0..Int(blown_at_tick) % 100 { rack.tick() }
+
+  var total = 0, lost = 0
+  for at, socket in sockets {
+    watts = socket.refitted else socket.listed
+    rack.fit(1, at + 1, watts)
+    total += watts
+    if socket.blows {
+      rack.blow(1, at + 1)
+      lost += watts
+    }
+  }
+
+  expect rack.circuits()[0].monitor.normal_watts is none
+  for _ in 0..2500 { rack.tick() }
+
+  monitor = rack.circuits()[0].monitor
+  if lost == 0 {
+    expect monitor.finding() == :normal
+  } else {
+    expect monitor.finding() is :lost(watts) and (watts - lost).abs() <= 5
+    expect monitor.normal_watts == total
+  }
+}
