@@ -50,6 +50,7 @@ pub type Circuit {
   // A circuit stays wired as it was, and only the desk moves its level.
   claim every method { @is_wired_like(old self) }
   claim every method except [set_level] { @level == old @level }
+  claim every method except [fit] { @listed_lamps() == (old self).listed_lamps() }
 
   // Only a tick, which its phase has granted current for, changes what a circuit puts out.
   claim every method except [tick] { @drive == old @drive and @current == old @current }
@@ -58,6 +59,9 @@ pub type Circuit {
   claim @monitor.drive() == @drive
   claim every method except [relearn] {
     if old @monitor.normal_watts is not none { @monitor.normal_watts == old @monitor.normal_watts }
+  }
+  claim every method except [relearn] {
+    @monitor.was_told_to_learn == old @monitor.was_told_to_learn
   }
 
 pub data NoSuchSocket {}
@@ -78,6 +82,7 @@ pub spec fn Circuit.is_wired_like(self, other: Circuit) -> Bool {
 
 pub fn Circuit.new(wiring: Wiring, volts: Volts) -> Circuit {
   claim result.is_wired_as(wiring, volts)
+  claim result.listed_lamps() == wiring.lamps and not result.monitor.was_told_to_learn
 
   Circuit {
     number: wiring.number,
@@ -112,6 +117,9 @@ pub fn Circuit.fit(edit self, socket: Int, watts: LampWatts) {
   edit lamp = @lamps[socket - 1]
   if lamp.is_blown or lamp.watts != watts { lamp = Lamp(watts) }
 }
+
+// The wattage in each socket, whether or not that lamp has blown.
+fn Circuit.listed_lamps(self) -> List<LampWatts> { @lamps.map(lamp => lamp.watts) }
 
 fn Circuit.is_lit(self) -> Bool { @curve.drive(@level) > @preheat }
 
@@ -248,6 +256,7 @@ pub fn Circuit.tick(edit self, grant: Current) {
   claim @accounts_for_tick(old self)
   claim @used_grant(old self, (old self).demand(), grant)
   claim @has_true_state()
+  claim @monitor.learned_from(old @monitor, (old @lamps).sum(lamp => lamp.watts))
   claim @current <= grant
   claim @drive <= max(@curve.drive(@level), @preheat)
   claim if grant >= (old self).demand().wanted and not @breaker.is_tripped {
@@ -256,6 +265,7 @@ pub fn Circuit.tick(edit self, grant: Current) {
 
   @state = @state_within(grant)
   full_current = @full_current()
+  listed_watts = @listed_lamps().sum()
   @drive = @drive_within(grant)
 
   // The breaker answers to the last tick's current, so whatever the lamps get is counted as drawn.
@@ -267,5 +277,5 @@ pub fn Circuit.tick(edit self, grant: Current) {
 
   @current = full_current * @drive / full_drive
   for edit lamp in @lamps { lamp.burn(@drive) }
-  @monitor.observe(@drive, @current)
+  @monitor.observe(@drive, @current, listed_watts)
 }

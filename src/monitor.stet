@@ -1,5 +1,5 @@
 // Finds lost lamps. It's told only what a real rack would know: the voltage that a dimmer puts out,
-// and the current on its meter.
+// the current on its meter, and the total wattage of the lamps that are listed for it.
 import ./curve { Drive, full_drive }
 import ./lamp { settled_share }
 import ./rig { Volts }
@@ -54,6 +54,7 @@ pub type Monitor {
   ticks_to_settle: Size = ticks_per_second,
   is_new_drive: Bool = true,  // whether the lamps have yet to settle at the latest voltage
   pub readonly normal_watts: Size? = none,
+  pub readonly was_told_to_learn: Bool = false,
 }
   claim @normal_watts is not none or @latest.obstacle(@ticks_to_settle) is not none
 
@@ -61,9 +62,25 @@ pub fn Monitor.new(volts: Volts) -> Monitor { Monitor { volts } }
 
 pub fn Monitor.drive(self) -> Drive { @latest.drive }
 
-// Takes one tick's reading. The first one that can be trusted is learned as the normal load.
-pub fn Monitor.observe(edit self, drive: Drive, current: Load) {
+// Says that if the normal load has just been learned, it hides no loss that nobody asked it to.
+pub spec fn Monitor.learned_from(self, before: Monitor, listed_watts: Int) -> Bool {
+  if before.normal_watts is not none { return true }
+  learned = @normal_watts else return true
+  if @latest.drive < dimmest_measurable { return false }
+  measured = @latest.watts(@volts)
+  learned
+    == if before.was_told_to_learn or measured > listed_watts - 12 {
+      measured
+    } else {
+      listed_watts
+    }
+}
+
+// Takes one tick's reading. The first one that can be trusted is learned as the normal load, unless
+// it shows that some of the listed lamps have already been lost.
+pub fn Monitor.observe(edit self, drive: Drive, current: Load, listed_watts: Size) {
   claim @drive() == drive
+  claim @learned_from(old self, listed_watts)
 
   // A loss is never learned as the new normal, and nothing is learned from a dim circuit.
   claim if old @normal_watts is not none or 4 * drive < full_drive {
@@ -81,13 +98,16 @@ pub fn Monitor.observe(edit self, drive: Drive, current: Load) {
 
   if @ticks_to_settle == 0 { @is_new_drive = false }
   if @normal_watts is none and @latest.obstacle(@ticks_to_settle) is none {
-    @normal_watts = @latest.watts(@volts)
+    measured = @latest.watts(@volts)
+    is_short = listed_watts - measured >= least_change_watts
+    @normal_watts = if is_short and not @was_told_to_learn { listed_watts } else { measured }
   }
 }
 
-// Forgets the normal load, and learns it from readings that are still to come.
+// Forgets the normal load, and accepts whatever is measured next in its place.
 pub fn Monitor.relearn(edit self) {
   @normal_watts = none
+  @was_told_to_learn = true
   @ticks_to_settle = max(@ticks_to_settle, ticks_per_second)
 }
 

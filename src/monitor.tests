@@ -13,7 +13,7 @@ fn Bench.hold(edit self, drive: Drive, ticks: Int) -> List<Finding> {
   var findings = List<Finding>()
   for _ in 0..ticks {
     full_current = @lamps.sum(lamp => lamp.full_current(@monitor.volts))
-    @monitor.observe(drive, full_current * drive / full_drive)
+    @monitor.observe(drive, full_current * drive / full_drive, @lamps.sum(lamp => lamp.watts))
     for edit lamp in @lamps { lamp.burn(drive) }
     _ = findings.push_unique(@monitor.finding())
   }
@@ -52,6 +52,13 @@ test "a loss stays reported until the lamp is replaced or the load is learned ag
   bench.lamps[1] = Lamp(500)
   _ = bench.hold(full_drive, long_enough)
   expect bench.monitor.finding() == :extra(500)
+}
+
+test "a first measurement is taken for a loss only if it's 12 W or more below the listed lamps" {
+  (listed, normal) = each((988, 1000), (1011, 1000), (1012, 1012))
+  var monitor = Monitor(250)
+  for _ in 0..long_enough { monitor.observe(full_drive, 4 * microamps_per_amp, listed) }
+  expect monitor.normal_watts == normal
 }
 
 test "a slow fade raises no false alarm" {

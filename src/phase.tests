@@ -100,4 +100,5 @@ test "the largest circuit is measured to within 3 W while it's reduced" {
   for _ in 0..90 * ticks_per_second { phase.tick() }
   expect phase.circuits[0].state is :reduced
   expect phase.circuits[0].monitor.normal_watts is some(watts) and (watts - 60_000).abs() <= 3
+  expect phase.circuits[0].monitor.finding() == :normal
 }
