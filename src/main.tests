@@ -602,6 +602,33 @@ test "learning one circuit again doesn't hide another's lost lamp" {
   })
 }
 
+test "the likely lamps are ones that the circuit has" {
+  circuits = [
+    circuit_with(1, [1000, 1000]),
+    circuit_with(2, [2000]),
+    circuit_with(3, [500, 300, 700]),
+  ]
+  with_rack(circuits.map(circuit => circuit[..]), () => {
+    _ = send(packet([255; 4]))
+    wait(6s)
+    for lamp in ["1 1", "1 2", "3 2", "3 3"] { order("blow {lamp}") }
+    wait(3s)
+    expect poll("status", "lamps watts likely") == "lost 2000 2x1000, ok, lost 1000 mixed"
+  })
+}
+
+test "a lamp that has been taken out is never the likely one" {
+  with_rack([circuit_with(1, [1000, 500])], () => {
+    order("level 1 255")
+    wait(3s)
+    order("fit 1 1 500")
+    for socket in 1..=2 { order("blow 1 {socket}") }
+    order("fit 1 3 500")
+    wait(3s)
+    expect poll("faults", "watts likely") == "1000 2x500"
+  })
+}
+
 test "a lamp that was refused is never the likely one" {
   with_rack([wash], () => {
     order("level 1 255")
