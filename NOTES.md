@@ -7,7 +7,6 @@
 - **What if safety lighting alone needs more than a phase has?** A rig whose warm safety lamps don't fit is refused. If only their cold surges don't fit, safety circuits take turns among themselves.
 - **Does safety lighting obey the desk?** It does, since SPEC.md only forbids reducing it for stage lighting. It starts dark, and its breakers can trip.
 - **Is a level at or below the preheat lighting?** It's taken not to be, so it has no priority: a dimmer is *lit* only when its level calls for more voltage than its preheat. With a preheat of 10%, a high-priority linear circuit at level 25 gives way to a low one that's lit.
-- **May the monitor use the lamps that the rig file lists for a circuit?** Only for its normal load. Two lost 1,000 W lamps are `likely=1x2000` if any other circuit has that wattage.
 - **Should `faults` still list a lost lamp once its circuit is too dim to measure?** It doesn't, since SPEC.md calls such a circuit unknown. So a poll during a blackout lists no lost lamps.
 - **Should anything outlast a restart?** Nothing does. Each run is a new, cold rack with its breakers closed and nothing learned, so that a test of a desk can be repeated.
 
@@ -20,6 +19,7 @@
 6. A circuit that is too dim to measure is reported as unknown, and never as good or bad.
 7. A lost lamp is reported with its likely wattage, and a healthy circuit is never said to have lost one.
 8. Unless `learn` is sent, a lamp that blows before its circuit is first measured is reported like any other.
+9. The likely lamps are always ones that the circuit has.
 
 ## Other rules
 - The rack moves in ticks of 10 ms, so a command shows in the output and the current from the next tick.
@@ -32,7 +32,7 @@
 - A stage circuit loses its preheat before any lit dimmer is reduced. A safety circuit's preheat comes ahead of the stage.
 - A breaker carries 113% of its rating forever, trips in about 8 seconds at twice its rating, and takes about 14 seconds to cool, or longer if one tick took it far past its tripping heat. Resetting one that hasn't tripped does nothing.
 - A load that's within 12 W of normal is `ok`. A lost lamp stays reported, whenever the circuit can be measured, until it's replaced or `learn` is sent.
-- Lost lamps are found from the output voltage and a 1 mA meter, and never from knowing which was blown. The likely wattage is chosen from all those in the rig file or fitted since, on any circuit.
+- Lost lamps are found from the output voltage and a 1 mA meter, and never from knowing which was blown.
 - `fit` is refused if the rig file would have been refused with that lamp. Blown lamps still count, so each can always be replaced by one of its wattage. Fitting a working lamp's own wattage leaves it as it is.
 - A command has at most 64 bytes. One address may send 500 a second, in bursts of 1,000, and any more are dropped. Frames and ignored datagrams don't count.
 - If the process stalls for over 5 seconds, the rack logs that and goes on from where it was.

@@ -119,7 +119,7 @@ pub fn Circuit.fit(edit self, socket: Int, watts: LampWatts) {
 }
 
 // The wattage in each socket, whether or not that lamp has blown.
-fn Circuit.listed_lamps(self) -> List<LampWatts> { @lamps.map(lamp => lamp.watts) }
+pub fn Circuit.listed_lamps(self) -> List<LampWatts> { @lamps.map(lamp => lamp.watts) }
 
 fn Circuit.is_lit(self) -> Bool { @curve.drive(@level) > @preheat }
 

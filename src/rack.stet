@@ -2,10 +2,9 @@
 import ./circuit { Circuit }
 import ./phase { Phase }
 import ./rig { CircuitNumber, LampWatts, Rig }
-import ./stock { Stock }
 import ./units { microamps_per_amp }
 
-pub type Rack { pub readonly phases: List<Phase>, pub readonly stock: Stock }
+pub type Rack { pub readonly phases: List<Phase> }
   // Nothing changes a limit, a priority or a curve, only a reset closes a breaker, and only
   // relearning changes a normal load.
   claim every method {
@@ -40,10 +39,9 @@ pub fn Rack.new(rig: Rig) -> Rack {
     }
   }
 
-  var numbers = Set<Int>(), stock = Stock()
+  var numbers = Set<Int>()
   for wiring in rig.circuits {
     if not numbers.add(wiring.number) { fail RepeatedNumber { number: wiring.number } }
-    for watts in wiring.lamps { stock.add(watts) }
   }
 
   in_order = rig.circuits.sorted_by(wiring => wiring.number)
@@ -54,7 +52,7 @@ pub fn Rack.new(rig: Rig) -> Rack {
     phases.push(Phase(at + 1, amps * microamps_per_amp, circuits))
   }
 
-  Rack { phases, stock }
+  Rack { phases }
 }
 
 // Returns the positions of a circuit's phase, and of the circuit in that phase.
@@ -112,7 +110,6 @@ pub fn Rack.blow(edit self, number: Int, socket: Int) {
 pub fn Rack.fit(edit self, number: Int, socket: Int, watts: LampWatts) {
   (phase, at) = @locate(number)
   @phases[phase].fit(at, socket, watts)
-  @stock.add(watts)
 }
 
 pub fn Rack.follow(edit self, levels: [u8]) {

@@ -1,6 +1,7 @@
 // Random shows on one crowded phase, with the rules checked after every tick.
 import ./breaker { trip_heat }
 import ./curve { Curve, full_drive }
+import ./likely
 import ./rig { Wiring }
 import ./sharing { Priority }
 
@@ -132,8 +133,9 @@ test "a lamp that's blown in the middle of any show is found" (cues: List<(Actio
   rack.act(:relamp(:key))
   rack.act(:all_on)
   for _ in 0..500 { rack.tick() }
-  expect rack.circuits()[Int(Unit.key)].monitor.finding() is :lost(watts)
-    and rack.stock.explain(watts)?.watts == Unit.key.watts
+  key = rack.circuits()[Int(Unit.key)]
+  expect key.monitor.finding() is :lost(watts)
+    and likely.explain(key.listed_lamps(), watts)?.watts == Unit.key.watts
 }
 
 type Socket { listed: LampWatts, refitted: LampWatts?, blows: Bool }
