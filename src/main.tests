@@ -334,6 +334,96 @@ test "surges go by circuit number whatever the rig file's order, and don't count
   })
 }
 
+// A circuit on phase 1 that has the default preheat, and a breaker that won't trip.
+fn circuit_with(
+  number: Int,
+  lamps: [Int],
+  priority: Str = "normal",
+  curve: Str = "linear",
+) -> Text {
+  fields = [
+    `"phase": 1, "breaker_amps": 100`,
+    "\"number\": {number}, \"lamps\": {lamps}",
+    "\"priority\": \"{priority}\", \"curve\": \"{curve}\"",
+  ]
+  "\{{fields.join(", ")}}"
+}
+
+// Raises these circuits to full 8 seconds apart, and gives the last of them that long too.
+fn light_in_turn(numbers: [Int]) {
+  for number in numbers {
+    order("level {number} 255")
+    wait(8s)
+  }
+}
+
+// Polls in every tick for this long, and returns each different answer.
+fn watch(command: Str, names: Str, length: Duration) -> List<Text> {
+  until = checkpoint().at + length.ms()
+  var seen = List<Text>()
+  while checkpoint().at < until {
+    _ = seen.push_unique(poll(command, names))
+    wait(5ms)
+  }
+
+  seen
+}
+
+test "an important dimmer reaches a low level within a second on a full phase" {
+  with_rack([circuit_with(1, [5000], "high"), circuit_with(2, [5000, 5000], "low")], () => {
+    light_in_turn([2])
+    order("level 1 64")
+    wait(1s)
+    expect poll("status", "state output").starts_with("on 25.1, reduced ")
+    expect poll("phases", "peak") == "40.00, 0.00, 0.00"
+  })
+}
+
+test "a less important dimmer dips for a surge, and comes back by itself" {
+  with_rack([circuit_with(1, [2000], "high"), circuit_with(2, [5000, 2000], "low")], () => {
+    light_in_turn([2])
+    order("level 1 255")
+    expect watch("status", "state", 1s).has("warming, reduced")
+    expect poll("status", "state").starts_with("on, ")
+    wait(2s)
+    expect poll("status", "state output") == "on 100.0, on 100.0"
+  })
+}
+
+// Raises circuit 1, which has to make do with the spare current while the rest stay as they are.
+fn check_slow_start(others: Str) {
+  order("level 1 255")
+  expect watch("status 2", "state output", 1s) == [others]
+  expect poll("status", "state").starts_with("warming, ")
+  expect watch("status 2", "state output", 2s) == [others]
+  expect poll("status", "state").starts_with("on, ")
+}
+
+test "an equal dimmer doesn't dip for a surge" {
+  with_rack([circuit_with(1, [2000], "high"), circuit_with(2, [5000, 2000], "high")], () => {
+    light_in_turn([2])
+    check_slow_start("on 100.0")
+  })
+}
+
+test "nothing dips for a surge that the spare current is enough for" {
+  with_rack([circuit_with(1, [1000], "high"), circuit_with(2, [5000], "low")], () => {
+    light_in_turn([2])
+    order("level 1 255")
+    expect watch("status 2", "state output", 1s) == ["on 100.0"]
+    expect poll("status", "state") == "on, on"
+  })
+}
+
+test "a dimmer doesn't dip for a surge while a less important switched circuit has power" {
+  key = circuit_with(1, [2000], "high")
+  work = circuit_with(3, [500], "low", "switched")
+  with_rack([key, circuit_with(2, [5000, 1600]), work], () => {
+    light_in_turn([3, 2])
+    check_slow_start("on 100.0, on 100.0")
+  })
+}
+
 test "a circuit with no priority gives way equally with a normal one" {
   plain = `{"number": 2, "phase": 1, "lamps": [5000], "breaker_amps": 32}`
   with_rack([stage_circuit(1, 5000, "normal"), plain], () => {
@@ -514,21 +604,6 @@ test "a poll names the circuit that lost a lamp, and the lamp's likely wattage" 
     wait(2s)
     expect poll("faults", "watts likely") == "1650 mixed"
   })
-}
-
-// A circuit on phase 1 that has the default preheat, and a breaker that won't trip.
-fn circuit_with(
-  number: Int,
-  lamps: [Int],
-  priority: Str = "normal",
-  curve: Str = "linear",
-) -> Text {
-  fields = [
-    `"phase": 1, "breaker_amps": 100`,
-    "\"number\": {number}, \"lamps\": {lamps}",
-    "\"priority\": \"{priority}\", \"curve\": \"{curve}\"",
-  ]
-  "\{{fields.join(", ")}}"
 }
 
 test "a lamp that blows before its circuit is first measured is reported" {
