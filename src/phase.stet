@@ -142,6 +142,7 @@ proof fn outputs_follow_grants(
 
   claim rules.dims_only_when_full(before, after, limit)
   claim rules.dims_by_priority(before, after)
+  claim rules.warms_by_priority(before, after)
   claim rules.dims_safety_last(after)
   claim rules.drops_preheat_first(after)
   claim rules.switches_by_priority(before, after, limit)
@@ -174,6 +175,7 @@ pub fn Phase.tick(edit self) {
 
   claim rules.dims_only_when_full(old @circuits, @circuits, @limit)
   claim rules.dims_by_priority(old @circuits, @circuits)
+  claim rules.warms_by_priority(old @circuits, @circuits)
   claim rules.dims_safety_last(@circuits)
   claim rules.drops_preheat_first(@circuits)
   claim rules.switches_by_priority(old @circuits, @circuits, @limit)

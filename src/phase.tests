@@ -31,6 +31,23 @@ test "even the faintest glow comes ahead of less important lighting" {
   expect phase.circuits[1].drive == curve.drive(u8(level))
 }
 
+test "a dimmer that can get three times its settled current reaches any level within a second" (
+  watts: LampWatts,
+  level: u8,
+) {
+  curve = each(Curve.linear, :square, :s_curve)
+  (priority, lesser) = each((Priority.high, Priority.normal), (Priority.normal, Priority.low))
+  cue = Wiring { ..wired(watts, priority, curve), preheat_percent: 0 }
+  wash = Wiring { ..wired(5000, lesser), lamps: [5000; 4] }
+  var phase = Phase(1, 60 * microamps_per_amp, [Circuit(wash, 250), Circuit(cue, 250)])
+  phase.hold([255, 0], ticks_per_second)
+  phase.hold([255, level], ticks_per_second)
+  for _ in 0..ticks_per_second {
+    expect phase.circuits[1].drive == curve.drive(level)
+    phase.tick()
+  }
+}
+
 test "a cold lamp on a full phase takes hardly more than its steady current from a lit one" {
   var phase = phase_of([wired(2500, :low), wired(2500, :high)])
   phase.hold([255, 0], 5 * ticks_per_second)

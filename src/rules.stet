@@ -35,6 +35,29 @@ pub spec fn dims_by_priority(before: [Circuit], after: [Circuit]) -> Bool {
   }
 }
 
+// No stage dimmer's surge may dip this one while a less important switched circuit has power.
+pub spec fn is_shielded(dimmer: Circuit, circuits: [Circuit]) -> Bool {
+  any other in circuits {
+    other.curve is :switched and other.drive > 0 and Int(other.priority) > Int(dimmer.priority)
+  }
+}
+
+// A lit dimmer that's held back has three times its settled current, or else there's no less
+// important dimmer left that could give way.
+pub spec fn warms_by_priority(before: [Circuit], after: [Circuit]) -> Bool {
+  before.size == after.size and every at, circuit in after {
+    every other in after {
+      if circuit.is_lit_dimmer()
+          and circuit.is_held_back()
+          and allowance(before, after, at) < 3 * circuit.settled_current()
+          and other.curve is not :switched
+          and Int(other.priority) > Int(circuit.priority) {
+        other.current == 0 or is_shielded(other, after)
+      }
+    }
+  }
+}
+
 // The stage draws nothing while a safety dimmer is held back, even in its surge or its preheat.
 pub spec fn dims_safety_last(circuits: [Circuit]) -> Bool {
   every circuit in circuits {
