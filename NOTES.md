@@ -3,7 +3,6 @@
 ## Open questions
 - **May a phase go over its limit for a moment?** SPEC.md doesn't say, so it may not, even for one half-cycle. A switched circuit can't be eased on, so it waits until there is room for its whole cold surge, and a rig in which there could never be room is refused.
 - **May a switched circuit stay out after a surge that outranks it has passed?** It may, since its lamps have cooled and need more room than they did. On a 9,200 W phase with 7,300 W of high-priority dimmers, snapping on 1,000 W of safety lighting puts out an 800 W switched circuit until the load drops, although all three would fit warm. The alternative is to dip the more important dimmers while it starts.
-- **How long may an important dimmer take to come up on a full phase?** There's no bound, because its surge takes nothing from less important lamps that are lit. A cold 1,000 W lamp takes 2 seconds to reach full, a 5,000 W one takes 30 to reach 25%, and a faint glow can take 4 minutes. The alternative is to dip the less important circuits for its surge.
 - **What if safety lighting alone needs more than a phase has?** A rig whose warm safety lamps don't fit is refused. If only their cold surges don't fit, safety circuits take turns among themselves.
 - **Does safety lighting obey the desk?** It does, since SPEC.md only forbids reducing it for stage lighting. It starts dark, and its breakers can trip.
 - **Is a level at or below the preheat lighting?** It's taken not to be, so it has no priority: a dimmer is *lit* only when its level calls for more voltage than its preheat. With a preheat of 10%, a high-priority linear circuit at level 25 gives way to a low one that's lit.
@@ -20,13 +19,15 @@
 7. A lost lamp is reported with its likely wattage, and a healthy circuit is never said to have lost one.
 8. Unless `learn` is sent, a lamp that blows before its circuit is first measured is reported like any other.
 9. The likely lamps are always ones that the circuit has.
+10. A stage dimmer's surge dips only less important dimmers, and never puts a switched circuit out.
 
 ## Other rules
 - The rack moves in ticks of 10 ms, so a command shows in the output and the current from the next tick.
 - Levels hold when a desk falls silent, and so do the slots that a short frame doesn't reach.
 - With several desks, the latest frame wins. A frame is dropped if its sequence number is behind that of the latest one, when that came from the same sender in the last second. A jump of 128 or more counts as behind, so a desk should count each universe separately.
 - Dimmed circuits of one priority that are reduced each get the same fraction of their steady current.
-- A stage dimmer's surge uses only spare current, by priority and then by circuit number. So on a full phase, a cold lamp comes up slowly.
+- While a warming stage dimmer has a less important one that it could dip, spare current goes toward three times its settled current before any other surge may have more than that. Otherwise each whole surge has its turn at the spare current.
+- A switched circuit that's on has power even if all its lamps have blown, so more important dimmers aren't dipped for a surge then either.
 - A switched circuit's surge can't be spread out, so it may briefly dip dimmed circuits of its own priority, and any of a lower one. So may a safety circuit's surge dip the stage. A switched circuit that's put out by either has to start again.
 - A switched circuit that's on keeps its place ahead of one of the same priority that's starting, or that has just been given a cold lamp. If there's no room for that lamp's surge, its own circuit goes out, and waits to start again.
 - A stage circuit loses its preheat before any lit dimmer is reduced. A safety circuit's preheat comes ahead of the stage.

@@ -153,19 +153,19 @@ fn Circuit.standing(self) -> Standing {
 }
 
 fn Circuit.kind(self) -> Kind {
-  if @curve is :switched { return :switched(@standing()) }
-  if @is_lit() { :dimmed } else { :preheat }
+  if @wanted_drive() <= @preheat { return :preheat }
+  if @curve is :switched { :switched(@standing()) } else { :dimmed }
 }
 
 pub fn Circuit.demand(self) -> Demand {
   claim result.priority == @priority
 
-  wanted = @wanted_current()
-  steady = @steady_current()
-
-  // A lamp that was given exactly its settled current might never quite get there.
-  margin = min(steady.ceil_div(1000), wanted - steady)
-  Demand { priority: @priority, kind: @kind(), wanted, steady, margin }
+  Demand {
+    priority: @priority,
+    kind: @kind(),
+    wanted: @wanted_current(),
+    steady: @steady_current(),
+  }
 }
 
 // The highest drive, up to the one that's wanted, that draws no more than `grant`.

@@ -301,27 +301,40 @@ test "an overloaded phase reduces its least important circuits, and restores the
   })
 }
 
-test "cold lamps that are snapped on come up in turn, and a lit one doesn't dip" {
+// Snaps on three high-priority circuits beside a lit one, and returns the states that follow.
+fn snap_on_beside(priority: Str) -> List<Text> {
   circuits =
-    List.filled_by(4, at => stage_circuit(at + 1, 2000, if at == 3 { "low" } else { "high" }))
+    List.filled_by(4, at => stage_circuit(at + 1, 2000, if at == 3 { priority } else { "high" }))
+  var seen = List<Text>()
   with_rack(circuits.map(circuit => circuit[..]), () => {
     order("level 4 255")
     wait(3s)
     _ = send(packet([255; 4]))
-    var seen = List<Text>()
-    for _ in 0..300 {
-      _ = seen.push_unique(poll("status", "state"))
-      wait(10ms)
-    }
-
-    expect seen == [
-      "warming, warming, warming, on",
-      "on, warming, warming, on",
-      "on, on, warming, on",
-      "on, on, on, on",
-    ]
+    seen = watch("status", "state", 3s)
     expect poll("phases", "peak") == "40.00, 0.00, 0.00"
   })
+
+  seen
+}
+
+test "cold lamps that are snapped on come up in turn, and a lit equal doesn't dip" {
+  expect snap_on_beside("high") == [
+    "warming, warming, warming, on",
+    "on, warming, warming, on",
+    "on, on, warming, on",
+    "on, on, on, on",
+  ]
+}
+
+test "cold lamps that are snapped on take turns with a less important one's current" {
+  expect snap_on_beside("low") == [
+    "warming, warming, warming, reduced",
+    "on, warming, warming, reduced",
+    "on, on, warming, reduced",
+    "on, on, on, reduced",
+    "on, on, on, warming",
+    "on, on, on, on",
+  ]
 }
 
 test "surges go by circuit number whatever the rig file's order, and don't count as reduced" {

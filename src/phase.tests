@@ -48,12 +48,31 @@ test "a dimmer that can get three times its settled current reaches any level wi
   }
 }
 
-test "a cold lamp on a full phase takes hardly more than its steady current from a lit one" {
-  var phase = phase_of([wired(2500, :low), wired(2500, :high)])
+test "a cold lamp on a full phase takes three times its settled current, and no more" {
+  var phase = phase_of([wired(4000, :low), wired(1000, :high)])
   phase.hold([255, 0], 5 * ticks_per_second)
   phase.hold([255, 255], 1)
-  expect phase.circuits[1].state is :warming
-  expect 9_980_000 <= phase.circuits[0].current <= 10_000_000
+  expect phase.states() == [State.reduced, :warming]
+  expect 11_999_900 <= phase.circuits[1].current <= 12_000_000
+  expect 7_999_900 <= phase.circuits[0].current <= 8_000_000
+}
+
+test "a cold lamp that fills a phase exactly takes nothing from a lit equal" {
+  var phase = phase_of([wired(2500, :normal), wired(2500, :normal)])
+  phase.hold([0, 255], 5 * ticks_per_second)
+  for _ in 0..5 * ticks_per_second {
+    phase.hold([255, 255], 1)
+    expect phase.circuits[1].state is :on
+  }
+}
+
+test "a switched circuit shields more important dimmers just while it has power, lamps or not" {
+  (level, state) = each((u8(255), State.on), (u8(0), State.reduced))
+  var phase = phase_of([wired(1000, :high), wired(3500, :normal), wired(100, :low, :switched)])
+  if each(false, true) { phase.blow(2, 1) }
+  phase.hold([0, 255, 255], 8 * ticks_per_second)
+  phase.hold([255, 255, level], 1)
+  expect phase.circuits[1].state == state
 }
 
 test "a dimmer that only just fits beside a switched circuit leaves it on, and reaches its level" (

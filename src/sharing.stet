@@ -4,6 +4,8 @@ import ./units { Current, Load, max_circuits, max_current }
 // Safety lighting comes first, and the rest is stage lighting, from most important to least.
 pub type Priority = safety | high | normal | low
 
+const stage_priorities: List<Priority> = [:high, :normal, :low]
+
 // Switched circuits of one priority are served in this order.
 pub type Standing =
   | on        // It had power in the last tick, and needs no more than it drew.
@@ -13,13 +15,14 @@ pub type Standing =
 pub type Kind =
   | switched(Standing)
   | dimmed
-  | preheat  // a dimmed circuit that isn't meant to give light
+  | preheat  // a circuit that isn't meant to give light
 
 // `wanted` is what a circuit would draw now. `steady` leaves out the surge of a cold filament.
-// `margin` is the little that a warming dimmer needs on top of that, to be sure of reaching its
-// level.
-pub data Demand { priority: Priority, kind: Kind, wanted: Load, steady: Load, margin: Load = 0 }
-  where steady + margin <= wanted
+pub data Demand { priority: Priority, kind: Kind, wanted: Load, steady: Load }
+  where steady <= wanted
+
+// A warming stage dimmer may dip less important ones until it has this much.
+fn Demand.boosted(self) -> Load { min(@wanted, 3 * @steady) }
 
 const no_demand: Demand = Demand { priority: :low, kind: :preheat, wanted: 0, steady: 0 }
 
@@ -85,7 +88,7 @@ fn Demand.steady_at(self, priority: Priority) -> Load {
 
 // One circuit's part of the room, when it and those after it need `unserved` in all. What's lost to
 // rounding stays in the room for those others.
-fn portion(steady: Load, unserved: Size, room: Current) -> Current {
+fn portion(steady: Load, unserved: Size, room: Size) -> Load {
   proved require steady <= unserved
   claim result <= steady and result <= room
   claim if unserved <= room { result == steady } else { room - result <= unserved - steady }
@@ -306,6 +309,64 @@ fn Supply.give_spare(edit self, demands: [Demand], kind: Kind) {
   for priority in Priority.all { @grant_rest(demands, priority, kind) }
 }
 
+// What each dimmer of this priority needs, on top of its grant, to be boosted.
+fn Supply.lacks(self, demands: [Demand], priority: Priority) -> List<Load> {
+  List.filled_by(demands.size, at => {
+    demand = demands[at]
+    if demand.belongs(priority, :dimmed) { max(demand.boosted() - @grants[at], 0) } else { 0 }
+  })
+}
+
+fn Supply.grant_in_turn(edit self, amounts: [Load]) {
+  for at, amount in amounts { @grant(at, min(amount, @room)) }
+}
+
+// Takes back the same fraction of each amount, until the room is what's needed.
+fn Supply.take_evenly(edit self, amounts: [Current], needed: Size) {
+  var untaken = amounts.sum()
+  for at, amount in amounts {
+    taken = portion(amount, untaken, max(needed - @room, 0))
+    @grants[at] -= taken
+    @room += taken
+    untaken -= amount
+  }
+}
+
+// What each dimmer of this priority has been granted.
+fn Supply.dimmer_grants(self, demands: [Demand], priority: Priority) -> List<Current> {
+  List.filled_by(demands.size, at => if demands[at].belongs(priority, :dimmed) {
+    @grants[at]
+  } else {
+    0
+  })
+}
+
+// Dimmers aren't dipped for a surge while a less important switched circuit has power.
+fn Supply.may_dip(self, demands: [Demand], priority: Priority) -> Bool {
+  for at, demand in demands {
+    has_power = demand.kind is :switched(_) and @grants[at] == demand.wanted
+    if has_power and Int(demand.priority) > Int(priority) { return false }
+  }
+
+  true
+}
+
+// Boosts the dimmers of one priority, with the spare current and then with that of less important
+// dimmers. If none of those has any to give, there's no dip to avoid, so the spare current is left
+// for whole surges to take turns with.
+fn Supply.boost(edit self, demands: [Demand], priority: Priority) {
+  lacks = @lacks(demands, priority)
+  var could_dip = false
+  for lesser in reverse stage_priorities {
+    if Int(lesser) <= Int(priority) or not @may_dip(demands, lesser) { break }
+    lit = @dimmer_grants(demands, lesser)
+    if lit.any(grant => grant > 0) { could_dip = true }
+    @take_evenly(lit, lacks.sum())
+  }
+
+  if could_dip { @grant_in_turn(lacks) }
+}
+
 spec fn is_shared_by_priority(demands: [Demand], grants: [Current], limit: Int) -> Bool {
   grants.size == demands.size
     and grants.sum() <= limit
@@ -322,8 +383,8 @@ spec fn is_shared_by_priority(demands: [Demand], grants: [Current], limit: Int) 
     }
 }
 
-// Every circuit's steady current comes before any dimmer's surge, so that lamps which are already
-// lit don't dip while others warm.
+// Switched circuits are settled first, against the dimmers' steady current alone, so that no stage
+// dimmer's surge decides which of them have power.
 fn share_by_priority(demands: [Demand], limit: Current) -> List<Current> {
   proved require demands.size <= max_circuits
   claim never panics
@@ -334,6 +395,7 @@ fn share_by_priority(demands: [Demand], limit: Current) -> List<Current> {
 
   var supply = give_turns(demands, limit)
   spec after_turns = supply.grants
+  for priority in stage_priorities { supply.boost(demands, priority) }
   supply.give_spare(demands, :dimmed)
   supply.give_spare(demands, :preheat)
   proof granted_grows(demands, after_turns, supply.grants)
@@ -342,34 +404,6 @@ fn share_by_priority(demands: [Demand], limit: Current) -> List<Current> {
   }
 
   supply.grants
-}
-
-fn Demand.with_margin(self) -> Demand { Demand { ..self, steady: @steady + @margin, margin: 0 } }
-
-// Counts each dimmer's margin as steady current, so that less important dimmers leave room for it.
-// They'll recover, but a switched circuit that's put out may never start again, so the margins are
-// dropped if they'd change which of those have power.
-fn share_with_margins(demands: [Demand], limit: Current) -> List<Current> {
-  proved require demands.size <= max_circuits
-  proved require every demand in demands { demand.priority is not :safety }
-  claim is_shared_by_priority(demands, result, limit)
-
-  padded = demands.map(demand => demand.with_margin())
-  with_margins = share_by_priority(padded, limit)
-  without = share_by_priority(demands, limit)
-  for at, demand in demands {
-    if demand.kind is :switched(_) and with_margins[at] != without[at] { return without }
-  }
-
-  prove every rank: Int {
-    granted_up_to(rank, demands, with_margins) == granted_up_to(rank, padded, with_margins)
-  }
-
-  prove every rank: Int {
-    needed_up_to(rank, demands, with_margins) == needed_up_to(rank, demands, without)
-  }
-
-  with_margins
 }
 
 fn safety_part(demands: [Demand]) -> List<Demand> {
@@ -423,7 +457,7 @@ pub fn share(demands: [Demand], limit: Current) -> List<Current> {
   }
 
   safety = share_by_priority(safety_part(demands), limit)
-  stage = share_with_margins(stage_part(demands), limit - safety.sum())
+  stage = share_by_priority(stage_part(demands), limit - safety.sum())
   grants: List<Current> = List.filled_by(demands.size, at => safety[at] + stage[at])
   prove every at, demand in demands {
     if demand.priority is :safety { stage[at] == 0 } else { safety[at] == 0 }

@@ -14,10 +14,51 @@ test "the least important circuits give way first, and equals give way in propor
   expect share(demands, 5) == [0, 0, 0, 5]
 }
 
-test "surges take turns with the spare current, and don't dim a lamp that's lit" {
-  demands = [dimmed(:normal, 10, surge: 90), dimmed(:high, 10, surge: 20), dimmed(:low, 10)]
+test "surges take turns with the spare current, and don't dim a lamp that's as important" {
+  demands = [dimmed(:normal, 10, surge: 90), dimmed(:high, 10, surge: 20), dimmed(:normal, 10)]
   expect share(demands, 60) == [20, 30, 10]
-  expect share(demands, 30) == [10, 10, 10]
+  expect share([dimmed(:low, 10, surge: 90), dimmed(:low, 10, surge: 90)], 60) == [50, 10]
+}
+
+test "a surge takes spare current and preheat, and then dips the least important dimmers evenly" {
+  demands = [
+    dimmed(:low, 10),
+    dimmed(:normal, 40),
+    dimmed(:high, 30, surge: 200),
+    dimmed(:low, 20),
+    demand(:high, :preheat, 5),
+  ]
+  expect share(demands, 305) == [10, 40, 230, 20, 5]
+  expect share(demands, 200) == [10, 40, 130, 20, 0]
+  expect share(demands, 160) == [10, 40, 90, 20, 0]
+  expect share(demands, 145) == [5, 40, 90, 10, 0]
+  expect share(demands, 120) == [0, 30, 90, 0, 0]
+  expect share(demands, 80) == [0, 0, 80, 0, 0]
+}
+
+test "surges that dip others are served by priority, and then in order" {
+  demands = [
+    dimmed(:normal, 10, surge: 90),
+    dimmed(:high, 10, surge: 90),
+    dimmed(:high, 10, surge: 90),
+    dimmed(:low, 10),
+  ]
+  expect share(demands, 95) == [30, 30, 30, 5]
+  expect share(demands, 80) == [20, 30, 30, 0]
+  expect share(demands, 65) == [5, 30, 30, 0]
+  expect share(demands, 45) == [0, 30, 15, 0]
+}
+
+test "nothing is dipped for one surge while another is beyond three times its steady current" {
+  demands = [dimmed(:high, 10, surge: 90), dimmed(:normal, 10, surge: 90), dimmed(:low, 10)]
+  expect share(demands, 90) == [50, 30, 10]
+}
+
+test "a switched circuit that has power shields only the dimmers that are more important" {
+  dimmers = [dimmed(:high, 20, surge: 90), dimmed(:normal, 20), dimmed(:low, 10)]
+  expect share(dimmers + [demand(:low, :switched(:on), 5)], 55) == [30, 20, 0, 5]
+  expect share(dimmers + [demand(:normal, :switched(:on), 5)], 55) == [50, 0, 0, 5]
+  expect share(dimmers + [demand(:low, :switched(:off), 16)], 55) == [55, 0, 0, 0]
 }
 
 test "safety lighting takes even its surge from the stage" {
