@@ -419,6 +419,17 @@ test "an equal dimmer doesn't dip for a surge" {
   })
 }
 
+test "a dimmer that has just reached its level doesn't dip when an equal starts" {
+  with_rack([circuit_with(1, [2000]), circuit_with(2, [5000])], () => {
+    order("level 2 255")
+    while poll("status 2", "state") != "on" { wait(5ms) }
+    wait(300ms)
+    order("level 1 255")
+    expect watch("status 2", "state output", 3s) == ["on 100.0"]
+    expect poll("status", "state") == "on, on"
+  })
+}
+
 test "nothing dips for a surge that the spare current is enough for" {
   with_rack([circuit_with(1, [1000], "high"), circuit_with(2, [5000], "low")], () => {
     light_in_turn([2])
