@@ -66,6 +66,47 @@ test "a cold lamp that fills a phase exactly takes nothing from a lit equal" {
   }
 }
 
+type StagePriority = Priority where it is not :safety
+
+type Lit { priority: StagePriority, is_switched: Bool, size: u8, level: u8 }
+
+fn Lit.wiring(self) -> Wiring {
+  if @is_switched { return wired(25 + Int(@size) / 2, @priority, :switched) }
+  wired(1500 - 5 * Int(@size), @priority)
+}
+
+test "a surge dips only less important dimmers, however lately the others came up" (
+  drawn: List<Lit>,
+  priority: StagePriority,
+  lead_ticks: u8,
+) {
+  others = drawn.first_items(4)
+  var phase = phase_of([wired(1000, priority)] + others.map(other => other.wiring()))
+  phase.hold([u8(0)] + others.map(other => 255 - other.level), 1 + Int(lead_ticks))
+
+  // The rule is about the surge alone, so wait until there's room for the 4 A that it settles at.
+  for _ in 0..5 * ticks_per_second {
+    if phase.current() >= 15_990_000 { phase.tick() }
+  }
+
+  if phase.current() >= 15_990_000 { return }
+  before = phase.circuits
+  phase.set_level(0, 255)
+  for _ in 0..ticks_per_second {
+    phase.tick()
+    for at, circuit in before {
+      is_shielded = phase.circuits.any(other => {
+        other.curve is :switched and other.drive > 0 and Int(other.priority) > Int(circuit.priority)
+      })
+
+      is_lesser = circuit.curve is not :switched and Int(circuit.priority) > Int(priority)
+      if circuit.state is :on and (is_shielded or not is_lesser) {
+        expect phase.circuits[at].state is :on
+      }
+    }
+  }
+}
+
 test "a switched circuit shields more important dimmers just while it has power, lamps or not" {
   (level, state) = each((u8(255), State.on), (u8(0), State.reduced))
   var phase = phase_of([wired(1000, :high), wired(3500, :normal), wired(100, :low, :switched)])
