@@ -27,6 +27,7 @@
 - With several desks, the latest frame wins. A frame is dropped if its sequence number is behind that of the latest one, when that came from the same sender in the last second. A jump of 128 or more counts as behind, so a desk should count each universe separately.
 - Dimmed circuits of one priority that are reduced each get the same fraction of their steady current.
 - While a warming stage dimmer has a less important one that it could dip, spare current goes toward three times its settled current before any other surge may have more than that. Otherwise each whole surge has its turn at the spare current.
+- A stage dimmer that's at its level keeps its current ahead of any that's held back, even if its own filament is still warming. Only a more important dimmer that's short of three times its settled current may dip it for a surge.
 - A switched circuit that's on has power even if all its lamps have blown, so more important dimmers aren't dipped for a surge then either.
 - A switched circuit's surge can't be spread out, so it may briefly dip dimmed circuits of its own priority, and any of a lower one. So may a safety circuit's surge dip the stage. A switched circuit that's put out by either has to start again.
 - A switched circuit that's on keeps its place ahead of one of the same priority that's starting, or that has just been given a cold lamp. If there's no room for that lamp's surge, its own circuit goes out, and waits to start again.

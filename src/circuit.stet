@@ -147,6 +147,11 @@ fn Circuit.steady_current(self) -> Load {
   min(@wanted_current(), @rated_current() * settled_share(@wanted_drive()) / full_drive)
 }
 
+// A current is rounded down as it's drawn, and up as it's asked for, hence the extra microamp.
+fn Circuit.held_current(self) -> Load {
+  if @state is :on { min(@wanted_current(), @current + 1) } else { 0 }
+}
+
 fn Circuit.standing(self) -> Standing {
   if @drive == 0 { return :off }
   if @full_current() > @current { :relamped } else { :on }
@@ -165,6 +170,7 @@ pub fn Circuit.demand(self) -> Demand {
     kind: @kind(),
     wanted: @wanted_current(),
     steady: @steady_current(),
+    held: @held_current(),
   }
 }
 

@@ -18,8 +18,9 @@ pub type Kind =
   | preheat  // a circuit that isn't meant to give light
 
 // `wanted` is what a circuit would draw now. `steady` leaves out the surge of a cold filament.
-pub data Demand { priority: Priority, kind: Kind, wanted: Load, steady: Load }
-  where steady <= wanted
+// `held` is what it needs to stay where it was, if it was at its level in the last tick.
+pub data Demand { priority: Priority, kind: Kind, wanted: Load, steady: Load, held: Load = 0 }
+  where steady <= wanted and held <= wanted
 
 // A warming stage dimmer may dip less important ones until it has this much.
 fn Demand.boosted(self) -> Load { min(@wanted, 3 * @steady) }
@@ -309,11 +310,22 @@ fn Supply.give_spare(edit self, demands: [Demand], kind: Kind) {
   for priority in Priority.all { @grant_rest(demands, priority, kind) }
 }
 
-// What each dimmer of this priority needs, on top of its grant, to be boosted.
-fn Supply.lacks(self, demands: [Demand], priority: Priority) -> List<Load> {
+// How much a stage dimmer is to have, once a round of sharing is over.
+type Aim = held | held_within_boost | boosted
+
+fn Demand.aim(self, aim: Aim) -> Load {
+  match aim {
+    :held => @held
+    :held_within_boost => min(@held, @boosted())
+    :boosted => @boosted()
+  }
+}
+
+// What each dimmer of this priority needs on top of its grant.
+fn Supply.lacks(self, demands: [Demand], priority: Priority, aim: Aim) -> List<Load> {
   List.filled_by(demands.size, at => {
     demand = demands[at]
-    if demand.belongs(priority, :dimmed) { max(demand.boosted() - @grants[at], 0) } else { 0 }
+    if demand.belongs(priority, :dimmed) { max(demand.aim(aim) - @grants[at], 0) } else { 0 }
   })
 }
 
@@ -332,13 +344,31 @@ fn Supply.take_evenly(edit self, amounts: [Current], needed: Size) {
   }
 }
 
-// What each dimmer of this priority has been granted.
-fn Supply.dimmer_grants(self, demands: [Demand], priority: Priority) -> List<Current> {
-  List.filled_by(demands.size, at => if demands[at].belongs(priority, :dimmed) {
-    @grants[at]
-  } else {
-    0
+// Takes from the dimmers of one priority until the room is what's needed. Their own surges go
+// first, and then their steady current.
+fn Supply.dip(edit self, demands: [Demand], priority: Priority, needed: Size) {
+  surges: List<Current> = List.filled_by(demands.size, at => {
+    if demands[at].belongs(priority, :dimmed) {
+      max(@grants[at] - demands[at].steady, 0)
+    } else {
+      0
+    }
   })
+
+  @take_evenly(surges, needed)
+  rest: List<Current> = List.filled_by(demands.size, at => {
+    if demands[at].belongs(priority, :dimmed) { @grants[at] } else { 0 }
+  })
+
+  @take_evenly(rest, needed)
+}
+
+fn Supply.lights_dimmer(self, demands: [Demand], priority: Priority) -> Bool {
+  for at, demand in demands {
+    if demand.belongs(priority, :dimmed) and @grants[at] > 0 { return true }
+  }
+
+  false
 }
 
 // Dimmers aren't dipped for a surge while a less important switched circuit has power.
@@ -354,17 +384,27 @@ fn Supply.may_dip(self, demands: [Demand], priority: Priority) -> Bool {
 // Boosts the dimmers of one priority, with the spare current and then with that of less important
 // dimmers. If none of those has any to give, there's no dip to avoid, so the spare current is left
 // for whole surges to take turns with.
-fn Supply.boost(edit self, demands: [Demand], priority: Priority) {
-  lacks = @lacks(demands, priority)
+fn Supply.boost(edit self, demands: [Demand], priority: Priority, aim: Aim) {
+  lacks = @lacks(demands, priority, aim)
   var could_dip = false
   for lesser in reverse stage_priorities {
-    if Int(lesser) <= Int(priority) or not @may_dip(demands, lesser) { break }
-    lit = @dimmer_grants(demands, lesser)
-    if lit.any(grant => grant > 0) { could_dip = true }
-    @take_evenly(lit, lacks.sum())
+    if Int(lesser) > Int(priority)
+        and @may_dip(demands, lesser)
+        and @lights_dimmer(demands, lesser) {
+      @dip(demands, lesser, lacks.sum())
+      could_dip = true
+    }
   }
 
   if could_dip { @grant_in_turn(lacks) }
+}
+
+// A dimmer that has reached its level is served before any that's held back, or else an equal's
+// surge could dip it.
+fn Supply.warm_stage(edit self, demands: [Demand]) {
+  for priority in stage_priorities { @grant_in_turn(@lacks(demands, priority, :held)) }
+  for priority in stage_priorities { @boost(demands, priority, :held_within_boost) }
+  for priority in stage_priorities { @boost(demands, priority, :boosted) }
 }
 
 spec fn is_shared_by_priority(demands: [Demand], grants: [Current], limit: Int) -> Bool {
@@ -395,7 +435,7 @@ fn share_by_priority(demands: [Demand], limit: Current) -> List<Current> {
 
   var supply = give_turns(demands, limit)
   spec after_turns = supply.grants
-  for priority in stage_priorities { supply.boost(demands, priority) }
+  supply.warm_stage(demands)
   supply.give_spare(demands, :dimmed)
   supply.give_spare(demands, :preheat)
   proof granted_grows(demands, after_turns, supply.grants)

@@ -54,6 +54,15 @@ test "nothing is dipped for one surge while another is beyond three times its st
   expect share(demands, 90) == [50, 30, 10]
 }
 
+test "a dimmer that's at its level keeps its surge, except from a more important one's boost" {
+  starting = dimmed(:normal, 10, surge: 90)
+  at_level = Demand { ..dimmed(:normal, 10, surge: 40), held: 50 }
+  expect share([starting, at_level], 70) == [20, 50]
+  expect share([starting, at_level, dimmed(:low, 10)], 75) == [25, 50, 0]
+  expect share([starting, at_level, dimmed(:low, 30)], 50) == [20, 30, 0]
+  expect share([dimmed(:high, 10, surge: 90), at_level, dimmed(:normal, 10)], 70) == [30, 30, 10]
+}
+
 test "a switched circuit that has power shields only the dimmers that are more important" {
   dimmers = [dimmed(:high, 20, surge: 90), dimmed(:normal, 20), dimmed(:low, 10)]
   expect share(dimmers + [demand(:low, :switched(:on), 5)], 55) == [30, 20, 0, 5]
