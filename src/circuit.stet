@@ -147,11 +147,6 @@ fn Circuit.steady_current(self) -> Load {
   min(@wanted_current(), @rated_current() * settled_share(@wanted_drive()) / full_drive)
 }
 
-// A current is rounded down as it's drawn, and up as it's asked for, hence the extra microamp.
-fn Circuit.held_current(self) -> Load {
-  if @state is :on { min(@wanted_current(), @current + 1) } else { 0 }
-}
-
 fn Circuit.standing(self) -> Standing {
   if @drive == 0 { return :off }
   if @full_current() > @current { :relamped } else { :on }
@@ -165,13 +160,11 @@ fn Circuit.kind(self) -> Kind {
 pub fn Circuit.demand(self) -> Demand {
   claim result.priority == @priority
 
-  Demand {
-    priority: @priority,
-    kind: @kind(),
-    wanted: @wanted_current(),
-    steady: @steady_current(),
-    held: @held_current(),
-  }
+  wanted = @wanted_current()
+
+  // A current is rounded down as it's drawn, and up as it's asked for, hence the extra microamp.
+  held = if @state is :on { min(wanted, @current + 1) } else { 0 }
+  Demand { priority: @priority, kind: @kind(), wanted, steady: @steady_current(), held }
 }
 
 // The highest drive, up to the one that's wanted, that draws no more than `grant`.
@@ -208,6 +201,11 @@ pub spec fn Circuit.is_on_without_surge(self) -> Bool {
   @drive > 0 and @current_at_full() <= @current
 }
 
+// What it drew in the latest tick, rounded up, if it was at its level then.
+pub spec fn Circuit.current_to_stay_on(self) -> Int {
+  if @state is :on { @current + 1 } else { 0 }
+}
+
 // What the lamps would draw once they had settled at the voltage that's due.
 pub spec fn Circuit.settled_current(self) -> Int {
   @lamps.sum(lamp => lamp.rated_current(@volts)) * settled_share(@due_drive()) / full_drive
@@ -241,13 +239,20 @@ pub spec fn Circuit.used_grant(self, before: Circuit, demand: Demand, grant: Int
   @priority == before.priority
     and @curve == before.curve
     and demand.priority == @priority
-    and (demand.kind is :switched(_)) == (@curve is :switched)
-    and (demand.kind is :switched(:on)) == (@curve is :switched and before.is_on_without_surge())
-    and (demand.kind is :switched(:off)) == (@curve is :switched and before.drive == 0)
-    and (@breaker.is_tripped or (demand.kind is :dimmed) == @is_lit_dimmer())
+    and (demand.kind is :switched(_)) == (@curve is :switched and @due_drive() > 0)
+    and if demand.kind is :switched(standing) {
+      (standing is :on) == before.is_on_without_surge()
+        and (standing is :off) == (before.drive == 0)
+    }
+    and (demand.kind is :dimmed) == @is_lit_dimmer()
+    and if @curve is :switched {
+      (@drive > 0) == (@due_drive() > 0 and grant >= demand.wanted)
+        and (@due_drive() > 0 or demand.wanted == 0)
+    }
     and (@current == 0 or not @breaker.is_tripped)
     and demand.wanted <= before.current_at_full()
-    and demand.steady <= @settled_current()
+    and demand.steady == min(demand.wanted, @settled_current())
+    and demand.held == min(demand.wanted, before.current_to_stay_on())
     and @current <= grant
     and (min(grant, demand.wanted) <= @current + before.rounding()
       or (@curve is :switched and grant < demand.wanted))
@@ -271,7 +276,7 @@ pub fn Circuit.tick(edit self, grant: Current) {
 
   @state = @state_within(grant)
   full_current = @full_current()
-  listed_watts = @listed_lamps().sum()
+  listed_watts = @lamps.sum(lamp => lamp.watts)
   @drive = @drive_within(grant)
 
   // The breaker answers to the last tick's current, so whatever the lamps get is counted as drawn.

@@ -130,6 +130,7 @@ proof fn outputs_follow_grants(
 ) {
   require before.size == after.size and before.size == demands.size and before.size == grants.size
   require every at, circuit in after { circuit.used_grant(before[at], demands[at], grants[at]) }
+  require every circuit in after { circuit.has_true_state() }
   require every at, demand in demands {
     sharing.is_served(demand, grants[at], limit - grants.sum())
   }
@@ -139,17 +140,22 @@ proof fn outputs_follow_grants(
   require sharing.respects_rank(demands, grants, limit)
   require sharing.respects_needs(demands, grants, limit)
   require sharing.respects_surges(demands, grants)
+  require sharing.respects_boosts(demands, grants)
+  require sharing.dips_only_lesser(demands, grants)
+  require sharing.holds_levels(demands, grants)
 
   claim rules.dims_only_when_full(before, after, limit)
   claim rules.dims_by_priority(before, after)
   claim rules.warms_by_priority(before, after)
+  claim rules.dips_only_less_important(before, after)
+  claim rules.keeps_levels(before, after)
   claim rules.dims_safety_last(after)
   claim rules.drops_preheat_first(after)
   claim rules.switches_by_priority(before, after, limit)
 
   prove every at in 0..after.size { grants[at] <= rules.allowance(before, after, at) }
   prove every at, circuit in before {
-    if circuit.curve is :switched {
+    if demands[at].kind is :switched(_) {
       sharing.granted_up_to(demands[at].rank(), demands, grants)
         <= rules.allowance_ahead(circuit, before, after)
     }
@@ -157,7 +163,7 @@ proof fn outputs_follow_grants(
 
   prove every at, demand in demands { demand.need(grants[at]) <= rules.need(before, after, at) }
   prove every at, circuit in before {
-    if circuit.curve is :switched {
+    if demands[at].kind is :switched(_) {
       sharing.needed_up_to(demands[at].rank(), demands, grants)
         <= rules.need_ahead(circuit, before, after)
     }
@@ -176,6 +182,8 @@ pub fn Phase.tick(edit self) {
   claim rules.dims_only_when_full(old @circuits, @circuits, @limit)
   claim rules.dims_by_priority(old @circuits, @circuits)
   claim rules.warms_by_priority(old @circuits, @circuits)
+  claim rules.dips_only_less_important(old @circuits, @circuits)
+  claim rules.keeps_levels(old @circuits, @circuits)
   claim rules.dims_safety_last(@circuits)
   claim rules.drops_preheat_first(@circuits)
   claim rules.switches_by_priority(old @circuits, @circuits, @limit)

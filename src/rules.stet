@@ -58,6 +58,44 @@ pub spec fn warms_by_priority(before: [Circuit], after: [Circuit]) -> Bool {
   }
 }
 
+pub spec fn is_stage_dimmer(circuit: Circuit) -> Bool {
+  circuit.is_lit_dimmer() and circuit.priority is not :safety
+}
+
+// While a stage dimmer is reduced, only more important ones draw any surge, and none does if it's
+// shielded. Theirs is within three times their settled current, or what keeps them at their level.
+pub spec fn dips_only_less_important(before: [Circuit], after: [Circuit]) -> Bool {
+  before.size == after.size and every dipped in after {
+    every at, surging in after {
+      if is_stage_dimmer(dipped)
+          and dipped.state is :reduced
+          and is_stage_dimmer(surging)
+          and surging.current > surging.settled_current() {
+        Int(surging.priority) < Int(dipped.priority)
+          and not is_shielded(dipped, after)
+          and surging.current <= max(3 * surging.settled_current(), before[at].current_to_stay_on())
+      }
+    }
+  }
+}
+
+// A stage dimmer that was at its level keeps what it drew, up to three times its settled current,
+// ahead of the surge of any equal or less important one that wasn't.
+pub spec fn keeps_levels(before: [Circuit], after: [Circuit]) -> Bool {
+  before.size == after.size and every at, circuit in after {
+    every other_at, other in after {
+      if is_stage_dimmer(circuit)
+          and circuit.is_held_back()
+          and allowance(before, after, at)
+            < min(before[at].current_to_stay_on(), 3 * circuit.settled_current())
+          and other.is_lit_dimmer()
+          and Int(other.priority) >= Int(circuit.priority) {
+        other.current <= max(other.settled_current(), before[other_at].current_to_stay_on())
+      }
+    }
+  }
+}
+
 // The stage draws nothing while a safety dimmer is held back, even in its surge or its preheat.
 pub spec fn dims_safety_last(circuits: [Circuit]) -> Bool {
   every circuit in circuits {

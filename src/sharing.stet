@@ -4,8 +4,6 @@ import ./units { Current, Load, max_circuits, max_current }
 // Safety lighting comes first, and the rest is stage lighting, from most important to least.
 pub type Priority = safety | high | normal | low
 
-const stage_priorities: List<Priority> = [:high, :normal, :low]
-
 // Switched circuits of one priority are served in this order.
 pub type Standing =
   | on        // It had power in the last tick, and needs no more than it drew.
@@ -222,6 +220,33 @@ proof fn granted_grows(demands: [Demand], before: [Current], after: [Current]) {
   }
 }
 
+// A dip moves current only toward more important circuits, so it leaves no more room for a switched
+// one.
+proof fn dips_free_no_room(
+  switched: Demand,
+  demands: [Demand],
+  before: [Current],
+  after: [Current],
+) {
+  require before.size == demands.size and respects_priority(demands, after)
+  require every at, demand in demands {
+    before[at] <= after[at]
+      or (demand.kind is :dimmed and after[at] < demand.steady and before.sum() <= after.sum())
+  }
+
+  claim if switched.kind is :switched(_) {
+    granted_up_to(switched.rank(), demands, before)
+      <= granted_up_to(switched.rank(), demands, after)
+  }
+
+  rank = switched.rank()
+  if switched.kind is :switched(_)
+      and any at, demand in demands { demand.rank() <= rank and after[at] < before[at] } {
+    all_is_granted_up_to(rank, demands, after)
+    prove granted_up_to(rank, demands, before) <= before.sum()
+  }
+}
+
 // Says that a circuit has had its turn, in which a dimmer gets no more than its steady current.
 spec fn Supply.gave_turn(self, demands: [Demand], demand: Demand, grant: Int) -> Bool {
   match demand.kind {
@@ -307,6 +332,16 @@ fn Supply.give_spare(edit self, demands: [Demand], kind: Kind) {
       and (demand.kind != kind or @grants[at] == demand.wanted or @room == 0)
   }
 
+  claim every at, demand in demands {
+    every other_at, other in demands {
+      if demand.kind == kind
+          and @grants[at] < demand.wanted
+          and Int(other.priority) > Int(demand.priority) {
+        @grants[other_at] == old @grants[other_at]
+      }
+    }
+  }
+
   for priority in Priority.all { @grant_rest(demands, priority, kind) }
 }
 
@@ -323,6 +358,8 @@ fn Demand.aim(self, aim: Aim) -> Load {
 
 // What each dimmer of this priority needs on top of its grant.
 fn Supply.lacks(self, demands: [Demand], priority: Priority, aim: Aim) -> List<Load> {
+  proved require @fits(demands)
+
   List.filled_by(demands.size, at => {
     demand = demands[at]
     if demand.belongs(priority, :dimmed) { max(demand.aim(aim) - @grants[at], 0) } else { 0 }
@@ -330,13 +367,48 @@ fn Supply.lacks(self, demands: [Demand], priority: Priority, aim: Aim) -> List<L
 }
 
 fn Supply.grant_in_turn(edit self, amounts: [Load]) {
-  for at, amount in amounts { @grant(at, min(amount, @room)) }
+  proved require @grants.size == amounts.size and @grants.sum() + @room <= max_current
+  claim @grants.size == amounts.size and @grants.sum() + @room == (old @grants).sum() + old @room
+  claim @room == max(old @room - amounts.sum(), 0)
+  claim every at, amount in amounts {
+    old @grants[at] <= @grants[at] <= old @grants[at] + min(amount, old @room)
+      and (@grants[at] == old @grants[at] + amount or @room == 0)
+      and (@grants[at] == old @grants[at] + amount or old @room < amounts.sum())
+  }
+
+  for at, amount in amounts {
+    invariant @room == max(old @room - amounts[..at].sum(), 0)
+
+    @grant(at, min(amount, @room))
+  }
 }
 
 // Takes back the same fraction of each amount, until the room is what's needed.
 fn Supply.take_evenly(edit self, amounts: [Current], needed: Size) {
+  proved require @grants.size == amounts.size <= max_circuits
+    and @grants.sum() + @room <= max_current
+  proved require every at, amount in amounts { amount <= @grants[at] }
+  claim @grants.size == amounts.size and @grants.sum() + @room == (old @grants).sum() + old @room
+  claim old @room <= @room <= max(old @room, needed)
+  claim every at, amount in amounts {
+    old @grants[at] - amount <= @grants[at] <= old @grants[at]
+      and (@grants[at] == old @grants[at] - amount or @room >= needed)
+      and (@grants[at] == old @grants[at] or old @room < needed)
+  }
+
   var untaken = amounts.sum()
   for at, amount in amounts {
+    invariant untaken == amounts[at..].sum()
+    invariant @grants.size == amounts.size
+      and @grants.sum() + @room == (old @grants).sum() + old @room
+    invariant old @room <= @room <= max(old @room, needed)
+    invariant every later in at..amounts.size { @grants[later] == old @grants[later] }
+    invariant every done in 0..at {
+      old @grants[done] - amounts[done] <= @grants[done] <= old @grants[done]
+        and (@grants[done] == old @grants[done] - amounts[done] or needed - @room <= untaken)
+        and (@grants[done] == old @grants[done] or old @room < needed)
+    }
+
     taken = portion(amount, untaken, max(needed - @room, 0))
     @grants[at] -= taken
     @room += taken
@@ -347,12 +419,30 @@ fn Supply.take_evenly(edit self, amounts: [Current], needed: Size) {
 // Takes from the dimmers of one priority until the room is what's needed. Their own surges go
 // first, and then their steady current.
 fn Supply.dip(edit self, demands: [Demand], priority: Priority, needed: Size) {
-  surges: List<Current> = List.filled_by(demands.size, at => {
-    if demands[at].belongs(priority, :dimmed) {
-      max(@grants[at] - demands[at].steady, 0)
+  proved require @fits(demands)
+  claim @grants.size == demands.size and @grants.sum() + @room == (old @grants).sum() + old @room
+  claim old @room <= @room <= max(old @room, needed)
+  claim every at, demand in demands {
+    if demand.belongs(priority, :dimmed) {
+      @grants[at] <= old @grants[at]
+        and (@grants[at] == 0 or @room >= needed)
+        and (@grants[at] == old @grants[at] or old @room < needed)
     } else {
-      0
+      @grants[at] == old @grants[at]
     }
+  }
+
+  claim every at, demand in demands {
+    every other_at, other in demands {
+      if @grants[at] < min(demand.steady, old @grants[at]) and other.belongs(priority, :dimmed) {
+        @grants[other_at] <= other.steady
+      }
+    }
+  }
+
+  surges: List<Current> = List.filled_by(demands.size, at => {
+    demand = demands[at]
+    if demand.belongs(priority, :dimmed) { max(@grants[at] - demand.steady, 0) } else { 0 }
   })
 
   @take_evenly(surges, needed)
@@ -363,48 +453,172 @@ fn Supply.dip(edit self, demands: [Demand], priority: Priority, needed: Size) {
   @take_evenly(rest, needed)
 }
 
-fn Supply.lights_dimmer(self, demands: [Demand], priority: Priority) -> Bool {
-  for at, demand in demands {
-    if demand.belongs(priority, :dimmed) and @grants[at] > 0 { return true }
+// No surge may dip the dimmers of a priority while a less important switched circuit has power.
+pub spec fn is_shielded(priority: Priority, demands: [Demand], grants: [Current]) -> Bool {
+  grants.size == demands.size and any at, demand in demands {
+    demand.kind is :switched(_)
+      and grants[at] == demand.wanted
+      and Int(demand.priority) > Int(priority)
   }
-
-  false
 }
 
-// Dimmers aren't dipped for a surge while a less important switched circuit has power.
-fn Supply.may_dip(self, demands: [Demand], priority: Priority) -> Bool {
+// Says whether the dimmers of this priority have any current that a surge may take.
+fn Supply.can_dip(self, demands: [Demand], priority: Priority) -> Bool {
+  proved require @fits(demands)
+  claim result
+    == (not is_shielded(priority, demands, @grants)
+      and any at, demand in demands { demand.belongs(priority, :dimmed) and @grants[at] > 0 })
+
+  var has_current = false
   for at, demand in demands {
+    invariant has_current == any done in 0..at {
+      demands[done].belongs(priority, :dimmed) and @grants[done] > 0
+    }
+
     has_power = demand.kind is :switched(_) and @grants[at] == demand.wanted
     if has_power and Int(demand.priority) > Int(priority) { return false }
+    if demand.belongs(priority, :dimmed) and @grants[at] > 0 { has_current = true }
   }
 
-  true
+  has_current
 }
 
-// Boosts the dimmers of one priority, with the spare current and then with that of less important
-// dimmers. If none of those has any to give, there's no dip to avoid, so the spare current is left
-// for whole surges to take turns with.
+// Says that a dimmer has no current left that a surge of this priority could take.
+pub spec fn gave_way(priority: Priority, demands: [Demand], grants: [Current]) -> Bool {
+  grants.size == demands.size and every at, demand in demands {
+    if demand.kind is :dimmed and Int(demand.priority) > Int(priority) {
+      grants[at] == 0 or is_shielded(demand.priority, demands, grants)
+    }
+  }
+}
+
+// Brings the dimmers of one priority to their aim, with the spare current and then with that of
+// less important dimmers. If none of those has any to give, there's no dip to avoid, so the spare
+// current is left for whole surges to take turns with.
 fn Supply.boost(edit self, demands: [Demand], priority: Priority, aim: Aim) {
-  lacks = @lacks(demands, priority, aim)
-  var could_dip = false
-  for lesser in reverse stage_priorities {
-    if Int(lesser) > Int(priority)
-        and @may_dip(demands, lesser)
-        and @lights_dimmer(demands, lesser) {
-      @dip(demands, lesser, lacks.sum())
-      could_dip = true
+  proved require @fits(demands) and priority is not :safety
+  claim @grants.size == demands.size and @room <= old @room
+  claim @grants.sum() + @room == (old @grants).sum() + old @room
+  claim every each: Priority {
+    is_shielded(each, demands, @grants) == is_shielded(each, demands, old @grants)
+  }
+
+  claim if gave_way(priority, demands, old @grants) { self == old self }
+  claim every at, demand in demands {
+    if demand.belongs(priority, :dimmed) {
+      old @grants[at] <= @grants[at] <= max(old @grants[at], demand.aim(aim))
+        and (@grants[at] >= demand.aim(aim) or gave_way(priority, demands, @grants))
+    } else {
+      @grants[at] == old @grants[at]
+        or (@grants[at] < old @grants[at]
+          and demand.kind is :dimmed
+          and Int(demand.priority) > Int(priority)
+          and not is_shielded(demand.priority, demands, old @grants)
+          and @room == 0
+          and gave_way(demand.priority, demands, @grants))
     }
   }
 
-  if could_dip { @grant_in_turn(lacks) }
+  claim every at, demand in demands {
+    every other_at, other in demands {
+      if @grants[at] < min(demand.steady, old @grants[at])
+          and other.belongs(demand.priority, :dimmed) {
+        @grants[other_at] <= other.steady
+      }
+    }
+  }
+
+  dips_low = priority is :high | :normal and @can_dip(demands, :low)
+  dips_normal = priority is :high and @can_dip(demands, :normal)
+  if not (dips_low or dips_normal) { return }
+
+  lacks = @lacks(demands, priority, aim)
+  if dips_low { @dip(demands, :low, lacks.sum()) }
+  if dips_normal { @dip(demands, :normal, lacks.sum()) }
+  @grant_in_turn(lacks)
+}
+
+pub spec fn Demand.is_stage_dimmer(self) -> Bool { @kind is :dimmed and @priority is not :safety }
+
+// While a dimmer is short of its steady current, only more important ones have any surge, and none
+// does if it's shielded. Theirs is no more than their boost, or what holds them at their level.
+pub spec fn dips_only_lesser(demands: [Demand], grants: [Current]) -> Bool {
+  grants.size == demands.size and every at, demand in demands {
+    every other_at, other in demands {
+      if demand.is_stage_dimmer() and other.is_stage_dimmer() and grants[at] < demand.steady {
+        grants[other_at] <= other.steady
+          or (grants[other_at] <= max(3 * other.steady, other.held)
+            and Int(other.priority) < Int(demand.priority)
+            and not is_shielded(demand.priority, demands, grants))
+      }
+    }
+  }
+}
+
+// While a dimmer is short of what holds it at its level, no equal or less important one has any
+// surge but what holds it too.
+pub spec fn holds_levels(demands: [Demand], grants: [Current]) -> Bool {
+  grants.size == demands.size and every at, demand in demands {
+    every other_at, other in demands {
+      if demand.is_stage_dimmer()
+          and other.kind is :dimmed
+          and Int(other.priority) >= Int(demand.priority)
+          and grants[at] < min(demand.held, 3 * demand.steady) {
+        grants[other_at] <= max(other.steady, other.held)
+      }
+    }
+  }
+}
+
+pub spec fn respects_boosts(demands: [Demand], grants: [Current]) -> Bool {
+  grants.size == demands.size and every at, demand in demands {
+    if demand.is_stage_dimmer() and grants[at] < min(demand.wanted, 3 * demand.steady) {
+      gave_way(demand.priority, demands, grants)
+    }
+  }
+}
+
+// What stays true as the stage's dimmers are warmed, from the turns that left the supply as
+// `start`.
+spec fn Supply.warms_from(self, start: Supply, demands: [Demand]) -> Bool {
+  @grants.size == demands.size
+    and start.grants.size == demands.size
+    and @grants.sum() + @room == start.grants.sum() + start.room
+    and @room <= start.room
+    and respects_priority(demands, @grants)
+    and dips_only_lesser(demands, @grants)
+    and every at, demand in demands {
+      if demand.is_stage_dimmer() {
+        @grants[at] <= max(demand.boosted(), demand.held)
+          and (@grants[at] >= demand.steady or @room == 0)
+      } else {
+        @grants[at] == start.grants[at]
+      }
+    }
 }
 
 // A dimmer that has reached its level is served before any that's held back, or else an equal's
 // surge could dip it.
 fn Supply.warm_stage(edit self, demands: [Demand]) {
-  for priority in stage_priorities { @grant_in_turn(@lacks(demands, priority, :held)) }
-  for priority in stage_priorities { @boost(demands, priority, :held_within_boost) }
-  for priority in stage_priorities { @boost(demands, priority, :boosted) }
+  proved require @fits(demands) and respects_priority(demands, @grants)
+  proved require every at, demand in demands { @gave_turn(demands, demand, @grants[at]) }
+  claim @warms_from(old self, demands)
+  claim respects_boosts(demands, @grants) and holds_levels(demands, @grants)
+  claim every at, demand in demands {
+    if demand.is_stage_dimmer() and @grants[at] < demand.held { @room == 0 }
+  }
+
+  @grant_in_turn(@lacks(demands, :high, :held))
+  @grant_in_turn(@lacks(demands, :normal, :held))
+  @grant_in_turn(@lacks(demands, :low, :held))
+  prove @warms_from(old self, demands)
+  @boost(demands, :high, :held_within_boost)
+  prove @warms_from(old self, demands)
+  @boost(demands, :normal, :held_within_boost)
+  prove @warms_from(old self, demands)
+  @boost(demands, :high, :boosted)
+  prove @warms_from(old self, demands)
+  @boost(demands, :normal, :boosted)
 }
 
 spec fn is_shared_by_priority(demands: [Demand], grants: [Current], limit: Int) -> Bool {
@@ -414,6 +628,9 @@ spec fn is_shared_by_priority(demands: [Demand], grants: [Current], limit: Int) 
     and respects_priority(demands, grants)
     and respects_rank(demands, grants, limit)
     and respects_needs(demands, grants, limit)
+    and respects_boosts(demands, grants)
+    and dips_only_lesser(demands, grants)
+    and holds_levels(demands, grants)
     and every at, demand in demands {
       every other_at, other in demands {
         if demand.kind is :dimmed and grants[at] < demand.wanted and other.kind is :preheat {
@@ -438,7 +655,15 @@ fn share_by_priority(demands: [Demand], limit: Current) -> List<Current> {
   supply.warm_stage(demands)
   supply.give_spare(demands, :dimmed)
   supply.give_spare(demands, :preheat)
-  proof granted_grows(demands, after_turns, supply.grants)
+  prove every demand in demands {
+    if demand.kind is :switched(_) {
+      granted_up_to(demand.rank(), demands, after_turns)
+        <= granted_up_to(demand.rank(), demands, supply.grants)
+    }
+  } by {
+    dips_free_no_room(demand, demands, after_turns, supply.grants)
+  }
+
   prove every rank: Int {
     granted_up_to(rank, demands, after_turns) <= needed_up_to(rank, demands, supply.grants)
   }
@@ -484,6 +709,9 @@ pub fn share(demands: [Demand], limit: Current) -> List<Current> {
   claim respects_rank(demands, result, limit)
   claim respects_needs(demands, result, limit)
   claim respects_surges(demands, result)
+  claim respects_boosts(demands, result)
+  claim dips_only_lesser(demands, result)
+  claim holds_levels(demands, result)
   claim every at, demand in demands {
     if demand.priority is :safety {
       result[at] == share_by_priority(safety_part(demands), limit)[at]
