@@ -243,7 +243,6 @@ proof fn dips_free_no_room(
   if switched.kind is :switched(_)
       and any at, demand in demands { demand.rank() <= rank and after[at] < before[at] } {
     all_is_granted_up_to(rank, demands, after)
-    prove granted_up_to(rank, demands, before) <= before.sum()
   }
 }
 
@@ -376,11 +375,7 @@ fn Supply.grant_in_turn(edit self, amounts: [Load]) {
       and (@grants[at] == old @grants[at] + amount or old @room < amounts.sum())
   }
 
-  for at, amount in amounts {
-    invariant @room == max(old @room - amounts[..at].sum(), 0)
-
-    @grant(at, min(amount, @room))
-  }
+  for at, amount in amounts { @grant(at, min(amount, @room)) }
 }
 
 // Takes back the same fraction of each amount, until the room is what's needed.
@@ -471,10 +466,6 @@ fn Supply.can_dip(self, demands: [Demand], priority: Priority) -> Bool {
 
   var has_current = false
   for at, demand in demands {
-    invariant has_current == any done in 0..at {
-      demands[done].belongs(priority, :dimmed) and @grants[done] > 0
-    }
-
     has_power = demand.kind is :switched(_) and @grants[at] == demand.wanted
     if has_power and Int(demand.priority) > Int(priority) { return false }
     if demand.belongs(priority, :dimmed) and @grants[at] > 0 { has_current = true }
