@@ -20,7 +20,7 @@ pub type Kind =
 pub data Demand { priority: Priority, kind: Kind, wanted: Load, steady: Load, held: Load = 0 }
   where steady <= wanted and held <= wanted
 
-// A warming stage dimmer may dip less important ones until it has this much.
+// A warming stage dimmer may dip less important ones until it has this much, which is its boost.
 fn Demand.boosted(self) -> Load { min(@wanted, 3 * @steady) }
 
 const no_demand: Demand = Demand { priority: :low, kind: :preheat, wanted: 0, steady: 0 }
@@ -345,7 +345,10 @@ fn Supply.give_spare(edit self, demands: [Demand], kind: Kind) {
 }
 
 // How much a stage dimmer is to have, once a round of sharing is over.
-type Aim = held | held_within_boost | boosted
+type Aim =
+  | held
+  | held_within_boost  // as much of that as it may dip others for
+  | boosted
 
 fn Demand.aim(self, aim: Aim) -> Load {
   match aim {
@@ -474,7 +477,7 @@ fn Supply.can_dip(self, demands: [Demand], priority: Priority) -> Bool {
   has_current
 }
 
-// Says that a dimmer has no current left that a surge of this priority could take.
+// Says that the less important dimmers have nothing left that a surge of this priority could take.
 pub spec fn gave_way(priority: Priority, demands: [Demand], grants: [Current]) -> Bool {
   grants.size == demands.size and every at, demand in demands {
     if demand.kind is :dimmed and Int(demand.priority) > Int(priority) {
