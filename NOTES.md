@@ -1,16 +1,10 @@
 # Notes
 
 ## Open questions
-- **May a phase go over its limit for a moment?** SPEC.md doesn't say, so it may not, even for one half-cycle. A switched circuit can't be eased on, so it waits until there is room for its whole cold surge, and a rig in which there could never be room is refused.
-- **May a switched circuit stay out after a surge that outranks it has passed?** It may, since its lamps have cooled and need more room than they did. On a 9,200 W phase with 7,300 W of high-priority dimmers, snapping on 1,000 W of safety lighting puts out an 800 W switched circuit until the load drops, although all three would fit warm. The alternative is to dip the more important dimmers while it starts.
-- **What if safety lighting alone needs more than a phase has?** A rig whose warm safety lamps don't fit is refused. If only their cold surges don't fit, safety circuits take turns among themselves.
-- **Does safety lighting obey the desk?** It does, since SPEC.md only forbids reducing it for stage lighting. It starts dark, and its breakers can trip.
-- **Is a level at or below the preheat lighting?** It's taken not to be, so it has no priority: a dimmer is *lit* only when its level calls for more voltage than its preheat. With a preheat of 10%, a high-priority linear circuit at level 25 gives way to a low one that's lit.
-- **Should `faults` still list a lost lamp once its circuit is too dim to measure?** It doesn't, since SPEC.md calls such a circuit unknown. So a poll during a blackout lists no lost lamps.
-- **Should anything outlast a restart?** Nothing does. Each run is a new, cold rack with its breakers closed and nothing learned, so that a test of a desk can be repeated.
+None.
 
 ## Rules that must always hold
-1. No phase ever carries more than its limit.
+1. No phase ever carries more than its limit, even for a moment.
 2. Safety lighting is never reduced to make room for stage lighting.
 3. A circuit is reduced only when its phase is short of current, and less important circuits give way first.
 4. A switched circuit gets full power or none.
@@ -29,12 +23,17 @@
 - While a warming stage dimmer has a less important one that it could dip, spare current goes toward three times its settled current before any other surge may have more than that. Otherwise each whole surge has its turn at the spare current.
 - A stage dimmer that's at its level keeps its current ahead of any that's held back, even if its own filament is still warming. Only a more important dimmer that's short of three times its settled current may dip it for a surge.
 - A switched circuit that's on has power even if all its lamps have blown, so more important dimmers aren't dipped for a surge then either.
-- A switched circuit's surge can't be spread out, so it may briefly dip dimmed circuits of its own priority, and any of a lower one. So may a safety circuit's surge dip the stage. A switched circuit that's put out by either has to start again.
+- A switched circuit's surge can't be spread out, so it may briefly dip dimmed circuits of its own priority, and any of a lower one. So may a safety circuit's surge dip the stage.
+- A switched circuit can't be eased on, so it waits until there's room for its whole cold surge. One that a surge has put out stays `reduced` until there's room for its own.
+- Safety lighting obeys the desk, so it starts dark, and its breakers can trip. A rig in which it can't fit when it's warm is refused. If only its cold surges don't fit, they take turns.
+- A level at or below the preheat has no priority: a dimmer is *lit* only when its level calls for more voltage than its preheat.
 - A switched circuit that's on keeps its place ahead of one of the same priority that's starting, or that has just been given a cold lamp. If there's no room for that lamp's surge, its own circuit goes out, and waits to start again.
 - A stage circuit loses its preheat before any lit dimmer is reduced. A safety circuit's preheat comes ahead of the stage.
 - A breaker carries 113% of its rating forever, trips in about 8 seconds at twice its rating, and takes about 14 seconds to cool, or longer if one tick took it far past its tripping heat. Resetting one that hasn't tripped does nothing.
 - A load that's within 12 W of normal is `ok`. A lost lamp stays reported, whenever the circuit can be measured, until it's replaced or `learn` is sent.
+- `faults` doesn't list a loss while its circuit is too dim to measure, so a poll during a blackout lists no lost lamps.
 - Lost lamps are found from the output voltage and a 1 mA meter, and never from knowing which was blown.
 - `fit` is refused if the rig file would have been refused with that lamp. Blown lamps still count, so each can always be replaced by one of its wattage. Fitting a working lamp's own wattage leaves it as it is.
 - A command has at most 64 bytes. One address may send 500 a second, in bursts of 1,000, and any more are dropped. Frames and ignored datagrams don't count.
+- Nothing outlasts a restart. Each run is a new, cold rack with its breakers closed and nothing learned.
 - If the process stalls for over 5 seconds, the rack logs that and goes on from where it was.

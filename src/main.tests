@@ -483,6 +483,19 @@ test "a switched circuit stays out until there's room for all of its surge" {
   })
 }
 
+test "a switched circuit that a safety surge has put out stays out until the load drops" {
+  exits = circuit_with(1, [1000], "safety")
+  work = circuit_with(2, [800], "normal", "switched")
+  with_rack([exits, work, circuit_with(3, [5000, 2300], "high")], () => {
+    light_in_turn([2, 3, 1])
+    expect poll("status", "state") == "on, reduced, on"
+
+    order("level 3 0")
+    wait(2s)
+    expect poll("status", "state") == "on, on, preheat"
+  })
+}
+
 test "a new lamp in one switched circuit doesn't put out another" {
   circuits = [
     stage_circuit(1, 100, "normal", "switched"),
