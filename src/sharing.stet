@@ -195,7 +195,7 @@ pub spec fn needed_up_to(rank: Int, demands: [Demand], grants: [Current]) -> Int
     .sum(at => if demands[at].rank() <= rank { demands[at].need(grants.get(at) else 0) } else { 0 })
 }
 
-// No stage dimmer's surge, margin or preheat keeps a switched circuit off.
+// No stage dimmer's surge or preheat keeps a switched circuit off.
 pub spec fn respects_needs(demands: [Demand], grants: [Current], limit: Int) -> Bool {
   grants.size == demands.size and every at, demand in demands {
     if demand.kind is :switched(_) and grants[at] < demand.wanted {
