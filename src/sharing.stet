@@ -767,3 +767,45 @@ pub proof fn safety_ignores_the_stage(a: [Demand], b: [Demand], limit: Current) 
 
   prove safety_part(a) == safety_part(b)
 }
+
+// The part of a grant that no test may have, which is all of it unless it's the stage's preheat.
+pub fn Demand.kept(self, grant: Current) -> Current {
+  if @kind is :preheat and @priority is not :safety { 0 } else { grant }
+}
+
+fn kept_grants(demands: [Demand], grants: [Current]) -> List<Current> {
+  proved require grants.size == demands.size
+
+  List.filled_by(demands.size, at => demands[at].kept(grants[at]))
+}
+
+// What's left for a test, once the lit circuits and the safety preheat have had their grants.
+pub fn room_for_test(demands: [Demand], grants: [Current], limit: Current) -> Current {
+  proved require grants.size == demands.size <= max_circuits and grants.sum() <= limit
+
+  limit - kept_grants(demands, grants).sum()
+}
+
+// Returns the grants with `current` for the circuit that's under test. The stage's preheat is
+// shared again from what that leaves.
+pub fn share_with_test(
+  demands: [Demand],
+  grants: [Current],
+  limit: Current,
+  tested: Size,
+  current: Current,
+) -> List<Current> {
+  proved require grants.size == demands.size <= max_circuits and grants.sum() <= limit
+  proved require tested < demands.size
+  proved require current
+    <= room_for_test(demands, grants, limit) + demands[tested].kept(grants[tested])
+
+  var others = copy demands, kept = kept_grants(demands, grants)
+  others[tested] = no_demand
+  kept[tested] = 0
+  room = limit - kept.sum() - current
+  var supply = Supply { grants: kept, room }
+  supply.give_spare(others, :preheat)
+  supply.grants[tested] = current
+  supply.grants
+}

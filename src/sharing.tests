@@ -89,6 +89,32 @@ test "preheat gets only what lit circuits leave" {
   expect share([demand(:high, :preheat, 10), dimmed(:low, 10, surge: 15)], 30) == [5, 25]
 }
 
+test "a test may have what's left by lit circuits, their surges and the safety preheat" {
+  demands = [
+    dimmed(:low, 10, surge: 15),
+    demand(:low, :switched(:on), 5),
+    demand(:safety, :preheat, 4),
+    demand(:high, :preheat, 10),
+  ]
+  (limit, room) = each((100, 66), (40, 6), (34, 0), (20, 0))
+  expect room_for_test(demands, share(demands, limit), limit) == room
+}
+
+test "the least important preheat gives way to a test first" {
+  demands = [
+    demand(:low, :preheat, 10),
+    demand(:high, :preheat, 10),
+    demand(:normal, :preheat, 10),
+    demand(:safety, :preheat, 10),
+    dimmed(:low, 10),
+  ]
+  grants = share(demands, 60)
+  expect share_with_test(demands, grants, 60, 2, 20) == [10, 10, 20, 10, 10]
+  expect share_with_test(demands, grants, 60, 2, 25) == [5, 10, 25, 10, 10]
+  expect share_with_test(demands, grants, 60, 2, 40) == [0, 0, 40, 10, 10]
+  expect share_with_test(demands, grants, 60, 3, 45) == [0, 5, 0, 45, 10]
+}
+
 test "there may be nothing to share, or nobody to share it" {
   expect share([dimmed(:safety, 0), dimmed(:low, 5)], 0) == [0, 0]
   expect share([], 10).is_empty()
