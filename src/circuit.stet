@@ -1,5 +1,6 @@
 // One dimmer, and what hangs on it.
 import ./breaker { Breaker, trip_heat }
+import ./check { Check, Turn }
 import ./curve { Curve, Drive, full_drive }
 import ./lamp { Lamp, settled_share }
 import ./monitor { Monitor }
@@ -7,12 +8,16 @@ import ./rig { CircuitNumber, LampWatts, PhaseNumber, Volts, Wiring, max_lamps }
 import ./sharing { Demand, Kind, Priority, Standing }
 import ./units { Current, Load }
 
+// A test never takes a breaker past this.
+const max_test_heat = trip_heat * 9 / 10
+
 pub type State =
   | off
   | preheat
   | on
   | warming  // It's held below its level until its surge has passed.
   | reduced  // Its phase hasn't enough current for it.
+  | testing  // The rig check is driving it, or waiting for the current to.
   | tripped
 
 pub type Circuit {
@@ -25,6 +30,7 @@ pub type Circuit {
   lamps: List<Lamp>,
   pub readonly breaker: Breaker,
   pub readonly monitor: Monitor,
+  pub readonly check: Check,
 
   pub readonly level: u8 = 0,  // what the desk last asked for
 
@@ -94,6 +100,7 @@ pub fn Circuit.new(wiring: Wiring, volts: Volts) -> Circuit {
     lamps: wiring.lamps.map(watts => Lamp(watts)),
     breaker: Breaker(wiring.breaker_amps),
     monitor: Monitor(volts),
+    check: Check(),
   }
 }
 
@@ -101,7 +108,14 @@ pub fn Circuit.set_level(edit self, level: u8) { @level = level }
 
 pub fn Circuit.reset(edit self) { @breaker.reset() }
 
-pub fn Circuit.relearn(edit self) { @monitor.relearn() }
+pub fn Circuit.relearn(edit self) {
+  @monitor.relearn()
+  @check.forget()
+}
+
+pub fn Circuit.join_line(edit self) { @check.join_line() }
+
+pub fn Circuit.cancel_check(edit self) { @check.cancel() }
 
 // Sockets are numbered from 1, in the order of the rig file.
 pub fn Circuit.blow(edit self, socket: Int) {
@@ -113,6 +127,7 @@ pub fn Circuit.blow(edit self, socket: Int) {
 // is left where it is, so it's safe for a desk to ask twice.
 pub fn Circuit.fit(edit self, socket: Int, watts: LampWatts) {
   if not (1 <= socket <= min(@lamps.size + 1, max_lamps)) { fail NoSuchSocket {} }
+  @check.forget()
   if socket > @lamps.size { return @lamps.push(Lamp(watts)) }
   edit lamp = @lamps[socket - 1]
   if lamp.is_blown or lamp.watts != watts { lamp = Lamp(watts) }
@@ -128,6 +143,10 @@ fn Circuit.wanted_drive(self) -> Drive {
   if @breaker.after_tick(@current).is_tripped { 0 } else { max(@curve.drive(@level), @preheat) }
 }
 
+fn Circuit.test_drive(self) -> Drive {
+  if @curve is :switched { full_drive } else { full_drive / 2 }
+}
+
 fn Circuit.full_current(self) -> Load { @lamps.sum(lamp => lamp.full_current(@volts)) }
 
 fn Circuit.rated_current(self) -> Load { @lamps.sum(lamp => lamp.rated_current(@volts)) }
@@ -141,14 +160,19 @@ pub fn Circuit.safety_current(self) -> Load {
   if @priority is :safety { @nameplate_current() } else { 0 }
 }
 
-fn Circuit.wanted_current(self) -> Load { (@full_current() * @wanted_drive()).ceil_div(full_drive) }
+fn Circuit.current_for(self, drive: Drive) -> Load {
+  (@full_current() * drive).ceil_div(full_drive)
+}
+
+fn Circuit.wanted_current(self) -> Load { @current_for(@wanted_drive()) }
 
 fn Circuit.steady_current(self) -> Load {
   min(@wanted_current(), @rated_current() * settled_share(@wanted_drive()) / full_drive)
 }
 
+// A test wins a circuit no place ahead of the ones that the desk lit first.
 fn Circuit.standing(self) -> Standing {
-  if @drive == 0 { return :off }
+  if @drive == 0 or @state is :testing { return :off }
   if @full_current() > @current { :relamped } else { :on }
 }
 
@@ -157,6 +181,7 @@ fn Circuit.kind(self) -> Kind {
   if @curve is :switched { :switched(@standing()) } else { :dimmed }
 }
 
+// What the desk asks of the circuit, whether or not it's under test.
 pub fn Circuit.demand(self) -> Demand {
   claim result.priority == @priority
 
@@ -168,18 +193,37 @@ pub fn Circuit.demand(self) -> Demand {
 }
 
 // The highest drive, up to the one that's wanted, that draws no more than `grant`.
-fn Circuit.drive_within(self, grant: Current) -> Drive {
-  if grant >= @wanted_current() { return @wanted_drive() }
+fn Circuit.drive_within(self, wanted: Drive, grant: Current) -> Drive {
+  if grant >= @current_for(wanted) { return wanted }
   if @curve is :switched { 0 } else { grant * full_drive / @full_current() }
 }
 
 fn Circuit.state_within(self, grant: Current) -> State {
   if not @is_lit() {
-    return if @drive_within(grant) > 0 { :preheat } else { :off }
+    return if @drive_within(@wanted_drive(), grant) > 0 { :preheat } else { :off }
   }
 
   if grant >= @wanted_current() { return :on }
   if grant >= @steady_current() { :warming } else { :reduced }
+}
+
+// How much of `room` a test of this circuit would take.
+pub fn Circuit.test_grant(self, room: Current) -> Current {
+  wanted = @current_for(@test_drive())
+  if wanted <= room { return wanted }
+  if @curve is :switched { 0 } else { room }
+}
+
+// Says whether a test can go on for another tick with this grant, or else why not.
+pub fn Circuit.turn_with(self, grant: Current) -> Turn {
+  // The breaker is a tick behind, so it has yet to feel the latest current.
+  breaker = @breaker.after_tick(@current)
+  if breaker.is_tripped { return :stop(:tripped) }
+  if @is_lit() { return :stop(:in_use) }
+
+  current = @full_current() * @drive_within(@test_drive(), grant) / full_drive
+  if breaker.after_tick(current).heat > max_test_heat { return :stop(:hot) }
+  if @check.is_out_of_time() { :stop(:no_room) } else { :test }
 }
 
 // What the latest tick should have put out, if there was current enough.
@@ -263,7 +307,7 @@ pub spec fn Circuit.used_grant(self, before: Circuit, demand: Demand, grant: Int
 }
 
 // Runs the circuit for one tick, in which it may draw up to `grant`.
-pub fn Circuit.tick(edit self, grant: Current) {
+pub fn Circuit.tick(edit self, grant: Current, turn: Turn = :wait) {
   claim @accounts_for_tick(old self)
   claim @used_grant(old self, (old self).demand(), grant)
   claim @has_true_state()
@@ -274,10 +318,10 @@ pub fn Circuit.tick(edit self, grant: Current) {
     @drive == max(@curve.drive(@level), @preheat)
   }
 
-  @state = @state_within(grant)
+  @state = if turn is :test { :testing } else { @state_within(grant) }
   full_current = @full_current()
   listed_watts = @lamps.sum(lamp => lamp.watts)
-  @drive = @drive_within(grant)
+  @drive = @drive_within(if turn is :test { @test_drive() } else { @wanted_drive() }, grant)
 
   // The breaker answers to the last tick's current, so whatever the lamps get is counted as drawn.
   @breaker.carry(@current)
@@ -289,4 +333,7 @@ pub fn Circuit.tick(edit self, grant: Current) {
   @current = full_current * @drive / full_drive
   for edit lamp in @lamps { lamp.burn(@drive) }
   @monitor.observe(@drive, @current, listed_watts)
+
+  @check.age()
+  if turn is not :wait { @check.take_turn(turn, @monitor.finding()) }
 }

@@ -1,3 +1,4 @@
+import ./check { Outcome }
 import ./units { ticks_per_second }
 
 const plenty = 1_000_000_000
@@ -28,4 +29,81 @@ test "the current that's counted is what the lamps drew, even in the tick that t
   }
 
   expect circuit.state is :tripped
+}
+
+fn wired(lamps: [LampWatts], curve: Curve = :linear, breaker_amps: Int = 100) -> Circuit {
+  Circuit(Wiring { number: 1, phase: 1, lamps, curve, breaker_amps }, 250)
+}
+
+// Runs one tick of the circuit's turn.
+fn Circuit.tick_in_turn(edit self, room: Current) {
+  grant = @test_grant(room)
+  turn = @turn_with(grant)
+  @tick(if turn is :test { grant } else { room }, turn)
+}
+
+// Runs a test to its end, and returns each different drive that it gave.
+fn Circuit.run_test(edit self, room: Current = plenty) -> List<Drive> {
+  var drives = List<Drive>()
+  @join_line()
+  while @check.is_due() {
+    @tick_in_turn(room)
+    if @state is :testing { _ = drives.push_unique(@drive) }
+  }
+
+  drives
+}
+
+fn Circuit.outcome(self) -> Outcome? { @check.record?.outcome }
+
+test "a test drives any dimmer at half, and a switched circuit at full, until it's measured" {
+  curve = each(Curve.all)
+  var circuit = wired([1000, 500], curve)
+  circuit.blow(2)
+  expect circuit.run_test() == [if curve is :switched { 1_000_000 } else { 500_000 }]
+  expect circuit.outcome() is some(:measured(:lost(watts))) and (watts - 500).abs() <= 5
+  expect circuit.monitor.normal_watts == 1500
+}
+
+test "a dimmer with too little current is measured on what there is" {
+  var circuit = wired([1000])
+  expect circuit.run_test(2_200_000).all(drive => drive < 400_000)
+  expect circuit.outcome() == :measured(:normal)
+}
+
+test "a test gives up after 20 seconds, however often it's asked for" {
+  var circuit = wired([1000], each(:linear, :switched))
+  for _ in 0..20 * ticks_per_second {
+    circuit.join_line()
+    circuit.tick_in_turn(1_000_000)
+    expect circuit.state is :testing and circuit.outcome() is none
+    if circuit.curve is :switched { expect circuit.drive == 0 }
+  }
+
+  circuit.tick_in_turn(1_000_000)
+  expect circuit.state is not :testing and circuit.outcome() == :unknown(:no_room)
+}
+
+test "a test stops just before it would take the breaker past 90" {
+  var circuit = wired([2000], breaker_amps: 1)
+  _ = circuit.run_test(4_500_000)
+  expect circuit.outcome() == :unknown(:hot)
+  expect trip_heat * 89 / 100 < circuit.breaker.heat <= trip_heat * 90 / 100
+}
+
+test "a lit circuit that has tripped is said to have tripped" {
+  var circuit = wired([5000], breaker_amps: 2)
+  circuit.set_level(255)
+  while not circuit.breaker.is_tripped { circuit.tick(plenty) }
+  expect circuit.run_test() == [] and circuit.outcome() == :unknown(:tripped)
+}
+
+test "a lit circuit isn't passed on a reading from before its turn" {
+  var circuit = wired([1000, 500])
+  circuit.set_level(255)
+  for _ in 0..5 * ticks_per_second { circuit.tick(plenty) }
+  expect circuit.run_test() == [] and circuit.outcome() == :measured(:normal)
+
+  circuit.blow(2)
+  expect circuit.run_test() == [] and circuit.outcome() == :unknown(:in_use)
 }
