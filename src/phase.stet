@@ -1,4 +1,5 @@
 // One phase of the supply, and the circuits that it feeds.
+import ./check { Turn }
 import ./circuit { Circuit }
 import ./lamp { cold_surge }
 import ./rig { CircuitNumber, LampWatts, PhaseNumber }
@@ -120,6 +121,45 @@ pub fn Phase.fit(edit self, at: Size, socket: Int, watts: LampWatts) {
   @circuits = refitted
 }
 
+pub fn Phase.check(edit self, first: CircuitNumber, last: CircuitNumber) {
+  for edit circuit in @circuits {
+    if first <= circuit.number <= last { circuit.join_line() }
+  }
+}
+
+pub fn Phase.cancel_check(edit self) {
+  for edit circuit in @circuits { circuit.cancel_check() }
+}
+
+// Returns each circuit's turn in this tick, and finds the current for the one that's tested. A test
+// that has begun goes on alone. Otherwise those in line have their turns until one can be tested.
+fn plan_check(
+  circuits: [Circuit],
+  demands: [Demand],
+  edit grants: List<Current>,
+  limit: Current,
+) -> List<Turn> {
+  proved require demands.size == circuits.size and grants.size == circuits.size <= max_circuits
+  proved require grants.sum() <= limit
+
+  var turns = List.filled(circuits.size, Turn.wait)
+  has_begun = circuits.any(circuit => circuit.check.place is :under_test(_))
+  room = sharing.room_for_test(demands, grants, limit)
+  for at, circuit in circuits {
+    place = circuit.check.place
+    if place is :idle or (place is :in_line and has_begun) { continue }
+
+    grant = circuit.test_grant(room + demands[at].kept(grants[at]))
+    turns[at] = circuit.turn_with(grant)
+    if turns[at] is :test {
+      grants = sharing.share_with_test(demands, grants, limit, at, grant)
+      break
+    }
+  }
+
+  turns
+}
+
 // Carries what's proved of the grants over to what the circuits put out.
 proof fn outputs_follow_grants(
   before: [Circuit],
@@ -197,8 +237,9 @@ pub fn Phase.tick(edit self) {
 
   spec before = @circuits
   demands = @circuits.map(circuit => circuit.demand())
-  grants = sharing.share(demands, @limit)
-  for at, edit circuit in @circuits { circuit.tick(grants[at]) }
+  var grants = sharing.share(demands, @limit)
+  turns = plan_check(@circuits, demands, edit grants, @limit)
+  for at, edit circuit in @circuits { circuit.tick(grants[at], turns[at]) }
   proof outputs_follow_grants(before, @circuits, demands, grants, @limit)
   @peak = max(@peak, @current())
 }

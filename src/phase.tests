@@ -1,3 +1,4 @@
+import ./check { Outcome }
 import ./circuit { State }
 import ./curve { Curve, full_drive }
 import ./rig { Wiring }
@@ -178,4 +179,88 @@ test "the largest circuit is measured to within 3 W while it's reduced" {
   expect phase.circuits[0].state is :reduced
   expect phase.circuits[0].monitor.normal_watts is some(watts) and (watts - 60_000).abs() <= 3
   expect phase.circuits[0].monitor.finding() == :normal
+}
+
+fn Phase.check_all(edit self) { @check(1, max_circuits) }
+
+fn Phase.outcomes(self) -> List<Outcome?> {
+  @circuits.map(circuit => circuit.check.record?.outcome)
+}
+
+test "a test that has begun isn't interrupted, and the lowest number in line is next" {
+  wirings = List.filled_by(3, at => Wiring { ..wired(500, :normal), number: at + 1 })
+  var phase = phase_of(wirings), seen = List<List<State>>()
+  phase.check(2, 3)
+  for _ in 0..20 * ticks_per_second {
+    phase.tick()
+    if seen.is_empty() { phase.check_all() }
+    seen.push(phase.states())
+  }
+
+  seen.dedup()
+  expect seen == [
+    [State.preheat, :testing, :preheat],
+    [State.testing, :preheat, :preheat],
+    [State.preheat, :preheat, :testing],
+    [State.preheat, :preheat, :preheat],
+  ]
+}
+
+test "lit circuits don't hold up the line, but one that's behind a test waits for its turn" {
+  var phase = phase_of(List.filled(4, wired(500, :normal)))
+  phase.hold([255, 30, 0, 255], 5 * ticks_per_second)
+  phase.check_all()
+  phase.tick()
+  expect phase.states() == [State.on, :on, :testing, :on]
+  expect phase.outcomes() == [Outcome.measured(:normal), Outcome.unknown(:in_use), none, none]
+}
+
+test "a test takes the stage's preheat, but not the safety lighting's" {
+  var phase = phase_of([wired(5000, :low), wired(1000, :high), wired(1000, :safety)])
+  phase.check_all()
+  phase.tick()
+  expect phase.states() == [State.testing, :off, :preheat]
+  expect phase.circuits[2].drive == 30_000 and phase.current() > phase.limit - 1000
+}
+
+test "on a full phase, a dimmer under test has only its preheat, and only if it's for safety" {
+  (priority, drive) = each((Priority.safety, 30_000), (Priority.high, 0))
+  var phase = phase_of([wired(1000, priority), wired(5000, :low)])
+  phase.hold([0, 255], 5 * ticks_per_second)
+  phase.check_all()
+  phase.tick()
+  expect phase.circuits[0].state is :testing and phase.circuits[0].drive == drive
+}
+
+test "a switched circuit that's waiting for its test leaves the stage its preheat" {
+  var phase = phase_of([wired(500, :high, :switched), wired(1000, :low), wired(1000, :low)])
+  phase.hold([0, 255, 0], 5 * ticks_per_second)
+  phase.check_all()
+  phase.tick()
+  expect phase.states() == [State.testing, :on, :preheat] and phase.circuits[0].drive == 0
+}
+
+test "a switched circuit under test shields no dimmer from a surge, lamps or not" {
+  var phase = phase_of([wired(100, :low, :switched), wired(1000, :high), wired(3500, :normal)])
+  if each(false, true) { phase.blow(0, 1) }
+  phase.hold([0, 0, 255], 8 * ticks_per_second)
+  phase.check_all()
+  phase.hold([], ticks_per_second / 2)
+  expect phase.circuits[0].drive == full_drive
+
+  phase.hold([0, 255, 255], 1)
+  expect phase.states() == [State.testing, :warming, :reduced]
+}
+
+test "a switched circuit that's lit during its test doesn't put out an equal that was on" {
+  work = wired(400, :normal, :switched)
+  var phase = phase_of([work, work, wired(450, :high, :switched)])
+  phase.hold([0, 255, 0], 5 * ticks_per_second)
+  phase.check_all()
+  phase.hold([], ticks_per_second)
+  expect phase.circuits[0].state is :testing and phase.circuits[0].drive == full_drive
+
+  // The third's cold surge leaves room for just one of the others.
+  phase.hold([255, 255, 255], 1)
+  expect phase.states() == [State.reduced, :on, :on]
 }
