@@ -6,6 +6,7 @@ import ./phase { Overload }
 import ./rack { NoSuchCircuit, Rack }
 import ./report
 import ./rig { CircuitNumber, LampWatts }
+import ./units { max_circuits }
 
 const max_command_size = 64
 
@@ -18,6 +19,8 @@ table Verb | usage: Str {
   learn    | "learn CIRCUIT"
   blow     | "blow CIRCUIT SOCKET"
   fit      | "fit CIRCUIT SOCKET WATTS"
+  check    | "check [FIRST_CIRCUIT [LAST_CIRCUIT]]"
+  cancel   | "cancel"
 }
 
 type Command =
@@ -29,6 +32,8 @@ type Command =
   | learn(circuit: Int)
   | blow(circuit: Int, socket: Int)
   | fit(circuit: Int, socket: Int, watts: LampWatts)
+  | check(first: CircuitNumber, last: CircuitNumber)
+  | cancel
 
 fn first_circuit(numbers: [Int]) -> CircuitNumber? {
   match numbers {
@@ -51,6 +56,11 @@ fn parse(verb: Verb, arguments: [Str]) -> Command? {
     (:learn, [circuit]) => :learn(circuit)
     (:blow, [circuit, socket]) => :blow(circuit, socket)
     (:fit, [circuit, socket, watts]) => :fit(circuit, socket, try LampWatts.of(watts))
+    (:check, []) => :check(1, max_circuits)
+    (:check, [only]) => :check(try CircuitNumber.of(only), try CircuitNumber.of(only))
+    (:check, [first, last]) if first <= last =>
+      :check(try CircuitNumber.of(first), try CircuitNumber.of(last))
+    (:cancel, []) => :cancel
     else => none
   }
 }
@@ -75,6 +85,8 @@ fn run(edit rack: Rack, command: Command) -> Text {
     :learn(circuit) => rack.relearn(circuit)
     :blow(circuit, socket) => rack.blow(circuit, socket)
     :fit(circuit, socket, watts) => rack.fit(circuit, socket, watts)
+    :check(first, last) => rack.check(first, last)
+    :cancel => rack.cancel_check()
   }
 
   ""

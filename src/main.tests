@@ -769,6 +769,40 @@ test "a circuit that has been reduced or has tripped isn't said to have lost a l
   })
 }
 
+test "a check of circuits that don't exist is refused, and so are bad numbers" {
+  with_rack([circuit_with(1, [1000]), circuit_with(2, [1000]), circuit_with(5, [1000])], () => {
+    for command in ["check 3", "check 3 4"] {
+      expect send(command) == "error {command}: there's no such circuit\n"
+    }
+
+    for command in [
+      "check 0", "check 513", "check 1 513", "check 0 1", "check 5 2", "check 1 2 5",
+    ] {
+      expect send(command) == "error check: usage is check [FIRST_CIRCUIT [LAST_CIRCUIT]]\n"
+    }
+
+    expect send("cancel 1") == "error cancel: usage is cancel\n"
+    expect watch("status", "state", 100ms) == ["preheat, preheat, preheat"]
+  })
+}
+
+test "a check takes one circuit, a range or all of them, until it's canceled" {
+  (command, states) = each(
+    ("check", "testing, testing"),
+    ("check 1", "testing, preheat"),
+    ("check 7 7", "preheat, testing"),
+    ("check 2 512", "preheat, testing"),
+  )
+  with_rack([wash, spot], () => {
+    order(command)
+    wait(10ms)
+    expect poll("status", "state") == states
+    order("cancel")
+    wait(10ms)
+    expect watch("status", "state", 100ms) == ["preheat, preheat"]
+  })
+}
+
 test "a flood of commands is cut off, but frames are still followed" {
   with_rack([wash], () => {
     since = checkpoint()

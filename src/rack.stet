@@ -112,6 +112,18 @@ pub fn Rack.fit(edit self, number: Int, socket: Int, watts: LampWatts) {
   @phases[phase].fit(at, socket, watts)
 }
 
+pub fn Rack.check(edit self, first: CircuitNumber, last: CircuitNumber) {
+  if not @phases.any(phase => phase.circuits.any(circuit => first <= circuit.number <= last)) {
+    fail NoSuchCircuit {}
+  }
+
+  for edit phase in @phases { phase.check(first, last) }
+}
+
+pub fn Rack.cancel_check(edit self) {
+  for edit phase in @phases { phase.cancel_check() }
+}
+
 pub fn Rack.follow(edit self, levels: [u8]) {
   for edit phase in @phases { phase.follow(levels) }
 }
