@@ -21,6 +21,7 @@ table Verb | usage: Str {
   fit      | "fit CIRCUIT SOCKET WATTS"
   check    | "check [FIRST_CIRCUIT [LAST_CIRCUIT]]"
   cancel   | "cancel"
+  results  | "results [FIRST_CIRCUIT]"
 }
 
 type Command =
@@ -34,6 +35,7 @@ type Command =
   | fit(circuit: Int, socket: Int, watts: LampWatts)
   | check(first: CircuitNumber, last: CircuitNumber)
   | cancel
+  | results(CircuitNumber)
 
 fn first_circuit(numbers: [Int]) -> CircuitNumber? {
   match numbers {
@@ -61,6 +63,7 @@ fn parse(verb: Verb, arguments: [Str]) -> Command? {
     (:check, [first, last]) if first <= last =>
       :check(try CircuitNumber.of(first), try CircuitNumber.of(last))
     (:cancel, []) => :cancel
+    (:results, _) => :results(try first_circuit(numbers))
     else => none
   }
 }
@@ -87,6 +90,7 @@ fn run(edit rack: Rack, command: Command) -> Text {
     :fit(circuit, socket, watts) => rack.fit(circuit, socket, watts)
     :check(first, last) => rack.check(first, last)
     :cancel => rack.cancel_check()
+    :results(first) => return report.results(rack, first)
   }
 
   ""

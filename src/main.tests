@@ -72,7 +72,8 @@ test "a poll lists the circuits in order" {
 fn all_pages(verb: Str) -> List<Int> {
   var listed = List<Int>(), first = 1
   loop {
-    page = send("{verb} {first.zero_pad(57)}")  // A reply repeats its command, so use the longest.
+    // A reply repeats its command, so use the longest.
+    page = send("{verb} {first.zero_pad(63 - verb.size)}")
     expect page.size <= 1400
     listed += page.words().filter_map(field => (try field.strip_prefix("circuit=")).to_int())
     next = page.trim().cut_text("next=").1?.to_int() else return listed
@@ -781,6 +782,7 @@ test "a check of circuits that don't exist is refused, and so are bad numbers" {
       expect send(command) == "error check: usage is check [FIRST_CIRCUIT [LAST_CIRCUIT]]\n"
     }
 
+    expect send("results 0") == "error results: usage is results [FIRST_CIRCUIT]\n"
     expect send("cancel 1") == "error cancel: usage is cancel\n"
     expect watch("status", "state", 100ms) == ["preheat, preheat, preheat"]
   })
@@ -800,6 +802,85 @@ test "a check takes one circuit, a range or all of them, until it's canceled" {
     order("cancel")
     wait(10ms)
     expect watch("status", "state", 100ms) == ["preheat, preheat"]
+  })
+}
+
+fn totals(first: Int = 1) -> Text { send("results {first}").lines()[1] }
+
+test "a check finds a blown lamp, and its result lasts until the lamp is replaced" {
+  circuits = [
+    circuit_with(1, [1000, 650, 650]),
+    circuit_with(2, [1000], curve: "square"),
+    `{"number": 3, "phase": 2, "lamps": [500], "curve": "switched", "breaker_amps": 100}`,
+  ]
+  with_rack(circuits.map(circuit => circuit[..]), () => {
+    expect send("results") == "ok results\nleft=0 ok=0 faults=0 unknown=0 untested=3\n"
+    order("blow 1 2")
+    order("check")
+    wait(1s)
+    expect poll("status", "level state output") == "0 testing 50.0, 0 preheat 3.0, 0 testing 100.0"
+    expect poll("results", "left") == "3"
+    wait(5s)
+    expect poll("status", "state output") == "preheat 3.0, testing 50.0, off 0.0"
+    wait(6s)
+    expect send("results") == """
+      ok results
+      left=0 ok=2 faults=1 unknown=0 untested=0
+      circuit=1 age=8 lamps=lost watts=650 likely=1x650
+      circuit=2 age=4 lamps=ok
+      circuit=3 age=10 lamps=ok
+
+      """
+    expect poll("status", "state normal lamps why").starts_with("preheat 2300 unknown too_dim, ")
+    expect send("faults") == "ok faults\nfaults=0 unknown=3\n"
+
+    order("blow 2 1")
+    wait(10s)
+    expect poll("results", "age lamps watts") == "18 lost 650, 14 ok, 20 ok"
+    order("fit 1 2 650")
+    expect totals() == "left=0 ok=2 faults=0 unknown=0 untested=1"
+    expect poll("results", "circuit") == "2, 3"
+    order("check 1 2")
+    wait(12s)
+    expect poll("results", "lamps watts likely") == "ok, lost 1000 1x1000, ok"
+    expect poll("results 3", "age") == "32"
+  })
+}
+
+test "a check ends when it's canceled, and keeps the results so far" {
+  with_rack([circuit_with(1, [1000]), circuit_with(2, [1000]), circuit_with(5, [1000])], () => {
+    for _ in 0..2 {
+      order("check")
+      wait(3s)
+    }
+
+    expect poll("status", "state") == "preheat, testing, preheat"
+    order("cancel")
+    wait(10ms)
+    expect poll("status", "state") == "preheat, preheat, preheat"
+    expect totals() == "left=0 ok=1 faults=0 unknown=0 untested=2"
+    order("cancel")
+
+    order("check 3 512")
+    wait(10ms)
+    expect watch("status", "state", 6s)
+      == ["preheat, preheat, testing", "preheat, preheat, preheat"]
+    expect poll("results", "circuit lamps") == "1 ok, 5 ok"
+  })
+}
+
+test "results come in pages, and each page counts all of them" {
+  circuits = List.filled_by(60, at => circuit_with(at + 1, [100]))
+  with_rack(circuits.map(circuit => circuit[..]), () => {
+    _ = send(packet([255; 60]))
+    wait(10s)
+    order("check")
+    wait(2s)
+    expect poll("results", "next") != ""
+    expect all_pages("results") == List.filled_by(60, at => at + 1)
+    for first in 1..=61 {
+      expect totals(first) == "left=0 ok=60 faults=0 unknown=0 untested=0"
+    }
   })
 }
 

@@ -3,20 +3,24 @@ import ./breaker { trip_heat }
 import ./circuit { Circuit }
 import ./curve { full_drive }
 import ./likely
+import ./monitor { Finding }
 import ./phase { Phase }
 import ./rack { Rack }
 import ./rig { CircuitNumber }
-import ./units { microamps_per_amp }
+import ./units { microamps_per_amp, ticks_per_second }
 
 // This leaves room for a reply's first and last lines in a datagram that Ethernet won't fragment.
 const max_page_size = 1300
+
+// The totals of `results` take up to 52 bytes, which is 29 more than those of `faults`.
+const max_results_size = max_page_size - 29
 
 fn percent(part: Int, whole: Int) -> Text { (100.0 * F64(part) / F64(whole)).to_fixed(1) }
 
 fn amps(current: Int) -> Text { (F64(current) / F64(microamps_per_amp)).to_fixed(2) }
 
-fn lamp_fields(circuit: Circuit) -> Text {
-  match circuit.monitor.finding() {
+fn lamp_fields(circuit: Circuit, finding: Finding) -> Text {
+  match finding {
     :unknown(reason) => "lamps=unknown why={reason.name}"
     :normal => "lamps=ok"
     :extra(watts) => "lamps=extra watts={watts}"
@@ -38,25 +42,32 @@ fn circuit_line(circuit: Circuit) -> Text {
     "amps={amps(circuit.current)}",
     "heat={percent(circuit.breaker.heat, trip_heat)}",
     "normal={circuit.monitor.normal_watts.map(watts => "{watts}") else "unlearned"}",
-    lamp_fields(circuit),
+    lamp_fields(circuit, circuit.monitor.finding()),
   ]
   "{fields.join(" ")}\n"
 }
 
 // If the circuits don't all fit, the last line says where to go on from.
-fn page_of(circuits: [Circuit], first: CircuitNumber) -> Text {
+fn page_of(
+  circuits: [Circuit],
+  first: CircuitNumber,
+  max_size: Size,
+  line_of: fn(Circuit) -> Text,
+) -> Text {
   var page = ""
   for circuit in circuits {
     if circuit.number < first { continue }
-    line = circuit_line(circuit)
-    if page.size + line.size > max_page_size { return "{page}next={circuit.number}\n" }
+    line = line_of(circuit)
+    if page.size + line.size > max_size { return "{page}next={circuit.number}\n" }
     page.add(line)
   }
 
   page
 }
 
-pub fn status(rack: Rack, first: CircuitNumber) -> Text { page_of(rack.circuits(), first) }
+pub fn status(rack: Rack, first: CircuitNumber) -> Text {
+  page_of(rack.circuits(), first, max_page_size, circuit_line)
+}
 
 // The totals include the circuits that can't be measured, so that an empty list isn't taken for
 // good news.
@@ -66,7 +77,32 @@ pub fn faults(rack: Rack, first: CircuitNumber) -> Text {
     circuit => circuit.breaker.is_tripped or circuit.monitor.finding() is :lost(_) | :extra(_)
   )
   unknown = circuits.count(circuit => circuit.monitor.finding() is :unknown(_))
-  "faults={faulty.size} unknown={unknown}\n{page_of(faulty, first)}"
+  "faults={faulty.size} unknown={unknown}\n{page_of(faulty, first, max_page_size, circuit_line)}"
+}
+
+// A circuit that has no result has no line. The listed lamps are still those that it was tested
+// with, since fitting one forgets the result.
+fn result_line(circuit: Circuit) -> Text {
+  record = circuit.check.record else return ""
+  lamps = match record.outcome {
+    :measured(finding) => lamp_fields(circuit, finding)
+    :unknown(obstacle) => "lamps=unknown why={obstacle.name}"
+  }
+
+  "circuit={circuit.number} age={record.age_ticks / ticks_per_second} {lamps}\n"
+}
+
+pub fn results(rack: Rack, first: CircuitNumber) -> Text {
+  circuits = rack.circuits()
+  outcomes = circuits.filter_map(circuit => circuit.check.record?.outcome)
+  totals = [
+    "left={circuits.count(circuit => circuit.check.is_due())}",
+    "ok={outcomes.count(outcome => outcome is :measured(:normal))}",
+    "faults={outcomes.count(outcome => outcome is :measured(:lost(_) | :extra(_)))}",
+    "unknown={outcomes.count(outcome => outcome is :unknown(_))}",
+    "untested={circuits.size - outcomes.size}",
+  ]
+  "{totals.join(" ")}\n{page_of(circuits, first, max_results_size, result_line)}"
 }
 
 fn phase_line(phase: Phase) -> Text {

@@ -50,3 +50,20 @@ test "a poll names the fewest of a circuit's own lamps that add up to its loss" 
   ending = if lost == 0 { "lamps=ok" } else { "watts={lost} likely={fewest_lamps(sockets, lost)}" }
   expect status(rack, 2).ends_with("{ending}\n")
 }
+
+test "a page of results fits one packet beside the longest totals and the longest command" {
+  circuits = List.filled_by(512, at => {
+    Wiring { number: at + 1, phase: at % 3 + 1, lamps: [25], breaker_amps: 100 }
+  })
+
+  var rack = Rack(Rig { phase_limit_amps: [1000; 3], circuits })
+  rack.follow(List.filled_by(512, at => if at % 4 == 0 { u8(30) } else { 255 }))
+  for number in 2..=512 by 4 { rack.blow(number, 1) }
+  for _ in 0..2 * ticks_per_second { rack.tick() }
+  rack.check(1, 400)
+  rack.tick()
+  rack.check(1, 512)
+
+  expect results(rack, 1).starts_with("left=512 ok=200 faults=100 unknown=100 untested=112\n")
+  for first in 1..=512 { expect "ok \n".size + 64 + results(rack, first).size <= 1400 }
+}
