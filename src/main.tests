@@ -847,6 +847,115 @@ test "a check finds a blown lamp, and its result lasts until the lamp is replace
   })
 }
 
+test "a check leaves lit circuits alone, and measures those that it can" {
+  with_rack([circuit_with(1, [1000]), circuit_with(2, [1000]), circuit_with(3, [1000])], () => {
+    _ = send(packet([255, 30]))
+    wait(6s)
+    order("check")
+    expect watch("status", "output", 1s).all(outputs => outputs.starts_with("100.0, 11.8, "))
+    expect poll("results", "circuit lamps why") == "1 ok, 2 unknown in_use"
+    expect poll("status 3", "state") == "testing"
+
+    order("level 3 20")
+    wait(10ms)
+    expect poll("status 3", "state output") == "on 7.8"
+    expect send("results 3")
+      == "ok results 3\nleft=0 ok=1 faults=0 unknown=2 untested=0\ncircuit=3 age=0 lamps=unknown why=in_use\n"
+  })
+}
+
+test "a test takes nothing from less important lighting, and gives up if that leaves too little" {
+  with_rack([circuit_with(1, [5000, 4000], "low"), circuit_with(2, [1000], "high")], () => {
+    order("level 1 255")
+    wait(20s)
+    order("check 2")
+    wait(10ms)
+    expect watch("status", "state output", 19s)
+      .all(states => states.starts_with("on 100.0, testing "))
+    expect poll("phases", "reduced") == "0, 0, 0"
+    expect poll("status 2", "state why") == "testing too_dim"
+    wait(2s)
+    expect poll("status", "state") == "on, preheat"
+    expect poll("results", "circuit lamps why") == "2 unknown no_room"
+  })
+}
+
+test "a switched circuit under test goes out for a dimmer's surge, and is measured afterward" {
+  with_rack([circuit_with(1, [5000], "low"), circuit_with(2, [800], "high", "switched")], () => {
+    order("check 2")
+    wait(500ms)
+    expect poll("status 2", "state output") == "testing 100.0"
+    order("level 1 255")
+    wait(10ms)
+    expect poll("status", "amps") == "40.00, 0.00"
+    expect watch("status 2", "state output", 10s) == ["testing 0.0", "testing 100.0", "off 0.0"]
+    expect poll("results", "circuit lamps") == "2 ok"
+  })
+}
+
+test "a test doesn't trip a breaker, or close one" {
+  circuits = [
+    `{"number": 1, "phase": 1, "lamps": [5000], "breaker_amps": 5}`,
+    `{"number": 2, "phase": 2, "lamps": [2000, 2000], "breaker_amps": 10}`,
+  ]
+  with_rack(circuits, () => {
+    order("level 2 255")
+    while poll("status 2", "state") != "tripped" { wait(100ms) }
+    order("level 2 0")
+    order("check")
+    for heats in watch("status", "heat", 2s) {
+      expect heats.cut(',').0.to_float() is some(heat) and heat <= 90.0
+    }
+
+    expect poll("results", "lamps why") == "unknown hot, unknown tripped"
+    expect poll("status", "state") == "preheat, tripped"
+  })
+}
+
+test "a result lasts through a trip and a reset, until a newer one replaces it" {
+  with_rack([`{"number": 1, "phase": 1, "lamps": [2000, 2000]}`], () => {
+    order("check")
+    wait(10s)
+    order("level 1 255")
+    while poll("status", "state") != "tripped" { wait(100ms) }
+    order("level 1 30")
+    wait(20s)
+    order("reset 1")
+    order("check")
+    expect poll("results", "left lamps") == "1, ok"
+    wait(10ms)
+    expect poll("results", "left lamps why") == "0, unknown in_use"
+  })
+}
+
+test "a fit or a learn forgets a result unless it's refused, and the circuit keeps its place" {
+  (command, lamps) = each(("fit 1 1 1000", "ok"), ("fit 1 3 500", "extra 500"), ("learn 1", "ok"))
+  with_rack([wash], () => {
+    order("check")
+    wait(6s)
+    order("check")
+    wait(each(0s, 1s))
+    expect send("fit 1 9 100").starts_with("error")
+    expect totals() == "left=1 ok=1 faults=0 unknown=0 untested=0"
+    order(command)
+    expect totals() == "left=1 ok=0 faults=0 unknown=0 untested=1"
+    wait(6s)
+    expect poll("results", "lamps watts") == lamps
+    expect poll("results", "faults") == if lamps == "ok" { "0" } else { "1" }
+  })
+}
+
+test "desks that ask for checks at once have each circuit tested just once" {
+  with_rack([circuit_with(1, [1000]), circuit_with(2, [1000]), circuit_with(3, [1000])], () => {
+    commands = ["check 1", "check 1 2", "check 1 3", "check"]
+    for command in commands { udp_connect_to(command, 8090) }
+    replies = simulate(only: [], () => tasks.map(commands, command => send(command, from: command)))
+    expect replies == commands.map(command => "ok {command}\n")
+    wait(14s)  // Each test takes about 4 seconds.
+    expect totals() == "left=0 ok=3 faults=0 unknown=0 untested=0"
+  })
+}
+
 test "a check ends when it's canceled, and keeps the results so far" {
   with_rack([circuit_with(1, [1000]), circuit_with(2, [1000]), circuit_with(5, [1000])], () => {
     for _ in 0..2 {
