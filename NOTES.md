@@ -39,7 +39,7 @@ None.
 - A lit or tripped circuit waits in line like any other. Its turn takes no time, so the next in line starts in the same tick.
 - A result comes from the reading in the last tick of its circuit's turn, so a lamp that blew just before isn't missed. The circuit shows `testing` until the tick after.
 - A switched circuit that the desk lights during its test counts as starting, so the test wins it no place ahead of its equals.
-- `why=hot` goes by the current that the test would really get. It's also the result for a breaker that's still above 90 from earlier use.
+- `why=hot` goes by the current that the test would really get, and counts the preheat that would follow it, which could otherwise trip a small breaker. It's also the result for a breaker that's still above 90 from earlier use.
 - A test's 20 seconds include any time that it waits for current. `fit`, `learn` and a repeated `check` don't restart them.
 - `fit` is refused if the rig file would have been refused with that lamp. Blown lamps still count, so each can always be replaced by one of its wattage. Fitting a working lamp's own wattage leaves it as it is.
 - A command has at most 64 bytes. One address may send 500 a second, in bursts of 1,000, and any more are dropped. Frames and ignored datagrams don't count.

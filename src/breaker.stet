@@ -25,13 +25,17 @@ pub data StillHot {}
 
 pub fn Breaker.new(rating: Amps) -> Breaker { Breaker { rating } }
 
+// The heat that this current would bring the breaker to in the end.
+pub fn Breaker.final_heat(self, current: Current) -> Heat {
+  thousandths = current * 1000 / (@rating * microamps_per_amp)
+  thousandths * thousandths * (rated_heat / 1_000_000)
+}
+
 // Runs the breaker for one tick.
 pub fn Breaker.carry(edit self, current: Current) {
   claim @is_tripped == (old @is_tripped or @heat >= trip_heat)
 
-  thousandths = current * 1000 / (@rating * microamps_per_amp)
-  final_heat = thousandths * thousandths * (rated_heat / 1_000_000)
-  @heat = (@heat * (lag_ticks - 1) + final_heat) / lag_ticks
+  @heat = (@heat * (lag_ticks - 1) + @final_heat(current)) / lag_ticks
   if @heat >= trip_heat { @is_tripped = true }
 }
 

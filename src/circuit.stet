@@ -39,7 +39,7 @@ pub type Circuit {
   pub readonly drive: Drive = 0,
   pub readonly current: Current = 0,
 }
-  claim @lamps.size <= max_lamps
+  claim @lamps.size <= max_lamps and @preheat <= full_drive / 10
 
   // A switched circuit gets full power or none.
   claim if @curve is :switched { @preheat == 0 and (@drive == 0 or @drive == full_drive) }
@@ -214,15 +214,29 @@ pub fn Circuit.test_grant(self, room: Current) -> Current {
   if @curve is :switched { 0 } else { room }
 }
 
+// Says whether one more tick of a test at this drive would take the breaker too far. The preheat
+// that follows counts too, since it can go on heating the breaker while the lamps are cool.
+fn Circuit.would_overheat(self, drive: Drive, current: Current) -> Bool {
+  // The breaker is a tick behind, so it has yet to feel the latest current.
+  var breaker = @breaker.after_tick(@current).after_tick(current), lamps = copy @lamps
+  for edit lamp in lamps { lamp.burn(drive) }
+  while breaker.heat <= max_test_heat {
+    preheat = lamps.sum(lamp => lamp.full_current(@volts)) * @preheat / full_drive
+    if breaker.final_heat(preheat) <= max_test_heat { return false }
+    breaker.carry(preheat)
+    for edit lamp in lamps { lamp.burn(@preheat) }
+  }
+
+  true
+}
+
 // Says whether a test can go on for another tick with this grant, or else why not.
 pub fn Circuit.turn_with(self, grant: Current) -> Turn {
-  // The breaker is a tick behind, so it has yet to feel the latest current.
-  breaker = @breaker.after_tick(@current)
-  if breaker.is_tripped { return :stop(:tripped) }
+  if @breaker.after_tick(@current).is_tripped { return :stop(:tripped) }
   if @is_lit() { return :stop(:in_use) }
 
-  current = @full_current() * @drive_within(@test_drive(), grant) / full_drive
-  if breaker.after_tick(current).heat > max_test_heat { return :stop(:hot) }
+  drive = @drive_within(@test_drive(), grant)
+  if @would_overheat(drive, @full_current() * drive / full_drive) { return :stop(:hot) }
   if @check.is_out_of_time() { :stop(:no_room) } else { :test }
 }
 

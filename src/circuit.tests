@@ -1,4 +1,5 @@
 import ./check { Outcome }
+import ./rig { LampList, PreheatPercent }
 import ./units { ticks_per_second }
 
 const plenty = 1_000_000_000
@@ -85,10 +86,47 @@ test "a test gives up after 20 seconds, however often it's asked for" {
 }
 
 test "a test stops just before it would take the breaker past 90" {
-  var circuit = wired([2000], breaker_amps: 1)
+  var circuit = wired([1000], breaker_amps: 1)
   _ = circuit.run_test(4_500_000)
   expect circuit.outcome() == :unknown(:hot)
   expect trip_heat * 89 / 100 < circuit.breaker.heat <= trip_heat * 90 / 100
+}
+
+// Returns the breaker's highest heat in a minute that the circuit spends dark.
+fn peak_heat(wiring: Wiring, checked_at_tick: Int?) -> Int {
+  var circuit = Circuit(wiring, 230), peak = 0
+  for tick in 0..60 * ticks_per_second {
+    if checked_at_tick == tick { circuit.join_line() }
+    if circuit.check.is_due() { circuit.tick_in_turn(plenty) } else { circuit.tick(plenty) }
+    peak = max(peak, circuit.breaker.heat)
+  }
+
+  peak
+}
+
+test "a test doesn't leave a breaker so hot that the preheat then trips it" {
+  wiring = Wiring { number: 1, phase: 1, lamps: [5000; 12], breaker_amps: 65, preheat_percent: 10 }
+  expect peak_heat(wiring, none) < trip_heat
+  expect peak_heat(wiring, each(0, 100)) < trip_heat
+}
+
+test "no test trips a breaker that only just carries its preheat" (
+  lamps: LampList,
+  preheat_percent: PreheatPercent,
+  checked_at_tick: u8,
+) {
+  // Begin at about the current that the preheat settles at, and find a rating that will do.
+  settled = lamps.sum() * settled_share(preheat_percent * full_drive / 100) / (230 * full_drive)
+  var wiring = Wiring {
+    number: 1,
+    phase: 1,
+    lamps,
+    preheat_percent,
+    breaker_amps: 1 + settled * 9 / 10,
+  }
+
+  while peak_heat(wiring, none) >= trip_heat { wiring.breaker_amps += 1 }
+  expect peak_heat(wiring, Int(checked_at_tick)) < trip_heat
 }
 
 test "a lit circuit that has tripped is said to have tripped" {
