@@ -138,6 +138,66 @@ test "a lamp that's blown in the middle of any show is found" (cues: List<(Actio
     and likely.explain(key.listed_lamps(), watts)?.watts == Unit.key.watts
 }
 
+type Step = show(Action) | check_all | check(Unit) | cancel
+
+// Compares a tick with the one that there would have been if the check had just been canceled.
+fn check_takes_nothing(circuits: [Circuit], unchecked: [Circuit]) {
+  expect circuits.count(circuit => circuit.state is :testing) <= 1
+  for at, circuit in circuits {
+    alone = unchecked[at]
+    if circuit.state is :testing {
+      expect alone.state is :off | :preheat and circuit.drive >= alone.drive
+      expect circuit.breaker.after_tick(circuit.current).heat <= trip_heat * 9 / 10
+    } else if circuit.priority is :safety or alone.state is not :preheat {
+      expect (circuit.state, circuit.drive) == (alone.state, alone.drive)
+    }
+  }
+}
+
+test "a check in any show takes nothing from it, and finds just the lamps that are out" (
+  steps: List<(Step, u8)>,
+) {
+  var rack = rack_of(Unit.all), is_blown = [false; 6]
+  rack.check(1, 6)
+  for (step, length) in steps.first_items(12) {
+    match step {
+      :show(action) => rack.act(action)
+      :check_all => rack.check(1, 6)
+      :check(unit) => rack.check(unit.number(), unit.number())
+      :cancel => rack.cancel_check()
+    }
+
+    if step is :show(:blow(unit)) { is_blown[Int(unit)] = true }
+    if step is :show(:relamp(unit)) { is_blown[Int(unit)] = false }
+    for _ in 0..3 * Int(length) {
+      var unchecked = copy rack
+      unchecked.cancel_check()
+      unchecked.tick()
+      rack.tick()
+      check_takes_nothing(rack.phases[0].circuits, unchecked.phases[0].circuits)
+
+      for at, circuit in rack.phases[0].circuits {
+        record = circuit.check.record else continue
+        if record.age_ticks == 0 and record.outcome is :measured(finding) {
+          expect circuit.drive >= full_drive / 4
+          expect if is_blown[at] {
+            finding is :lost(watts) and (watts - Unit.all[at].watts).abs() <= 5
+          } else {
+            finding is :normal
+          }
+        }
+      }
+    }
+  }
+
+  // Whatever the show is left doing, the check comes to an end.
+  for _ in 0..6 * 2001 {
+    if rack.phases[0].circuits.any(circuit => circuit.check.is_due()) { rack.tick() }
+  }
+
+  expect rack.circuits().all(circuit => not circuit.check.is_due())
+}
+
 type Socket { listed: LampWatts, refitted: LampWatts?, blows: Bool }
 
 // The lowest level that can be measured on a linear curve is 64.
