@@ -33,6 +33,7 @@ pub type Circuit {
   pub readonly check: Check,
 
   pub readonly level: u8 = 0,  // what the desk last asked for
+  has_new_lamp: Bool = false,  // whether one has been fitted since the latest tick
 
   // These describe the latest tick.
   pub readonly state: State = :off,
@@ -128,9 +129,9 @@ pub fn Circuit.blow(edit self, socket: Int) {
 pub fn Circuit.fit(edit self, socket: Int, watts: LampWatts) {
   if not (1 <= socket <= min(@lamps.size + 1, max_lamps)) { fail NoSuchSocket {} }
   @check.forget()
-  if socket > @lamps.size { return @lamps.push(Lamp(watts)) }
-  edit lamp = @lamps[socket - 1]
-  if lamp.is_blown or lamp.watts != watts { lamp = Lamp(watts) }
+  if @lamps.get(socket - 1) is some(lamp) and not lamp.is_blown and lamp.watts == watts { return }
+  if socket > @lamps.size { @lamps.push(Lamp(watts)) } else { @lamps[socket - 1] = Lamp(watts) }
+  @has_new_lamp = true
 }
 
 // The wattage in each socket, whether or not that lamp has blown.
@@ -349,5 +350,11 @@ pub fn Circuit.tick(edit self, grant: Current, turn: Turn = :wait) {
   @monitor.observe(@drive, @current, listed_watts)
 
   @check.age()
-  if turn is not :wait { @check.take_turn(turn, @monitor.finding()) }
+
+  // A new lamp's surge can match the old one's current for a tick, which the monitor can't see.
+  if turn is not :wait {
+    @check.take_turn(turn, if @has_new_lamp { :unknown(:settling) } else { @monitor.finding() })
+  }
+
+  @has_new_lamp = false
 }

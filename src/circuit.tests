@@ -145,3 +145,11 @@ test "a lit circuit isn't passed on a reading from before its turn" {
   circuit.blow(2)
   expect circuit.run_test() == [] and circuit.outcome() == :unknown(:in_use)
 }
+
+test "a cold lamp whose surge matches the one that it replaced isn't passed as that one" {
+  var circuit = wired([1000])
+  circuit.set_level(255)
+  for _ in 0..5 * ticks_per_second { circuit.tick(plenty) }
+  circuit.fit(1, 100)
+  expect circuit.run_test() == [] and circuit.outcome() == :unknown(:in_use)
+}
