@@ -39,10 +39,19 @@ def ask(command):
     return [dict(field.split("=") for field in line.split()) for line in lines]
 
 
-def wait_for(**wanted):
+def all_pages(verb):
+    listed, first = [], "1"
+    while first:
+        page = ask(f"{verb} {first}")
+        listed += [int(line["circuit"]) for line in page if "circuit" in line]
+        first = page[-1].get("next")
+    return listed
+
+
+def wait_for(verb="status", **wanted):
     deadline = time.monotonic() + 20
     while True:
-        line = ask(f"status {WATCHED}")[0]
+        line = ask(f"{verb} {WATCHED}")[-1]
         if wanted.items() <= line.items():
             return
         assert time.monotonic() < deadline, line
@@ -65,16 +74,28 @@ def check():
     for size in [0, 1, 17, 64, 530, 1024, 65000]:
         desk.send(chance.randbytes(size))
 
-    listed, first = [], "1"
-    while first:
-        page = ask(f"status {first}")
-        listed += [int(line["circuit"]) for line in page if "circuit" in line]
-        first = page[-1].get("next")
-    assert listed == list(range(1, CIRCUITS + 1))
+    assert all_pages("status") == list(range(1, CIRCUITS + 1))
 
     assert ask("faults")[0]["faults"] == "1"
     for phase in ask("phases"):
         assert LIMIT - 1 <= float(phase["amps"]) <= float(phase["peak"]) <= LIMIT, phase
+
+
+def check_rig():
+    """Every circuit is checked while it's lit, and then one in the dark."""
+    ask("check")
+    wait_for("results", lamps="lost", likely="1x575")
+    assert all_pages("results") == list(range(1, CIRCUITS + 1))
+
+    send_frame([0] * CIRCUITS)
+    ask(f"fit {WATCHED} 8 575")
+    assert ask("results")[0]["untested"] == "1"
+    ask(f"check {WATCHED}")
+    wait_for(state="testing", output="50.0")
+    ask("check")
+    wait_for("results", lamps="ok")
+    ask("cancel")
+    assert ask("results")[0]["left"] == "0"
 
 
 def check_flood():
@@ -105,6 +126,7 @@ try:
     desk.settimeout(10)
     desk.connect(("127.0.0.1", int(rack.stdout.readline().rsplit(":", 1)[1])))
     check()
+    check_rig()
     check_flood()
     rack.terminate()
     assert rack.wait(10) == 0
