@@ -132,7 +132,7 @@ pub fn Phase.cancel_check(edit self) {
 }
 
 // Returns each circuit's turn in this tick, and finds the current for the one that's tested. A test
-// that has begun goes on alone. Otherwise those in line have their turns until one can be tested.
+// that has begun goes on alone. Otherwise the line moves on past any that are lit or tripped.
 fn plan_check(
   circuits: [Circuit],
   demands: [Demand],
@@ -153,8 +153,10 @@ fn plan_check(
     turns[at] = circuit.turn_with(grant)
     if turns[at] is :test {
       grants = sharing.share_with_test(demands, grants, limit, at, grant)
-      break
     }
+
+    // Looking ahead at a breaker can be slow, so that's done for only one circuit in a tick.
+    if turns[at] is not :stop(:tripped | :in_use) { break }
   }
 
   turns
