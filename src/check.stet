@@ -53,6 +53,8 @@ fn Check.finish(edit self, outcome: Outcome) {
 // Ends a tick in which it was this circuit's turn. The finding has to come from that tick's
 // reading, since an earlier one could miss a lamp that has just blown.
 pub fn Check.take_turn(edit self, turn: Turn, finding: Finding) {
+  proved require turn is :stop(_) or (turn is :test and not @is_out_of_time())
+
   if finding is not :unknown(_) { return @finish(:measured(finding)) }
   if turn is :stop(obstacle) { return @finish(:unknown(obstacle)) }
   @place = :under_test(@ticks_tested() + 1)

@@ -71,6 +71,16 @@ pub type Circuit {
     @monitor.was_told_to_learn == old @monitor.was_told_to_learn
   }
 
+  // A test doesn't take the breaker past 90, even once that has felt the latest current.
+  claim if @state is :testing {
+    not @breaker.after_tick(@current).is_tripped
+      and 100 * @breaker.after_tick(@current).heat <= 90 * trip_heat
+  }
+
+  // Only a tick finds a result, and only a new lamp or relearning forgets one.
+  claim every method except [tick, fit, relearn] { @check.record == old @check.record }
+  claim every method except [tick] { @check.record == old @check.record or @check.record is none }
+
 pub data NoSuchSocket {}
 
 pub spec fn Circuit.is_wired_as(self, wiring: Wiring, volts: Volts) -> Bool {
@@ -210,6 +220,9 @@ fn Circuit.state_within(self, grant: Current) -> State {
 
 // How much of `room` a test of this circuit would take.
 pub fn Circuit.test_grant(self, room: Current) -> Current {
+  claim result <= room and result <= @current_for(@test_drive())
+  claim if @demand().kind is :preheat { result >= min(@demand().wanted, room) }
+
   wanted = @current_for(@test_drive())
   if wanted <= room { return wanted }
   if @curve is :switched { 0 } else { room }
@@ -218,6 +231,8 @@ pub fn Circuit.test_grant(self, room: Current) -> Current {
 // Says whether one more tick of a test at this drive would take the breaker too far. The preheat
 // that follows counts too, since it can go on heating the breaker while the lamps are cool.
 fn Circuit.would_overheat(self, drive: Drive, current: Current) -> Bool {
+  claim result or @breaker.after_tick(@current).after_tick(current).heat <= max_test_heat
+
   // The breaker is a tick behind, so it has yet to feel the latest current.
   var breaker = @breaker.after_tick(@current).after_tick(current), lamps = copy @lamps
   for edit lamp in lamps { lamp.burn(drive) }
@@ -233,6 +248,9 @@ fn Circuit.would_overheat(self, drive: Drive, current: Current) -> Bool {
 
 // Says whether a test can go on for another tick with this grant, or else why not.
 pub fn Circuit.turn_with(self, grant: Current) -> Turn {
+  claim result is not :wait
+  claim if result is :test { @demand().kind is :preheat }
+
   if @breaker.after_tick(@current).is_tripped { return :stop(:tripped) }
   if @is_lit() { return :stop(:in_use) }
 
@@ -254,10 +272,13 @@ pub spec fn Circuit.is_lit_dimmer(self) -> Bool {
 
 pub spec fn Circuit.current_at_full(self) -> Int { @lamps.sum(lamp => lamp.full_current(@volts)) }
 
+// Says that the circuit has power for the desk, and not for a test.
+pub spec fn Circuit.has_power(self) -> Bool { @drive > 0 and @state is not :testing }
+
 // Says that a switched circuit has power, and would draw no more in the next tick than in the
 // latest.
 pub spec fn Circuit.is_on_without_surge(self) -> Bool {
-  @drive > 0 and @current_at_full() <= @current
+  @has_power() and @current_at_full() <= @current
 }
 
 // What it drew in the latest tick, rounded up, if it was at its level then.
@@ -278,7 +299,7 @@ pub spec fn Circuit.rounding(self) -> Int { @current_at_full() / full_drive + 1 
 pub spec fn Circuit.has_true_state(self) -> Bool {
   if @breaker.is_tripped { return @state is :tripped }
   if @due_drive() == @preheat {
-    return @state == if @drive > 0 { State.preheat } else { :off }
+    return @state is :testing or @state == if @drive > 0 { State.preheat } else { :off }
   }
 
   if @is_held_back() { @state is :warming | :reduced } else { @state is :on }
@@ -301,11 +322,11 @@ pub spec fn Circuit.used_grant(self, before: Circuit, demand: Demand, grant: Int
     and (demand.kind is :switched(_)) == (@curve is :switched and @due_drive() > 0)
     and if demand.kind is :switched(standing) {
       (standing is :on) == before.is_on_without_surge()
-        and (standing is :off) == (before.drive == 0)
+        and (standing is :off) == not before.has_power()
     }
     and (demand.kind is :dimmed) == @is_lit_dimmer()
     and if @curve is :switched {
-      (@drive > 0) == (@due_drive() > 0 and grant >= demand.wanted)
+      @has_power() == (@due_drive() > 0 and grant >= demand.wanted)
         and (@due_drive() > 0 or demand.wanted == 0)
     }
     and (@current == 0 or not @breaker.is_tripped)
@@ -313,6 +334,9 @@ pub spec fn Circuit.used_grant(self, before: Circuit, demand: Demand, grant: Int
     and demand.steady == min(demand.wanted, @settled_current())
     and demand.held == min(demand.wanted, before.current_to_stay_on())
     and @current <= grant
+    and if @state is :testing {
+      demand.kind is :preheat and grant <= @current + before.rounding()
+    }
     and (min(grant, demand.wanted) <= @current + before.rounding()
       or (@curve is :switched and grant < demand.wanted))
     and @is_held_back() == (grant < demand.wanted)
@@ -321,22 +345,59 @@ pub spec fn Circuit.used_grant(self, before: Circuit, demand: Demand, grant: Int
     }
 }
 
+// Says that a test can go on with this grant, and would use all of it.
+pub spec fn Circuit.can_test_with(self, grant: Current) -> Bool {
+  @turn_with(grant) is :test
+    and grant <= @current_for(@test_drive())
+    and (@curve is not :switched or grant == 0 or grant == @current_for(@test_drive()))
+}
+
+// What the circuit would put out in its next tick with this grant, if it weren't under test.
+pub spec fn Circuit.drive_for_desk(self, grant: Current) -> Int {
+  @drive_within(@wanted_drive(), grant)
+}
+
+pub spec fn Circuit.has_new_result(self) -> Bool {
+  @check.record is some(record) and record.age_ticks == 0
+}
+
+// Says that a new result is what the latest reading shows, and that any other is the old one.
+pub spec fn Circuit.has_true_result(self, before: Circuit) -> Bool {
+  record = @check.record else return before.check.record is none
+  if record.age_ticks > 0 {
+    return before.check.record is some(earlier)
+      and (record.outcome, record.age_ticks) == (earlier.outcome, earlier.age_ticks + 1)
+  }
+
+  if record.outcome is :measured(finding) {
+    finding == @monitor.finding() and 4 * @drive >= full_drive
+  }
+}
+
 // Runs the circuit for one tick, in which it may draw up to `grant`.
 pub fn Circuit.tick(edit self, grant: Current, turn: Turn = :wait) {
+  proved require if turn is :test { @can_test_with(grant) }
   claim @accounts_for_tick(old self)
   claim @used_grant(old self, (old self).demand(), grant)
   claim @has_true_state()
   claim @monitor.learned_from(old @monitor, (old @lamps).sum(lamp => lamp.watts))
   claim @current <= grant
-  claim @drive <= max(@curve.drive(@level), @preheat)
+  claim (@state is :testing) == (turn is :test)
+  claim turn is :test or @drive == (old self).drive_for_desk(grant)
+  claim turn is :test or @drive <= max(@curve.drive(@level), @preheat)
   claim if grant >= (old self).demand().wanted and not @breaker.is_tripped {
-    @drive == max(@curve.drive(@level), @preheat)
+    @drive >= max(@curve.drive(@level), @preheat)
   }
 
-  @state = if turn is :test { :testing } else { @state_within(grant) }
+  claim @has_true_result(old self)
+  claim if @has_new_result() { turn is not :wait }
+  claim if turn is :stop(_) { @has_new_result() }
+
+  state = if turn is :test { State.testing } else { @state_within(grant) }
   full_current = @full_current()
   listed_watts = @lamps.sum(lamp => lamp.watts)
   @drive = @drive_within(if turn is :test { @test_drive() } else { @wanted_drive() }, grant)
+  @state = state
 
   // The breaker answers to the last tick's current, so whatever the lamps get is counted as drawn.
   @breaker.carry(@current)

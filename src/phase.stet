@@ -140,12 +140,54 @@ fn plan_check(
   limit: Current,
 ) -> List<Turn> {
   proved require demands.size == circuits.size and grants.size == circuits.size <= max_circuits
-  proved require grants.sum() <= limit
+  proved require sharing.respects_show(demands, grants, limit)
+  proved require every at, demand in demands {
+    demand == circuits[at].demand() and sharing.is_served(demand, grants[at], limit - grants.sum())
+  }
+
+  claim result.size == circuits.size and sharing.respects_show(demands, grants, limit)
+  claim every at, demand in demands {
+    sharing.is_served(demand, grants[at], limit - grants.sum())
+      or (result[at] is :test and grants[at] > demand.wanted)
+  }
+
+  claim every at, demand in demands {
+    if result[at] is :test {
+      circuits[at].can_test_with(grants[at]) and grants[at] >= demand.kept(old grants[at])
+    } else {
+      grants[at] == old grants[at] or (demand.kind is :preheat and demand.priority is not :safety)
+    }
+  }
+
+  claim every at, circuit in circuits {
+    if result[at] is not :wait {
+      circuit.check.place is not :idle and every other_at, other in circuits {
+        if circuit.check.place is :in_line { other.check.place is not :under_test(_) }
+          and if other_at < at {
+            result[other_at] is not :test
+              and if circuit.check.place is :in_line and other.check.place is :in_line {
+                result[other_at] is :stop(_)
+              }
+          }
+      }
+    }
+  }
 
   var turns = List.filled(circuits.size, Turn.wait)
   has_begun = circuits.any(circuit => circuit.check.place is :under_test(_))
   room = sharing.room_for_test(demands, grants, limit)
   for at, circuit in circuits {
+    invariant grants == old grants and turns.size == circuits.size
+    invariant every later in at..circuits.size { turns[later] is :wait }
+    invariant every done in 0..at {
+      if circuits[done].check.place is :idle
+          or (circuits[done].check.place is :in_line and has_begun) {
+        turns[done] is :wait
+      } else {
+        turns[done] is :stop(_)
+      }
+    }
+
     place = circuit.check.place
     if place is :idle or (place is :in_line and has_begun) { continue }
 
@@ -175,16 +217,10 @@ proof fn outputs_follow_grants(
   require every circuit in after { circuit.has_true_state() }
   require every at, demand in demands {
     sharing.is_served(demand, grants[at], limit - grants.sum())
+      or (after[at].state is :testing and grants[at] > demand.wanted)
   }
 
-  require grants.sum() <= limit
-  require sharing.respects_priority(demands, grants)
-  require sharing.respects_rank(demands, grants, limit)
-  require sharing.respects_needs(demands, grants, limit)
-  require sharing.respects_surges(demands, grants)
-  require sharing.respects_boosts(demands, grants)
-  require sharing.dips_only_lesser(demands, grants)
-  require sharing.holds_levels(demands, grants)
+  require sharing.respects_show(demands, grants, limit)
 
   claim rules.dims_only_when_full(before, after, limit)
   claim rules.dims_by_priority(before, after)
@@ -218,7 +254,7 @@ pub fn Phase.tick(edit self) {
   claim every at, circuit in @circuits { circuit.accounts_for_tick(old @circuits[at]) }
 
   claim every circuit in @circuits {
-    circuit.drive <= circuit.due_drive() and circuit.has_true_state()
+    (circuit.drive <= circuit.due_drive() or circuit.state is :testing) and circuit.has_true_state()
   }
 
   claim rules.dims_only_when_full(old @circuits, @circuits, @limit)
@@ -229,11 +265,13 @@ pub fn Phase.tick(edit self) {
   claim rules.dims_safety_last(@circuits)
   claim rules.drops_preheat_first(@circuits)
   claim rules.switches_by_priority(old @circuits, @circuits, @limit)
+  claim rules.tests_in_turn(old @circuits, @circuits)
+  claim every at, circuit in @circuits { circuit.has_true_result(old @circuits[at]) }
 
   // If the safety lighting alone would fit the phase, all of it is driven as the desk asked.
   claim if (old @circuits).sum(circuit => circuit.demand().for_safety()) <= @limit {
     every circuit in @circuits {
-      if circuit.priority is :safety { circuit.drive == circuit.due_drive() }
+      if circuit.priority is :safety { not circuit.is_held_back() }
     }
   }
 
@@ -241,7 +279,17 @@ pub fn Phase.tick(edit self) {
   demands = @circuits.map(circuit => circuit.demand())
   var grants = sharing.share(demands, @limit)
   turns = plan_check(@circuits, demands, edit grants, @limit)
-  for at, edit circuit in @circuits { circuit.tick(grants[at], turns[at]) }
+  for at, edit circuit in @circuits {
+    invariant every done in 0..at {
+      @circuits[done].has_true_result(before[done])
+        and (@circuits[done].state is :testing) == (turns[done] is :test)
+        and if @circuits[done].has_new_result() { turns[done] is not :wait }
+        and if turns[done] is :stop(_) { @circuits[done].has_new_result() }
+    }
+
+    circuit.tick(grants[at], turns[at])
+  }
+
   proof outputs_follow_grants(before, @circuits, demands, grants, @limit)
   @peak = max(@peak, @current())
 }

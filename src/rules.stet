@@ -38,7 +38,7 @@ pub spec fn dims_by_priority(before: [Circuit], after: [Circuit]) -> Bool {
 // No stage dimmer's surge may dip this one while a less important switched circuit has power.
 pub spec fn is_shielded(dimmer: Circuit, circuits: [Circuit]) -> Bool {
   any other in circuits {
-    other.curve is :switched and other.drive > 0 and Int(other.priority) > Int(dimmer.priority)
+    other.curve is :switched and other.has_power() and Int(other.priority) > Int(dimmer.priority)
   }
 }
 
@@ -122,7 +122,7 @@ pub spec fn drops_preheat_first(circuits: [Circuit]) -> Bool {
 // priority, unless it's on and they're only starting.
 pub spec fn gives_way(switched: Circuit, other: Circuit) -> Bool {
   if other.priority != switched.priority { return Int(other.priority) < Int(switched.priority) }
-  other.curve is :switched and (other.drive > 0 or switched.drive == 0)
+  other.curve is :switched and (other.has_power() or not switched.has_power())
 }
 
 // How much of another's allowance a switched circuit has to fit beside. One that's on, and needs no
@@ -163,6 +163,28 @@ pub spec fn switches_by_priority(before: [Circuit], after: [Circuit], limit: Int
     if circuit.curve is :switched and after[at].is_held_back() {
       allowance_ahead(circuit, before, after) + circuit.current_at_full() > limit
         and need_ahead(circuit, before, after) + circuit.current_at_full() > limit
+    }
+  }
+}
+
+pub spec fn had_turn(circuit: Circuit) -> Bool {
+  circuit.state is :testing or circuit.has_new_result()
+}
+
+// Only one circuit is tested at a time. A circuit has its turn only if it's under test, or if none
+// is and all those ahead of it in line have just had their results.
+pub spec fn tests_in_turn(before: [Circuit], after: [Circuit]) -> Bool {
+  before.size == after.size and every at, circuit in before {
+    if had_turn(after[at]) {
+      circuit.check.place is not :idle and every other_at, other in before {
+        if circuit.check.place is :in_line { other.check.place is not :under_test(_) }
+          and if other_at < at {
+            after[other_at].state is not :testing
+              and if circuit.check.place is :in_line and other.check.place is :in_line {
+                after[other_at].has_new_result()
+              }
+          }
+      }
     }
   }
 }

@@ -693,6 +693,18 @@ pub spec fn respects_surges(demands: [Demand], grants: [Current]) -> Bool {
   }
 }
 
+pub spec fn respects_show(demands: [Demand], grants: [Current], limit: Int) -> Bool {
+  grants.size == demands.size
+    and grants.sum() <= limit
+    and respects_priority(demands, grants)
+    and respects_rank(demands, grants, limit)
+    and respects_needs(demands, grants, limit)
+    and respects_surges(demands, grants)
+    and respects_boosts(demands, grants)
+    and dips_only_lesser(demands, grants)
+    and holds_levels(demands, grants)
+}
+
 // Returns a grant for each demand. Safety lighting is served as if it had the phase to itself,
 // surges and all, and the stage shares what that leaves.
 pub fn share(demands: [Demand], limit: Current) -> List<Current> {
@@ -775,6 +787,8 @@ pub fn Demand.kept(self, grant: Current) -> Current {
 
 fn kept_grants(demands: [Demand], grants: [Current]) -> List<Current> {
   proved require grants.size == demands.size
+  claim result.size == grants.size and result.sum() <= grants.sum()
+  claim every at, demand in demands { result[at] == demand.kept(grants[at]) }
 
   List.filled_by(demands.size, at => demands[at].kept(grants[at]))
 }
@@ -782,6 +796,7 @@ fn kept_grants(demands: [Demand], grants: [Current]) -> List<Current> {
 // What's left for a test, once the lit circuits and the safety preheat have had their grants.
 pub fn room_for_test(demands: [Demand], grants: [Current], limit: Current) -> Current {
   proved require grants.size == demands.size <= max_circuits and grants.sum() <= limit
+  claim every at, demand in demands { result + demand.kept(grants[at]) <= limit }
 
   limit - kept_grants(demands, grants).sum()
 }
@@ -795,10 +810,27 @@ pub fn share_with_test(
   tested: Size,
   current: Current,
 ) -> List<Current> {
-  proved require grants.size == demands.size <= max_circuits and grants.sum() <= limit
-  proved require tested < demands.size
-  proved require current
+  proved require demands.size <= max_circuits and respects_show(demands, grants, limit)
+  proved require every at, demand in demands { is_served(demand, grants[at], limit - grants.sum()) }
+  proved require tested < demands.size and demands[tested].kind is :preheat
+  proved require min(
+    demands[tested].wanted,
+    room_for_test(demands, grants, limit) + demands[tested].kept(grants[tested]),
+  )
+    <= current
     <= room_for_test(demands, grants, limit) + demands[tested].kept(grants[tested])
+
+  claim respects_show(demands, result, limit) and result[tested] == current
+  claim every at, demand in demands {
+    is_served(demand, result[at], limit - result.sum())
+      or (at == tested and current > demand.wanted)
+  }
+
+  claim every at, demand in demands {
+    if at != tested and (demand.kind is not :preheat or demand.priority is :safety) {
+      result[at] == grants[at]
+    }
+  }
 
   var others = copy demands, kept = kept_grants(demands, grants)
   others[tested] = no_demand
