@@ -266,6 +266,8 @@ pub spec fn Circuit.due_drive(self) -> Drive {
 
 pub spec fn Circuit.is_held_back(self) -> Bool { @drive < @due_drive() }
 
+pub spec fn Circuit.is_in_show(self) -> Bool { @curve.drive(@level) > @preheat }
+
 pub spec fn Circuit.is_lit_dimmer(self) -> Bool {
   @curve is not :switched and @due_drive() > @preheat
 }

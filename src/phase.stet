@@ -268,6 +268,16 @@ pub fn Phase.tick(edit self) {
   claim rules.tests_in_turn(old @circuits, @circuits)
   claim every at, circuit in @circuits { circuit.has_true_result(old @circuits[at]) }
 
+  // What a lit circuit puts out comes from the desk's demands alone.
+  claim every at, circuit in old @circuits {
+    if circuit.is_in_show() {
+      @circuits[at].state is not :testing
+        and @circuits[at].drive == circuit.drive_for_desk(
+          sharing.share((old @circuits).map(each => each.demand()), @limit)[at]
+        )
+    }
+  }
+
   // If the safety lighting alone would fit the phase, all of it is driven as the desk asked.
   claim if (old @circuits).sum(circuit => circuit.demand().for_safety()) <= @limit {
     every circuit in @circuits {
@@ -292,4 +302,28 @@ pub fn Phase.tick(edit self) {
 
   proof outputs_follow_grants(before, @circuits, demands, grants, @limit)
   @peak = max(@peak, @current())
+}
+
+// A check takes nothing from the show. In any tick, each lit circuit puts out just what it would
+// have if the check had been canceled first. This is here to be proved, and nothing calls it.
+pub fn check_takes_nothing(phase: Phase) -> ProofOnly<Bool> {
+  claim result
+
+  var checked = copy phase, unchecked = copy phase
+  unchecked.cancel_check()
+  prove unchecked.circuits.map(each => each.demand()) == phase.circuits.map(each => each.demand())
+  prove every at, circuit in phase.circuits {
+    unchecked.circuits[at].is_in_show() == circuit.is_in_show() and every grant: Current {
+      unchecked.circuits[at].drive_for_desk(grant) == circuit.drive_for_desk(grant)
+    }
+  }
+
+  checked.tick()
+  unchecked.tick()
+  proof_only(
+    every at,
+    circuit in phase.circuits {
+      if circuit.is_in_show() { checked.circuits[at].drive == unchecked.circuits[at].drive }
+    },
+  )
 }
