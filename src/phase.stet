@@ -320,10 +320,9 @@ pub fn check_takes_nothing(phase: Phase) -> ProofOnly<Bool> {
 
   checked.tick()
   unchecked.tick()
-  proof_only(
-    every at,
-    circuit in phase.circuits {
-      if circuit.is_in_show() { checked.circuits[at].drive == unchecked.circuits[at].drive }
-    },
-  )
+  spec is_same_show = every at, circuit in phase.circuits {
+    if circuit.is_in_show() { checked.circuits[at].drive == unchecked.circuits[at].drive }
+  }
+
+  proof_only(is_same_show)
 }

@@ -141,7 +141,7 @@ test "a lamp that's blown in the middle of any show is found" (cues: List<(Actio
 type Step = show(Action) | check_all | check(Unit) | cancel
 
 // Compares a tick with the one that there would have been if the check had just been canceled.
-fn check_takes_nothing(circuits: [Circuit], unchecked: [Circuit]) {
+fn check_against_canceled(circuits: [Circuit], unchecked: [Circuit]) {
   expect circuits.count(circuit => circuit.state is :testing) <= 1
   for at, circuit in circuits {
     alone = unchecked[at]
@@ -174,7 +174,7 @@ test "a check in any show takes nothing from it, and finds just the lamps that a
       unchecked.cancel_check()
       unchecked.tick()
       rack.tick()
-      check_takes_nothing(rack.phases[0].circuits, unchecked.phases[0].circuits)
+      check_against_canceled(rack.phases[0].circuits, unchecked.phases[0].circuits)
 
       for at, circuit in rack.phases[0].circuits {
         record = circuit.check.record else continue
