@@ -1,7 +1,7 @@
 # Notes
 
 ## Open questions
-None.
+- Should a switched circuit accept a top below 100? The ticket gives each circuit a top, but a switched one can't keep both rule 4 and rule 14 with less than 100, unless it never lights. For now that's refused, in the rig file and by `top`. The other choice is to accept it and give full power anyway, which would break rule 14 and spare no lamp.
 
 ## Rules that must always hold
 1. No phase ever carries more than its limit, even for a moment.
@@ -17,9 +17,11 @@ None.
 11. A check takes nothing from the show: no lit circuit is dimmed, held back or put out for a test.
 12. A test never trips a breaker.
 13. A circuit's result is `ok` only if it was really measured in its turn.
+14. No circuit ever puts out more than its top.
+15. With every top at 100, every answer is what it would be if there were no tops.
 
 ## Other rules
-- The rack moves in ticks of 10 ms, so a command shows in the output and the current from the next tick.
+- The rack moves in ticks of 10 ms, so a command shows in the output and the current from the next tick. A new top shows in `top=` only then too, so no line has an output above its top.
 - Levels hold when a desk falls silent, and so do the slots that a short frame doesn't reach.
 - With several desks, the latest frame wins. A frame is dropped if its sequence number is behind that of the latest one, when that came from the same sender in the last second. A jump of 128 or more counts as behind, so a desk should count each universe separately.
 - Dimmed circuits of one priority that are reduced each get the same fraction of their steady current.
@@ -28,8 +30,8 @@ None.
 - A switched circuit that's on has power even if all its lamps have blown, so more important dimmers aren't dipped for a surge then either. One that's under test doesn't count as on.
 - A switched circuit's surge can't be spread out, so it may briefly dip dimmed circuits of its own priority, and any of a lower one. So may a safety circuit's surge dip the stage.
 - A switched circuit can't be eased on, so it waits until there's room for its whole cold surge. One that a surge has put out stays `reduced` until there's room for its own.
-- Safety lighting obeys the desk, so it starts dark, and its breakers can trip. A rig in which it can't fit when it's warm is refused. If only its cold surges don't fit, they take turns.
-- A level at or below the preheat has no priority: a dimmer is *lit* only when its level calls for more voltage than its preheat.
+- Safety lighting obeys the desk and its top, so it starts dark, and its breakers can trip. A rig in which it can't fit when it's warm and at full voltage is refused. If only its cold surges don't fit, they take turns.
+- A level at or below the preheat has no priority: a dimmer is *lit* only when its level, scaled by its top, calls for more voltage than its preheat.
 - A switched circuit that's on keeps its place ahead of one of the same priority that's starting, or that has just been given a cold lamp. If there's no room for that lamp's surge, its own circuit goes out, and waits to start again.
 - A stage circuit loses its preheat before any lit dimmer is reduced, or any test goes short. The least important lose theirs first, and then the highest numbers. A safety circuit's preheat comes ahead of the stage.
 - A breaker carries 113% of its rating forever, trips in about 8 seconds at twice its rating, and takes about 14 seconds to cool, or longer if one tick took it far past its tripping heat. Resetting one that hasn't tripped does nothing.
@@ -43,5 +45,5 @@ None.
 - A test's 20 seconds include any time that it waits for current. `fit`, `learn` and a repeated `check` don't restart them.
 - `fit` is refused if the rig file would have been refused with that lamp. Blown lamps still count, so each can always be replaced by one of its wattage. Fitting a working lamp's own wattage leaves it as it is.
 - A command has at most 64 bytes. One address may send 500 a second, in bursts of 1,000, and any more are dropped. Frames and ignored datagrams don't count.
-- Nothing outlasts a restart. Each run is a new, cold rack with its breakers closed and nothing learned or tested.
+- Nothing outlasts a restart. Each run is a new, cold rack with its breakers closed, the rig file's tops, and nothing learned or tested.
 - If the process stalls for over 5 seconds, the rack logs that and goes on from where it was. That time counts toward neither a result's age nor a test's 20 seconds.
