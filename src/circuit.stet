@@ -1,7 +1,7 @@
 // One dimmer, and what hangs on it.
 import ./breaker { Breaker, trip_heat }
 import ./check { Check, Turn }
-import ./curve { Curve, Drive, full_drive }
+import ./curve { Curve, Drive, TopPercent, full_drive }
 import ./lamp { Lamp, settled_share }
 import ./monitor { Monitor }
 import ./rig { CircuitNumber, LampWatts, PhaseNumber, Volts, Wiring, max_lamps }
@@ -27,6 +27,7 @@ pub type Circuit {
   pub readonly priority: Priority,
   volts: Volts,
   preheat: Drive,
+  pub readonly top: TopPercent,
   lamps: List<Lamp>,
   pub readonly breaker: Breaker,
   pub readonly monitor: Monitor,
@@ -44,6 +45,7 @@ pub type Circuit {
 
   // A switched circuit gets full power or none.
   claim if @curve is :switched { @preheat == 0 and (@drive == 0 or @drive == full_drive) }
+  claim @curve.allows_top(@top)
 
   // A tripped circuit is off, and only a reset brings it back, once its breaker has cooled.
   claim if @breaker.is_tripped { @drive == 0 and @current == 0 }
@@ -108,6 +110,7 @@ pub fn Circuit.new(wiring: Wiring, volts: Volts) -> Circuit {
     priority: wiring.priority,
     volts,
     preheat: if wiring.curve is :switched { 0 } else { wiring.preheat_percent * full_drive / 100 },
+    top: wiring.top_percent,
     lamps: wiring.lamps.map(watts => Lamp(watts)),
     breaker: Breaker(wiring.breaker_amps),
     monitor: Monitor(volts),
@@ -147,11 +150,15 @@ pub fn Circuit.fit(edit self, socket: Int, watts: LampWatts) {
 // The wattage in each socket, whether or not that lamp has blown.
 pub fn Circuit.listed_lamps(self) -> List<LampWatts> { @lamps.map(lamp => lamp.watts) }
 
-fn Circuit.is_lit(self) -> Bool { @curve.drive(@level) > @preheat }
+fn Circuit.is_lit(self) -> Bool { @curve.drive(@level, @top) > @preheat }
 
 // A circuit whose breaker is about to trip wants nothing, so that no other is reduced for it.
 fn Circuit.wanted_drive(self) -> Drive {
-  if @breaker.after_tick(@current).is_tripped { 0 } else { max(@curve.drive(@level), @preheat) }
+  if @breaker.after_tick(@current).is_tripped {
+    0
+  } else {
+    max(@curve.drive(@level, @top), @preheat)
+  }
 }
 
 fn Circuit.test_drive(self) -> Drive {
@@ -261,12 +268,12 @@ pub fn Circuit.turn_with(self, grant: Current) -> Turn {
 
 // What the latest tick should have put out, if there was current enough.
 pub spec fn Circuit.due_drive(self) -> Drive {
-  if @breaker.is_tripped { 0 } else { max(@curve.drive(@level), @preheat) }
+  if @breaker.is_tripped { 0 } else { max(@curve.drive(@level, @top), @preheat) }
 }
 
 pub spec fn Circuit.is_held_back(self) -> Bool { @drive < @due_drive() }
 
-pub spec fn Circuit.is_in_show(self) -> Bool { @curve.drive(@level) > @preheat }
+pub spec fn Circuit.is_in_show(self) -> Bool { @curve.drive(@level, @top) > @preheat }
 
 pub spec fn Circuit.is_lit_dimmer(self) -> Bool {
   @curve is not :switched and @due_drive() > @preheat
@@ -386,9 +393,9 @@ pub fn Circuit.tick(edit self, grant: Current, turn: Turn = :wait) {
   claim @current <= grant
   claim (@state is :testing) == (turn is :test)
   claim turn is :test or @drive == (old self).drive_for_desk(grant)
-  claim turn is :test or @drive <= max(@curve.drive(@level), @preheat)
+  claim turn is :test or @drive <= max(@curve.drive(@level, @top), @preheat)
   claim if grant >= (old self).demand().wanted and not @breaker.is_tripped {
-    @drive >= max(@curve.drive(@level), @preheat)
+    @drive >= max(@curve.drive(@level, @top), @preheat)
   }
 
   claim @has_true_result(old self)

@@ -993,6 +993,61 @@ test "results come in pages, and each page counts all of them" {
   })
 }
 
+// Gives a circuit a top in the rig file.
+fn topped(circuit: Str, percent: Str) -> Text {
+  "{circuit.trim_suffix("}")}, \"top_percent\": {percent}}"
+}
+
+test "a top scales the whole fader, but not the preheat or the wattage" {
+  with_rack([topped(circuit_with(1, [1000]), "80")], () => {
+    light_in_turn([1])
+    expect send("status").contains(" level=255 top=80 state=on output=80.0 amps=3.79 ")
+    expect poll("status", "normal lamps") == "1000 ok"
+    expect poll("phases", "reduced") == "0, 0, 0"
+
+    for (level, shown) in [
+      (51, "on 16.0"),
+      (10, "on 3.1"),
+      (9, "preheat 3.0"),
+      (0, "preheat 3.0"),
+    ] {
+      order("level 1 {level}")
+      wait(10ms)
+      expect poll("status", "state output") == shown
+    }
+  })
+}
+
+test "a circuit that its top scales to exactly 25% can be measured" {
+  with_rack([topped(circuit_with(1, [1000]), "75")], () => {
+    order("level 1 85")
+    wait(15s)
+    expect poll("status", "output lamps") == "25.0 ok"
+  })
+}
+
+test "a top of 100 isn't shown, and a switched circuit may have it" {
+  with_rack([topped(circuit_with(1, [500], curve: each("linear", "switched")), "100")], () => {
+    light_in_turn([1])
+    expect send("status").contains(" level=255 state=on output=100.0 ")
+  })
+}
+
+test "a top that isn't a whole percentage from 50 to 100 makes a bad rig" {
+  percent = each("49", "101", "80.5", `"80"`, "null")
+  expect complaint_about([topped(wash, percent)]).contains("top_percent")
+}
+
+test "a rig that gives a switched circuit a lower top is refused" {
+  expect complaint_about([topped(circuit_with(1, [500], curve: "switched"), each("50", "99"))])
+    .contains("top_percent must be 100 for a switched circuit")
+}
+
+test "whether lamps fit their phase is judged at full voltage, whatever their top" {
+  expect complaint_about([topped(circuit_with(1, [5000, 4300], "safety"), "50")])
+    .contains("phase 1 can't carry its safety lighting")
+}
+
 test "a flood of commands is cut off, but frames are still followed" {
   with_rack([wash], () => {
     since = checkpoint()

@@ -32,11 +32,19 @@ fn lamp_fields(circuit: Circuit, finding: Finding) -> Text {
   }
 }
 
+fn level_fields(circuit: Circuit) -> Text {
+  if circuit.top < 100 {
+    "level={circuit.level} top={circuit.top}"
+  } else {
+    "level={circuit.level}"
+  }
+}
+
 fn circuit_line(circuit: Circuit) -> Text {
   fields = [
     "circuit={circuit.number}",
     "phase={circuit.phase}",
-    "level={circuit.level}",
+    level_fields(circuit),
     "state={circuit.state.name}",
     "output={percent(circuit.drive, full_drive)}",
     "amps={amps(circuit.current)}",

@@ -1,6 +1,6 @@
 // The rig file, which says how the rack is supplied and what hangs on each circuit.
 import json { Json }
-import ./curve { Curve }
+import ./curve { Curve, TopPercent }
 import ./sharing { Priority }
 import ./units { max_circuits }
 
@@ -24,7 +24,8 @@ pub data Wiring {
   priority: Priority = :normal,
   curve: Curve = :linear,
   preheat_percent: PreheatPercent = 3,  // the least voltage that a dimmed circuit is given
-}
+  top_percent: TopPercent = 100,
+} where curve.allows_top(top_percent), "top_percent must be 100 for a switched circuit"
 
 pub type WiringList = List<Wiring> where it.size <= max_circuits
 
