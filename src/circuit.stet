@@ -27,16 +27,17 @@ pub type Circuit {
   pub readonly priority: Priority,
   volts: Volts,
   preheat: Drive,
-  pub readonly top: TopPercent,
   lamps: List<Lamp>,
   pub readonly breaker: Breaker,
   pub readonly monitor: Monitor,
   pub readonly check: Check,
 
   pub readonly level: u8 = 0,  // what the desk last asked for
+  next_top: TopPercent,        // the top that the next tick will go by
   has_new_lamp: Bool = false,  // whether one has been fitted since the latest tick
 
   // These describe the latest tick.
+  pub readonly top: TopPercent,
   pub readonly state: State = :off,
   pub readonly drive: Drive = 0,
   pub readonly current: Current = 0,
@@ -45,7 +46,7 @@ pub type Circuit {
 
   // A switched circuit gets full power or none.
   claim if @curve is :switched { @preheat == 0 and (@drive == 0 or @drive == full_drive) }
-  claim @curve.allows_top(@top)
+  claim @curve.allows_top(@next_top)
 
   // A tripped circuit is off, and only a reset brings it back, once its breaker has cooled.
   claim if @breaker.is_tripped { @drive == 0 and @current == 0 }
@@ -85,6 +86,8 @@ pub type Circuit {
 
 pub data NoSuchSocket {}
 
+pub data NotDimmable {}
+
 pub spec fn Circuit.is_wired_as(self, wiring: Wiring, volts: Volts) -> Bool {
   @number == wiring.number
     and @phase == wiring.phase
@@ -110,15 +113,21 @@ pub fn Circuit.new(wiring: Wiring, volts: Volts) -> Circuit {
     priority: wiring.priority,
     volts,
     preheat: if wiring.curve is :switched { 0 } else { wiring.preheat_percent * full_drive / 100 },
-    top: wiring.top_percent,
     lamps: wiring.lamps.map(watts => Lamp(watts)),
     breaker: Breaker(wiring.breaker_amps),
     monitor: Monitor(volts),
     check: Check(),
+    next_top: wiring.top_percent,
+    top: wiring.top_percent,
   }
 }
 
 pub fn Circuit.set_level(edit self, level: u8) { @level = level }
+
+pub fn Circuit.set_top(edit self, top: TopPercent) {
+  if not @curve.allows_top(top) { fail NotDimmable {} }
+  @next_top = top
+}
 
 pub fn Circuit.reset(edit self) { @breaker.reset() }
 
@@ -150,14 +159,14 @@ pub fn Circuit.fit(edit self, socket: Int, watts: LampWatts) {
 // The wattage in each socket, whether or not that lamp has blown.
 pub fn Circuit.listed_lamps(self) -> List<LampWatts> { @lamps.map(lamp => lamp.watts) }
 
-fn Circuit.is_lit(self) -> Bool { @curve.drive(@level, @top) > @preheat }
+fn Circuit.is_lit(self) -> Bool { @curve.drive(@level, @next_top) > @preheat }
 
 // A circuit whose breaker is about to trip wants nothing, so that no other is reduced for it.
 fn Circuit.wanted_drive(self) -> Drive {
   if @breaker.after_tick(@current).is_tripped {
     0
   } else {
-    max(@curve.drive(@level, @top), @preheat)
+    max(@curve.drive(@level, @next_top), @preheat)
   }
 }
 
@@ -268,12 +277,12 @@ pub fn Circuit.turn_with(self, grant: Current) -> Turn {
 
 // What the latest tick should have put out, if there was current enough.
 pub spec fn Circuit.due_drive(self) -> Drive {
-  if @breaker.is_tripped { 0 } else { max(@curve.drive(@level, @top), @preheat) }
+  if @breaker.is_tripped { 0 } else { max(@curve.drive(@level, @next_top), @preheat) }
 }
 
 pub spec fn Circuit.is_held_back(self) -> Bool { @drive < @due_drive() }
 
-pub spec fn Circuit.is_in_show(self) -> Bool { @curve.drive(@level, @top) > @preheat }
+pub spec fn Circuit.is_in_show(self) -> Bool { @curve.drive(@level, @next_top) > @preheat }
 
 pub spec fn Circuit.is_lit_dimmer(self) -> Bool {
   @curve is not :switched and @due_drive() > @preheat
@@ -393,9 +402,9 @@ pub fn Circuit.tick(edit self, grant: Current, turn: Turn = :wait) {
   claim @current <= grant
   claim (@state is :testing) == (turn is :test)
   claim turn is :test or @drive == (old self).drive_for_desk(grant)
-  claim turn is :test or @drive <= max(@curve.drive(@level, @top), @preheat)
+  claim turn is :test or @drive <= max(@curve.drive(@level, @next_top), @preheat)
   claim if grant >= (old self).demand().wanted and not @breaker.is_tripped {
-    @drive >= max(@curve.drive(@level, @top), @preheat)
+    @drive >= max(@curve.drive(@level, @next_top), @preheat)
   }
 
   claim @has_true_result(old self)
@@ -407,6 +416,7 @@ pub fn Circuit.tick(edit self, grant: Current, turn: Turn = :wait) {
   listed_watts = @lamps.sum(lamp => lamp.watts)
   @drive = @drive_within(if turn is :test { @test_drive() } else { @wanted_drive() }, grant)
   @state = state
+  @top = @next_top
 
   // The breaker answers to the last tick's current, so whatever the lamps get is counted as drawn.
   @breaker.carry(@current)

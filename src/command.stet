@@ -1,7 +1,8 @@
 // The text commands. Each is one datagram, and its reply is another, which begins with `ok` or
 // `error` and then repeats the command, so that a desk can tell which one it answers.
 import ./breaker { StillHot }
-import ./circuit { NoSuchSocket }
+import ./circuit { NoSuchSocket, NotDimmable }
+import ./curve { TopPercent }
 import ./phase { Overload }
 import ./rack { NoSuchCircuit, Rack }
 import ./report
@@ -15,6 +16,7 @@ table Verb | usage: Str {
   faults   | "faults [FIRST_CIRCUIT]"
   phases   | "phases"
   level    | "level CIRCUIT LEVEL"
+  top      | "top CIRCUIT PERCENT"
   reset    | "reset CIRCUIT"
   learn    | "learn CIRCUIT"
   blow     | "blow CIRCUIT SOCKET"
@@ -29,6 +31,7 @@ type Command =
   | faults(CircuitNumber)
   | phases
   | level(circuit: Int, level: u8)
+  | top(circuit: Int, top: TopPercent)
   | reset(circuit: Int)
   | learn(circuit: Int)
   | blow(circuit: Int, socket: Int)
@@ -54,6 +57,7 @@ fn parse(verb: Verb, arguments: [Str]) -> Command? {
     (:faults, _) => :faults(try first_circuit(numbers))
     (:phases, []) => :phases
     (:level, [circuit, level]) => :level(circuit, try u8.of(level))
+    (:top, [circuit, percent]) => :top(circuit, try TopPercent.of(percent))
     (:reset, [circuit]) => :reset(circuit)
     (:learn, [circuit]) => :learn(circuit)
     (:blow, [circuit, socket]) => :blow(circuit, socket)
@@ -84,6 +88,7 @@ fn run(edit rack: Rack, command: Command) -> Text {
     :faults(first) => return report.faults(rack, first)
     :phases => return report.phases(rack)
     :level(circuit, level) => rack.set_level(circuit, level)
+    :top(circuit, top) => rack.set_top(circuit, top)
     :reset(circuit) => rack.reset(circuit)
     :learn(circuit) => rack.relearn(circuit)
     :blow(circuit, socket) => rack.blow(circuit, socket)
@@ -115,6 +120,7 @@ pub fn Request.answer(self, edit rack: Rack) -> Text {
       NoSuchCircuit(_) => "there's no such circuit"
       StillHot(_) => "the breaker is still hot"
       NoSuchSocket(_) => "there's no such socket"
+      NotDimmable(_) => "a switched circuit gets full power or none"
       Overload(overload) => "{overload}"
     }
 

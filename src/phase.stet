@@ -1,6 +1,7 @@
 // One phase of the supply, and the circuits that it feeds.
 import ./check { Turn }
 import ./circuit { Circuit }
+import ./curve { TopPercent }
 import ./lamp { cold_surge }
 import ./rig { CircuitNumber, LampWatts, PhaseNumber }
 import ./rules
@@ -92,6 +93,12 @@ pub fn Phase.set_level(edit self, at: Size, level: u8) {
   require at < @circuits.size
 
   @circuits[at].set_level(level)
+}
+
+pub fn Phase.set_top(edit self, at: Size, top: TopPercent) {
+  require at < @circuits.size
+
+  @circuits[at].set_top(top)
 }
 
 pub fn Phase.reset(edit self, at: Size) {

@@ -1,5 +1,6 @@
 // The whole rack: three phases and their circuits.
 import ./circuit { Circuit }
+import ./curve { TopPercent }
 import ./phase { Phase }
 import ./rig { CircuitNumber, LampWatts, Rig }
 import ./units { microamps_per_amp }
@@ -84,6 +85,11 @@ pub fn Rack.circuits(self) -> List<Circuit> {
 pub fn Rack.set_level(edit self, number: Int, level: u8) {
   (phase, at) = @locate(number)
   @phases[phase].set_level(at, level)
+}
+
+pub fn Rack.set_top(edit self, number: Int, top: TopPercent) {
+  (phase, at) = @locate(number)
+  @phases[phase].set_top(at, top)
 }
 
 pub fn Rack.reset(edit self, number: Int) {
