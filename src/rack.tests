@@ -31,7 +31,14 @@ fn rack_of(units: [Unit]) -> Rack {
   Rack(Rig { phase_limit_amps: [limit_amps; 3], circuits })
 }
 
-type Action = all_on | blackout | level(Unit, u8) | reset(Unit) | blow(Unit) | relamp(Unit)
+type Action =
+  | all_on
+  | blackout
+  | level(Unit, u8)
+  | top(Unit, TopPercent)
+  | reset(Unit)
+  | blow(Unit)
+  | relamp(Unit)
 
 // A refusal is fine, since the checks look at what happened.
 fn Rack.act(edit self, action: Action) {
@@ -39,6 +46,7 @@ fn Rack.act(edit self, action: Action) {
     :all_on => @follow([255; 6])
     :blackout => @follow([0; 6])
     :level(unit, level) => @set_level(unit.number(), level) catch _ {}
+    :top(unit, top) => @set_top(unit.number(), top) catch _ {}
     :reset(unit) => @reset(unit.number()) catch _ {}
     :blow(unit) => @blow(unit.number(), 1) catch _ {}
     :relamp(unit) => @fit(unit.number(), 1, unit.watts) catch _ {}
@@ -48,7 +56,7 @@ fn Rack.act(edit self, action: Action) {
 fn check_priorities(circuits: [Circuit]) {
   spare = limit_amps * microamps_per_amp - circuits.sum(circuit => circuit.current)
   for circuit in circuits {
-    asked = circuit.curve.drive(circuit.level)
+    asked = circuit.curve.drive(circuit.level, circuit.top)
     if circuit.curve is :switched or circuit.state is :tripped or circuit.drive >= asked {
       continue
     }
@@ -68,9 +76,10 @@ fn check_priorities(circuits: [Circuit]) {
 
 fn check_show(cues: [(Action, Int)]) {
   var rack = rack_of(Unit.all), safety_only = rack_of([:aisles, :exits])
-  var was_ever_blown = [false; 6], must_be_off = [false; 6]
+  var was_ever_blown = [false; 6], must_be_off = [false; 6], tops = [100; 6]
   for (action, ticks) in cues {
     if action is :blow(unit) { was_ever_blown[Int(unit)] = true }
+    if action is :top(unit, top) and unit.curve is not :switched { tops[Int(unit)] = top }
     if action is :reset(unit) and rack.phases[0].circuits[Int(unit)].breaker.heat <= trip_heat / 2 {
       must_be_off[Int(unit)] = false
     }
@@ -90,7 +99,10 @@ fn check_show(cues: [(Action, Int)]) {
         expect must_be_off[at] == (circuit.state is :tripped)
         if must_be_off[at] { expect circuit.drive == 0 and circuit.current == 0 }
         if circuit.curve is :switched { expect circuit.drive == 0 or circuit.drive == full_drive }
-        if circuit.state is :on { expect circuit.drive == circuit.curve.drive(circuit.level) }
+        expect circuit.top == tops[at] and 100 * circuit.drive <= tops[at] * full_drive
+        if circuit.state is :on {
+          expect circuit.drive == circuit.curve.drive(circuit.level, circuit.top)
+        }
 
         finding = circuit.monitor.finding()
         if circuit.drive < full_drive / 4 { expect finding == :unknown(:too_dim) }
@@ -115,6 +127,41 @@ test "a show with a glow on a full phase keeps the rules" {
   check_show([(:all_on, 300), (:level(:key, 20), 300), (:level(:fill, 40), 300)])
 }
 
+test "a show whose tops move on a full phase keeps the rules" {
+  check_show([
+    (:top(:aisles, 50), 1),
+    (:all_on, 300),
+    (:top(:key, 50), 400),
+    (:top(:work, 50), 10),
+    (:top(:aisles, 100), 300),
+    (:top(:key, 100), 300),
+  ])
+}
+
+test "a top is shared out just like the lower level that calls for the same voltage" (
+  cues: List<(Action, u8)>,
+) {
+  // On a linear curve, each of these pairs calls for exactly the same voltage.
+  (top, level) = each((60, u8(153)), (80, u8(204)))
+  var topped = rack_of(Unit.all), faded = rack_of(Unit.all)
+  topped.set_top(Unit.key.number(), top)
+  for (action, ticks) in [(Action.all_on, u8(100))] + cues.first_items(12) {
+    if action is :top(:key, _) { continue }
+    topped.act(action)
+    faded.act(action)
+    topped.set_level(Unit.key.number(), 255)
+    faded.set_level(Unit.key.number(), level)
+    for _ in 0..ticks {
+      topped.tick()
+      faded.tick()
+      for at, circuit in topped.phases[0].circuits {
+        other = faded.phases[0].circuits[at]
+        expect (circuit.state, circuit.drive) == (other.state, other.drive)
+      }
+    }
+  }
+}
+
 test "any show keeps the rules" (cues: List<(Action, u8)>) {
   check_show(cues.first_items(12).map(((action, length)) => (action, 1 + 3 * Int(length))))
 }
@@ -132,7 +179,10 @@ test "a lamp that's blown in the middle of any show is found" (cues: List<(Actio
 
   rack.act(:relamp(:key))
   rack.act(:all_on)
-  for _ in 0..500 { rack.tick() }
+  rack.tick()
+
+  // It has 5 seconds at full voltage. Under a lower top, the new lamp settles more slowly.
+  for _ in 1..500 * 100 / rack.circuits()[Int(Unit.key)].top { rack.tick() }
   key = rack.circuits()[Int(Unit.key)]
   expect key.monitor.finding() is :lost(watts)
     and likely.explain(key.listed_lamps(), watts)?.watts == Unit.key.watts
@@ -144,6 +194,7 @@ type Step = show(Action) | check_all | check(Unit) | cancel
 fn check_against_canceled(circuits: [Circuit], unchecked: [Circuit]) {
   expect circuits.count(circuit => circuit.state is :testing) <= 1
   for at, circuit in circuits {
+    expect 100 * circuit.drive <= circuit.top * full_drive
     alone = unchecked[at]
     if circuit.state is :testing {
       expect alone.state is :off | :preheat and circuit.drive >= alone.drive
