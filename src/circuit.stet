@@ -48,6 +48,11 @@ pub type Circuit {
   claim if @curve is :switched { @preheat == 0 and (@drive == 0 or @drive == full_drive) }
   claim @curve.allows_top(@next_top)
 
+  // No circuit ever puts out more than its top. Only `set_top` changes that, from the next tick.
+  claim 100 * @drive <= @top * full_drive
+  claim every method except [set_top] { @next_top == old @next_top }
+  claim every method except [tick] { @top == old @top }
+
   // A tripped circuit is off, and only a reset brings it back, once its breaker has cooled.
   claim if @breaker.is_tripped { @drive == 0 and @current == 0 }
   claim every method except [reset] {
@@ -95,6 +100,7 @@ pub spec fn Circuit.is_wired_as(self, wiring: Wiring, volts: Volts) -> Bool {
     and @priority == wiring.priority
     and @breaker.rating == wiring.breaker_amps
     and @volts == volts
+    and (@top, @next_top) == (wiring.top_percent, wiring.top_percent)
 }
 
 pub spec fn Circuit.is_wired_like(self, other: Circuit) -> Bool {
@@ -125,6 +131,9 @@ pub fn Circuit.new(wiring: Wiring, volts: Volts) -> Circuit {
 pub fn Circuit.set_level(edit self, level: u8) { @level = level }
 
 pub fn Circuit.set_top(edit self, top: TopPercent) {
+  claim fails == (@curve is :switched and top < 100)
+  claim @next_top == if fails { old @next_top } else { top }
+
   if not @curve.allows_top(top) { fail NotDimmable {} }
   @next_top = top
 }
@@ -398,6 +407,7 @@ pub fn Circuit.tick(edit self, grant: Current, turn: Turn = :wait) {
   claim @accounts_for_tick(old self)
   claim @used_grant(old self, (old self).demand(), grant)
   claim @has_true_state()
+  claim @top == old @next_top
   claim @monitor.learned_from(old @monitor, (old @lamps).sum(lamp => lamp.watts))
   claim @current <= grant
   claim (@state is :testing) == (turn is :test)

@@ -19,6 +19,7 @@ pub fn Curve.drive(self, level: u8, top: TopPercent = 100) -> Drive {
   require @allows_top(top)
   claim if level == 0 { result == 0 }
   claim if level == 255 { 100 * result == top * full_drive }
+  claim 100 * result <= top * full_drive
   claim if self is :switched { result == 0 or result == full_drive }
 
   // Scaling comes before rounding, or 75% of a third would be just too dim to measure.
