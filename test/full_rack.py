@@ -39,13 +39,17 @@ def ask(command):
     return [dict(field.split("=") for field in line.split()) for line in lines]
 
 
-def all_pages(verb):
+def all_lines(verb):
     listed, first = [], "1"
     while first:
         page = ask(f"{verb} {first}")
-        listed += [int(line["circuit"]) for line in page if "circuit" in line]
+        listed += [line for line in page if "circuit" in line]
         first = page[-1].get("next")
     return listed
+
+
+def all_pages(verb):
+    return [int(line["circuit"]) for line in all_lines(verb)]
 
 
 def wait_for(verb="status", **wanted):
@@ -98,6 +102,19 @@ def check_rig():
     assert ask("results")[0]["left"] == "0"
 
 
+def check_tops():
+    """Every circuit is given a top, which makes each line of a poll longer."""
+    tops = {number: 50 + number % 50 for number in range(1, CIRCUITS + 1)}
+    send_frame([255] * CIRCUITS)
+    for number, top in tops.items():
+        ask(f"top {number} {top}")
+
+    wait_for(top="62", state="on", output="62.0", normal=str(sum(WATTAGES)), lamps="ok")
+    lines = all_lines("status")
+    assert {int(line["circuit"]): int(line["top"]) for line in lines} == tops
+    assert all(float(line["output"]) <= int(line["top"]) for line in lines)
+
+
 def check_flood():
     """One address that uses up its commands leaves another's alone."""
     with socket.socket(socket.AF_INET, socket.SOCK_DGRAM) as flooder:
@@ -127,6 +144,7 @@ try:
     desk.connect(("127.0.0.1", int(rack.stdout.readline().rsplit(":", 1)[1])))
     check()
     check_rig()
+    check_tops()
     check_flood()
     rack.terminate()
     assert rack.wait(10) == 0
