@@ -431,6 +431,86 @@ test "a dimmer that has just reached its level doesn't dip when an equal starts"
   })
 }
 
+// Returns a number from one circuit's line of `status`.
+fn reading(circuit: Int, name: Str) -> F64 {
+  poll("status {circuit}", name).cut(',').0.to_float() else panic("that field is a number")
+}
+
+// Polls in every tick for this long, and returns a circuit's lowest output.
+fn lowest_output(circuit: Int, length: Duration) -> F64 {
+  outputs = watch("status {circuit}", "output", length)
+  outputs.filter_map(each => each.cut(',').0.to_float()).min() else panic("it was polled")
+}
+
+test "a dimmer that's fading up keeps its current when an equal is snapped on" {
+  with_rack([circuit_with(1, [2000, 2000]), circuit_with(2, [5000])], () => {
+    wait(10s)
+    start = checkpoint().at
+    var is_back = false
+    for frame in 0..5 * 44 {
+      wait(max(start + frame * 1000 / 44 - checkpoint().at, 0) * 1ms)
+      if frame == 44 { expect poll("status 2", "state output") == "on 32.5" }
+      if frame > 44 and not is_back {
+        expect poll("status", "amps") == "17.39, 22.61" and reading(2, "output") >= 26.5
+        is_back = reading(2, "output") >= 32.5
+        expect is_back or frame < 44 + 17  // That's 0.4 seconds.
+      }
+
+      levels = [if frame < 44 { u8(0) } else { 255 }, u8(min(255 * frame / (3 * 44), 255))]
+      _ = write_bytes("desk", packet(levels), 1ms)
+    }
+
+    expect poll("status", "state output") == "on 100.0, on 100.0"
+  })
+}
+
+test "a dimmer that goes short for an equal's settled current loses no more to its surge" {
+  (lit, snapped) = each((2, 1), (1, 2))
+  with_rack([circuit_with(snapped, [2000, 2000]), circuit_with(lit, [5000])], () => {
+    wait(10s)
+    order("level {lit} 128")
+    wait(690ms)  // The poll takes the rest of 0.7 seconds.
+    expect reading(lit, "output") == 50.2
+    order("level {snapped} 255")
+    wait(10ms)
+    expect reading(lit, "output") == 48.2 and reading(lit, "amps") == 22.61
+    expect lowest_output(lit, 130ms) >= 48.2
+    expect poll("status {lit}", "state output").starts_with("on 50.2")
+  })
+}
+
+test "dimmers that start in one frame have no place to keep, and surge in turn" {
+  with_rack([circuit_with(1, [2000, 2000]), circuit_with(2, [5000])], () => {
+    wait(10s)
+    _ = send(packet([255, 255]))
+    expect poll("status", "amps") == "18.26, 21.74"
+    wait(1.4s)
+    expect watch("status", "state", 200ms) == ["warming, warming", "on, warming"]
+    wait(1.6s)
+    expect watch("status", "state", 200ms) == ["on, warming", "on, on"]
+  })
+}
+
+// Snaps circuit 1 on just after an equal has reached a low level.
+fn with_overlapping_cues(priority: Str, scenario: fn()) {
+  with_rack([circuit_with(1, [2000, 2000], priority), circuit_with(2, [2000], priority)], () => {
+    wait(10s)
+    order("level 2 64")
+    wait(500ms)
+    order("level 1 255")
+    scenario()
+  })
+}
+
+test "a fader that rises one step during an equal's surge doesn't dip its dimmer" {
+  with_overlapping_cues("normal", () => {
+    expect lowest_output(2, 50ms) == 25.1
+    order("level 2 65")
+    expect lowest_output(2, 950ms) >= 25.1
+    expect poll("status", "state output") == "on 100.0, on 25.5"
+  })
+}
+
 test "nothing dips for a surge that the spare current is enough for" {
   with_rack([circuit_with(1, [1000], "high"), circuit_with(2, [5000], "low")], () => {
     light_in_turn([2])
