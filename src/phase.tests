@@ -1,6 +1,8 @@
+import random
 import ./check { Outcome }
 import ./circuit { State }
 import ./curve { Curve, full_drive }
+import ./lamp { settled_share }
 import ./rig { Wiring }
 import ./sharing { Priority }
 import ./units { microamps_per_amp, ticks_per_second }
@@ -106,6 +108,69 @@ test "a surge dips only less important dimmers, however lately the others came u
       }
     }
   }
+}
+
+// What a dimmer with no preheat would draw at its level once it's warm.
+fn settled_at_level(circuit: Circuit) -> Int {
+  circuit.nameplate_current() * settled_share(circuit.curve.drive(circuit.level)) / full_drive
+}
+
+// `reached` is what each dimmer drew when it was last on. No equal or less important one may take
+// that for a surge, or surge any harder while it falls.
+fn check_places(before: [Circuit], after: [Circuit], reached: [Int]) {
+  for at, circuit in after {
+    if circuit.state is not :warming | :reduced { continue }
+    current = circuit.current + 1000  // A voltage moves in steps, so allow a milliamp.
+    for other_at, other in after {
+      if Int(other.priority) < Int(circuit.priority) { continue }
+
+      // A surge may take from a less important dimmer what this one has no right to.
+      dips_lesser =
+        after.any(third => third.state is :reduced and Int(third.priority) > Int(other.priority))
+      if dips_lesser and current >= 3 * settled_at_level(circuit) { continue }
+
+      surge = other.current - 1000 - settled_at_level(other)
+      if surge > 0 and current < reached[at] { expect other.current - 1000 <= reached[other_at] }
+      if surge > 0 and current < min(reached[at], before[at].current) {
+        expect other.current - 1000 <= before[other_at].current
+      }
+    }
+  }
+}
+
+// Runs overlapping snaps, fades and blackouts on four dimmers that start cold.
+fn check_overlapping_cues(seed: Int, priorities: [Priority]) {
+  var rng = random.new(seed)
+  for _ in 0..10 {
+    var wirings = List<Wiring>(), reached = [0; 4]
+    for _ in 0..4 {
+      priority = priorities[rng.below(priorities.size)]
+      watts = 200 + rng.below(if priority is :safety { 1000 } else { 3000 })
+      wirings.push(Wiring { ..wired(watts, priority), preheat_percent: 0 })
+    }
+
+    var phase = phase_of(wirings)
+    for _ in 0..30 {
+      cued = rng.below(4)
+      nudged = (Int(phase.circuits[cued].level) + rng.below(21) - 10).clamp(0, 255)
+      phase.set_level(cued, u8([0, 255, rng.below(256), nudged][rng.below(4)]))
+      for _ in 0..rng.below(12) {
+        before = phase.circuits
+        phase.tick()
+        check_places(before, phase.circuits, reached)
+        for at, circuit in phase.circuits {
+          if circuit.state is :on { reached[at] = circuit.current }
+          if circuit.level == 0 { reached[at] = 0 }
+        }
+      }
+    }
+  }
+}
+
+test "a dimmer that has reached its level isn't dipped for an equal's surge, or a lesser's" (
+  seed: Int,
+) {
+  check_overlapping_cues(seed, [:high, :normal, :normal, :low])
 }
 
 test "a switched circuit shields more important dimmers just while it has power, lamps or not" {
