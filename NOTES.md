@@ -19,6 +19,7 @@
 13. A circuit's result is `ok` only if it was really measured in its turn.
 14. No circuit ever puts out more than its top.
 15. With every top at 100, every answer is what it would be if there were no tops.
+16. A dimmer that has reached its level isn't dipped for the surge of an equal or less important dimmer.
 
 ## Other rules
 - The rack moves in ticks of 10 ms, so a command shows in the output and the current from the next tick. A new top shows in `top=` only then too, so no line has an output above its top.
@@ -26,7 +27,8 @@
 - With several desks, the latest frame wins. A frame is dropped if its sequence number is behind that of the latest one, when that came from the same sender in the last second. A jump of 128 or more counts as behind, so a desk should count each universe separately.
 - Dimmed circuits of one priority that are reduced each get the same fraction of their steady current.
 - While a warming stage dimmer has a less important one that it could dip, spare current goes toward three times its settled current before any other surge may have more than that. Otherwise each whole surge has its turn at the spare current.
-- A stage dimmer that's at its level keeps its current ahead of any that's held back, even if its own filament is still warming. Only a more important dimmer that's short of three times its settled current may dip it for a surge.
+- A dimmer that has been `on` keeps its place until it's unlit or trips, even if its fader moves or it goes short. It keeps what it drew when last `on`, as far as its level still needs that, ahead of any new surge. Of stage dimmers, only a more important one that's short of three times its settled current may dip it for a surge.
+- Dimmers that have places each keep what they're drawing, by priority and then by number, before any makes up what it has lost.
 - A switched circuit that's on has power even if all its lamps have blown, so more important dimmers aren't dipped for a surge then either. One that's under test doesn't count as on.
 - A switched circuit's surge can't be spread out, so it may briefly dip dimmed circuits of its own priority, and any of a lower one. So may a safety circuit's surge dip the stage.
 - A switched circuit can't be eased on, so it waits until there's room for its whole cold surge. One that a surge has put out stays `reduced` until there's room for its own.

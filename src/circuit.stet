@@ -36,6 +36,9 @@ pub type Circuit {
   next_top: TopPercent,        // the top that the next tick will go by
   has_new_lamp: Bool = false,  // whether one has been fitted since the latest tick
 
+  // What it drew when it was last on, unless it has been unlit or has tripped since.
+  current_when_on: Current? = none,
+
   // These describe the latest tick.
   pub readonly top: TopPercent,
   pub readonly state: State = :off,
@@ -224,8 +227,9 @@ pub fn Circuit.demand(self) -> Demand {
   wanted = @wanted_current()
 
   // A current is rounded down as it's drawn, and up as it's asked for, hence the extra microamp.
-  held = if @state is :on { min(wanted, @current + 1) } else { 0 }
-  Demand { priority: @priority, kind: @kind(), wanted, steady: @steady_current(), held }
+  held = if @current_when_on is some(current) { min(wanted, current + 1) } else { 0 }
+  drawn = min(held, @current + 1)
+  Demand { priority: @priority, kind: @kind(), wanted, steady: @steady_current(), held, drawn }
 }
 
 // The highest drive, up to the one that's wanted, that draws no more than `grant`.
@@ -308,9 +312,9 @@ pub spec fn Circuit.is_on_without_surge(self) -> Bool {
   @has_power() and @current_at_full() <= @current
 }
 
-// What it drew in the latest tick, rounded up, if it was at its level then.
+// What it drew when it was last on, rounded up, if it still has that place.
 pub spec fn Circuit.current_to_stay_on(self) -> Int {
-  if @state is :on { @current + 1 } else { 0 }
+  if @current_when_on is some(current) { current + 1 } else { 0 }
 }
 
 // What the lamps would draw once they had settled at the voltage that's due.
@@ -436,6 +440,10 @@ pub fn Circuit.tick(edit self, grant: Current, turn: Turn = :wait) {
   }
 
   @current = full_current * @drive / full_drive
+  if @state is not :warming | :reduced {
+    @current_when_on = if @state is :on { @current } else { none }
+  }
+
   for edit lamp in @lamps { lamp.burn(@drive) }
   @monitor.observe(@drive, @current, listed_watts)
 

@@ -373,9 +373,9 @@ fn light_in_turn(numbers: [Int]) {
 
 // Polls in every tick for this long, and returns each different answer.
 fn watch(command: Str, names: Str, length: Duration) -> List<Text> {
-  until = checkpoint().at + length.ms()
+  until = Clock.monotonic() + length  // A checkpoint would let several ticks go by.
   var seen = List<Text>()
-  while checkpoint().at < until {
+  while Clock.monotonic() < until {
     _ = seen.push_unique(poll(command, names))
     wait(5ms)
   }
@@ -445,10 +445,10 @@ fn lowest_output(circuit: Int, length: Duration) -> F64 {
 test "a dimmer that's fading up keeps its current when an equal is snapped on" {
   with_rack([circuit_with(1, [2000, 2000]), circuit_with(2, [5000])], () => {
     wait(10s)
-    start = checkpoint().at
+    start = Clock.monotonic()
     var is_back = false
     for frame in 0..5 * 44 {
-      wait(max(start + frame * 1000 / 44 - checkpoint().at, 0) * 1ms)
+      wait(start + 1s * frame / 44 - Clock.monotonic())
       if frame == 44 { expect poll("status 2", "state output") == "on 32.5" }
       if frame > 44 and not is_back {
         expect poll("status", "amps") == "17.39, 22.61" and reading(2, "output") >= 26.5
@@ -456,8 +456,9 @@ test "a dimmer that's fading up keeps its current when an equal is snapped on" {
         expect is_back or frame < 44 + 17  // That's 0.4 seconds.
       }
 
-      levels = [if frame < 44 { u8(0) } else { 255 }, u8(min(255 * frame / (3 * 44), 255))]
-      _ = write_bytes("desk", packet(levels), 1ms)
+      // A frame gets no reply, and waiting for one would slow the fade.
+      order("level 2 {min(255 * frame / (3 * 44), 255)}")
+      if frame == 44 { order("level 1 255") }
     }
 
     expect poll("status", "state output") == "on 100.0, on 100.0"

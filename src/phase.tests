@@ -131,7 +131,13 @@ fn check_places(before: [Circuit], after: [Circuit], reached: [Int]) {
 
       surge = other.current - 1000 - settled_at_level(other)
       if surge > 0 and current < reached[at] { expect other.current - 1000 <= reached[other_at] }
-      if surge > 0 and current < min(reached[at], before[at].current) {
+
+      // Equals give way to a more important surge in proportion, which can favor either of them.
+      are_dipped = other.priority == circuit.priority and after.any(third => {
+        Int(third.priority) < Int(circuit.priority) and third.current > settled_at_level(third)
+      })
+
+      if surge > 0 and current < min(reached[at], before[at].current) and not are_dipped {
         expect other.current - 1000 <= before[other_at].current
       }
     }

@@ -16,9 +16,14 @@ pub type Kind =
   | preheat  // a circuit that isn't meant to give light
 
 // `wanted` is what a circuit would draw now. `steady` leaves out the surge of a cold filament.
-// `held` is what it needs to stay where it was, if it was at its level in the last tick.
-pub data Demand { priority: Priority, kind: Kind, wanted: Load, steady: Load, held: Load = 0 }
-  where steady <= wanted and held <= wanted
+pub data Demand {
+  priority: Priority,
+  kind: Kind,
+  wanted: Load,
+  steady: Load,
+  held: Load = 0,   // what it drew when it was last at its level, as far as it still wants that
+  drawn: Load = 0,  // as much of `held` as it had in the last tick
+} where steady <= wanted and drawn <= held <= wanted
 
 // A warming stage dimmer may dip less important ones until it has this much, which is its boost.
 fn Demand.boosted(self) -> Load { min(@wanted, 3 * @steady) }
@@ -346,12 +351,16 @@ fn Supply.give_spare(edit self, demands: [Demand], kind: Kind) {
 
 // How much a stage dimmer is to have, once a round of sharing is over.
 type Aim =
+  | drawn
+  | drawn_within_boost  // as much of that as it may dip others for
   | held
-  | held_within_boost  // as much of that as it may dip others for
+  | held_within_boost
   | boosted
 
 fn Demand.aim(self, aim: Aim) -> Load {
   match aim {
+    :drawn => @drawn
+    :drawn_within_boost => min(@drawn, @boosted())
     :held => @held
     :held_within_boost => min(@held, @boosted())
     :boosted => @boosted()
@@ -591,8 +600,8 @@ spec fn Supply.warms_from(self, start: Supply, demands: [Demand]) -> Bool {
     }
 }
 
-// A dimmer that has reached its level is served before any that's held back, or else an equal's
-// surge could dip it.
+// A dimmer that has reached its level is served before any that hasn't, or else an equal's surge
+// could dip it. For the same reason, each keeps what it has before any makes up what it has lost.
 fn Supply.warm_stage(edit self, demands: [Demand]) {
   proved require @fits(demands) and respects_priority(demands, @grants)
   proved require every at, demand in demands { @gave_turn(demands, demand, @grants[at]) }
@@ -602,6 +611,14 @@ fn Supply.warm_stage(edit self, demands: [Demand]) {
     if demand.is_stage_dimmer() and @grants[at] < demand.held { @room == 0 }
   }
 
+  @grant_in_turn(@lacks(demands, :high, :drawn))
+  @grant_in_turn(@lacks(demands, :normal, :drawn))
+  @grant_in_turn(@lacks(demands, :low, :drawn))
+  prove @warms_from(old self, demands)
+  @boost(demands, :high, :drawn_within_boost)
+  prove @warms_from(old self, demands)
+  @boost(demands, :normal, :drawn_within_boost)
+  prove @warms_from(old self, demands)
   @grant_in_turn(@lacks(demands, :high, :held))
   @grant_in_turn(@lacks(demands, :normal, :held))
   @grant_in_turn(@lacks(demands, :low, :held))

@@ -63,6 +63,14 @@ test "a dimmer that's at its level keeps its surge, except from a more important
   expect share([dimmed(:high, 10, surge: 90), at_level, dimmed(:normal, 10)], 70) == [30, 30, 10]
 }
 
+test "a dimmer that has gone short makes it up ahead of a new surge, but not from one that's on" {
+  short = Demand { ..dimmed(:normal, 10, surge: 90), held: 60, drawn: 30 }
+  on = Demand { ..dimmed(:normal, 10, surge: 10), held: 20, drawn: 20 }
+  expect share([dimmed(:normal, 10, surge: 90), short], 75) == [15, 60]
+  expect share([short, on], 60) == [40, 20]
+  expect share([Demand { ..short, drawn: 15 }, on, dimmed(:low, 20)], 40) == [20, 20, 0]
+}
+
 test "a switched circuit that has power shields only the dimmers that are more important" {
   dimmers = [dimmed(:high, 20, surge: 90), dimmed(:normal, 20), dimmed(:low, 10)]
   expect share(dimmers + [demand(:low, :switched(:on), 5)], 55) == [30, 20, 0, 5]
