@@ -73,6 +73,10 @@ pub type Circuit {
   // Only a tick, which its phase has granted current for, changes what a circuit puts out.
   claim every method except [tick] { @drive == old @drive and @current == old @current }
 
+  // Only a tick gives a circuit its place ahead of surges, or takes that away.
+  claim if @state is :on { @current_when_on == @current }
+  claim every method except [tick] { @current_when_on == old @current_when_on }
+
   // The monitor's findings are about the voltage that the dimmer is really putting out.
   claim @monitor.drive() == @drive
   claim every method except [relearn] {
@@ -364,6 +368,7 @@ pub spec fn Circuit.used_grant(self, before: Circuit, demand: Demand, grant: Int
     and demand.wanted <= before.current_at_full()
     and demand.steady == min(demand.wanted, @settled_current())
     and demand.held == min(demand.wanted, before.current_to_stay_on())
+    and demand.drawn == min(demand.held, before.current + 1)
     and @current <= grant
     and if @state is :testing {
       demand.kind is :preheat and grant <= @current + before.rounding()
@@ -412,6 +417,17 @@ pub fn Circuit.tick(edit self, grant: Current, turn: Turn = :wait) {
   claim @used_grant(old self, (old self).demand(), grant)
   claim @has_true_state()
   claim @top == old @next_top
+
+  // It keeps its place from when it's on until it's unlit or trips.
+  claim @current_to_stay_on()
+    == if @breaker.is_tripped or not @is_in_show() {
+      0
+    } else if @is_held_back() {
+      (old self).current_to_stay_on()
+    } else {
+      @current + 1
+    }
+
   claim @monitor.learned_from(old @monitor, (old @lamps).sum(lamp => lamp.watts))
   claim @current <= grant
   claim (@state is :testing) == (turn is :test)

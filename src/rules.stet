@@ -79,8 +79,8 @@ pub spec fn dips_only_less_important(before: [Circuit], after: [Circuit]) -> Boo
   }
 }
 
-// A stage dimmer that was at its level keeps what it drew, up to three times its settled current,
-// ahead of the surge of any equal or less important one that wasn't.
+// A stage dimmer that has reached its level keeps what it drew then, up to three times its settled
+// current, ahead of any new surge of an equal or less important one.
 pub spec fn keeps_levels(before: [Circuit], after: [Circuit]) -> Bool {
   before.size == after.size and every at, circuit in after {
     every other_at, other in after {
@@ -91,6 +91,29 @@ pub spec fn keeps_levels(before: [Circuit], after: [Circuit]) -> Bool {
           and other.is_lit_dimmer()
           and Int(other.priority) >= Int(circuit.priority) {
         other.current <= max(other.settled_current(), before[other_at].current_to_stay_on())
+      }
+    }
+  }
+}
+
+// While such a dimmer is falling, no equal or less important one's surge grows, unless a more
+// important stage dimmer is surging too.
+pub spec fn keeps_ground(before: [Circuit], after: [Circuit]) -> Bool {
+  before.size == after.size and every at, circuit in after {
+    every other_at, other in after {
+      if is_stage_dimmer(circuit)
+          and circuit.is_held_back()
+          and allowance(before, after, at)
+            < min(before[at].current_to_stay_on(), before[at].current + 1)
+          and allowance(before, after, at) < 3 * circuit.settled_current()
+          and other.is_lit_dimmer()
+          and Int(other.priority) >= Int(circuit.priority)
+          and other.current > max(other.settled_current(), before[other_at].current + 1) {
+        any third_at, third in after {
+          is_stage_dimmer(third)
+            and Int(third.priority) < Int(circuit.priority)
+            and allowance(before, after, third_at) > third.settled_current()
+        }
       }
     }
   }

@@ -507,6 +507,11 @@ fn Supply.boost(edit self, demands: [Demand], priority: Priority, aim: Aim) {
   }
 
   claim if gave_way(priority, demands, old @grants) { self == old self }
+  claim (every at in 0..demands.size { @grants[at] >= old @grants[at] })
+    or any at, demand in demands {
+      demand.belongs(priority, :dimmed) and @grants[at] > old @grants[at]
+    }
+
   claim every at, demand in demands {
     if demand.belongs(priority, :dimmed) {
       old @grants[at] <= @grants[at] <= max(old @grants[at], demand.aim(aim))
@@ -573,6 +578,28 @@ pub spec fn holds_levels(demands: [Demand], grants: [Current]) -> Bool {
   }
 }
 
+pub spec fn is_surge_above(priority: Priority, demands: [Demand], grants: [Current]) -> Bool {
+  grants.size == demands.size and any at, demand in demands {
+    demand.is_stage_dimmer() and Int(demand.priority) < Int(priority) and grants[at] > demand.steady
+  }
+}
+
+// While a dimmer is losing what holds it, no equal or less important one's surge grows, unless a
+// more important surge is dipping them in proportion.
+pub spec fn holds_ground(demands: [Demand], grants: [Current]) -> Bool {
+  grants.size == demands.size and every at, demand in demands {
+    every other_at, other in demands {
+      if demand.is_stage_dimmer()
+          and other.kind is :dimmed
+          and Int(other.priority) >= Int(demand.priority)
+          and grants[at] < min(demand.drawn, 3 * demand.steady) {
+        grants[other_at] <= max(other.steady, other.drawn)
+          or is_surge_above(demand.priority, demands, grants)
+      }
+    }
+  }
+}
+
 pub spec fn respects_boosts(demands: [Demand], grants: [Current]) -> Bool {
   grants.size == demands.size and every at, demand in demands {
     if demand.is_stage_dimmer() and grants[at] < min(demand.wanted, 3 * demand.steady) {
@@ -600,6 +627,44 @@ spec fn Supply.warms_from(self, start: Supply, demands: [Demand]) -> Bool {
     }
 }
 
+// Gives the stage's dimmers as much of what holds them at their levels as they already have.
+fn Supply.keep_drawn(edit self, demands: [Demand]) {
+  proved require @fits(demands) and respects_priority(demands, @grants)
+  proved require every at, demand in demands { @gave_turn(demands, demand, @grants[at]) }
+  claim @warms_from(old self, demands)
+  claim every at, demand in demands {
+    if demand.is_stage_dimmer() {
+      @grants[at] <= max(demand.steady, demand.drawn)
+        and if @grants[at] < min(demand.drawn, 3 * demand.steady) {
+          @room == 0 and gave_way(demand.priority, demands, @grants)
+        }
+    }
+  }
+
+  @grant_in_turn(@lacks(demands, :high, :drawn))
+  @grant_in_turn(@lacks(demands, :normal, :drawn))
+  @grant_in_turn(@lacks(demands, :low, :drawn))
+  prove @warms_from(old self, demands)
+  @boost(demands, :high, :drawn_within_boost)
+  prove @warms_from(old self, demands)
+  @boost(demands, :normal, :drawn_within_boost)
+}
+
+// Says that since `keep_drawn`, a dimmer has lost current only to a more important surge, and that
+// if one was short then, no equal or less important one has gained any.
+spec fn builds_on(demands: [Demand], kept: [Current], grants: [Current]) -> Bool {
+  kept.size == demands.size and grants.size == demands.size and every at, demand in demands {
+    if grants[at] < kept[at] { is_surge_above(demand.priority, demands, grants) }
+      and every other_at, other in demands {
+        if demand.is_stage_dimmer()
+            and kept[at] < min(demand.drawn, 3 * demand.steady)
+            and Int(other.priority) >= Int(demand.priority) {
+          grants[other_at] <= kept[other_at]
+        }
+      }
+  }
+}
+
 // A dimmer that has reached its level is served before any that hasn't, or else an equal's surge
 // could dip it. For the same reason, each keeps what it has before any makes up what it has lost.
 fn Supply.warm_stage(edit self, demands: [Demand]) {
@@ -611,25 +676,26 @@ fn Supply.warm_stage(edit self, demands: [Demand]) {
     if demand.is_stage_dimmer() and @grants[at] < demand.held { @room == 0 }
   }
 
-  @grant_in_turn(@lacks(demands, :high, :drawn))
-  @grant_in_turn(@lacks(demands, :normal, :drawn))
-  @grant_in_turn(@lacks(demands, :low, :drawn))
-  prove @warms_from(old self, demands)
-  @boost(demands, :high, :drawn_within_boost)
-  prove @warms_from(old self, demands)
-  @boost(demands, :normal, :drawn_within_boost)
-  prove @warms_from(old self, demands)
+  claim holds_ground(demands, @grants)
+
+  @keep_drawn(demands)
+  spec kept = @grants
   @grant_in_turn(@lacks(demands, :high, :held))
   @grant_in_turn(@lacks(demands, :normal, :held))
   @grant_in_turn(@lacks(demands, :low, :held))
   prove @warms_from(old self, demands)
+  prove builds_on(demands, kept, @grants)
   @boost(demands, :high, :held_within_boost)
   prove @warms_from(old self, demands)
+  prove builds_on(demands, kept, @grants)
   @boost(demands, :normal, :held_within_boost)
   prove @warms_from(old self, demands)
+  prove builds_on(demands, kept, @grants)
   @boost(demands, :high, :boosted)
   prove @warms_from(old self, demands)
+  prove builds_on(demands, kept, @grants)
   @boost(demands, :normal, :boosted)
+  prove builds_on(demands, kept, @grants)
 }
 
 spec fn is_shared_by_priority(demands: [Demand], grants: [Current], limit: Int) -> Bool {
@@ -642,6 +708,7 @@ spec fn is_shared_by_priority(demands: [Demand], grants: [Current], limit: Int) 
     and respects_boosts(demands, grants)
     and dips_only_lesser(demands, grants)
     and holds_levels(demands, grants)
+    and holds_ground(demands, grants)
     and every at, demand in demands {
       every other_at, other in demands {
         if demand.kind is :dimmed and grants[at] < demand.wanted and other.kind is :preheat {
@@ -720,6 +787,7 @@ pub spec fn respects_show(demands: [Demand], grants: [Current], limit: Int) -> B
     and respects_boosts(demands, grants)
     and dips_only_lesser(demands, grants)
     and holds_levels(demands, grants)
+    and holds_ground(demands, grants)
 }
 
 // Returns a grant for each demand. Safety lighting is served as if it had the phase to itself,
@@ -735,6 +803,7 @@ pub fn share(demands: [Demand], limit: Current) -> List<Current> {
   claim respects_boosts(demands, result)
   claim dips_only_lesser(demands, result)
   claim holds_levels(demands, result)
+  claim holds_ground(demands, result)
   claim every at, demand in demands {
     if demand.priority is :safety {
       result[at] == share_by_priority(safety_part(demands), limit)[at]
