@@ -504,11 +504,18 @@ fn with_overlapping_cues(priority: Str, scenario: fn()) {
 }
 
 test "a fader that rises one step during an equal's surge doesn't dip its dimmer" {
-  with_overlapping_cues("normal", () => {
+  with_overlapping_cues(each("normal", "safety"), () => {
     expect lowest_output(2, 50ms) == 25.1
     order("level 2 65")
     expect lowest_output(2, 950ms) >= 25.1
     expect poll("status", "state output") == "on 100.0, on 25.5"
+  })
+}
+
+test "a safety dimmer that's at its level doesn't dip when another is snapped on" {
+  with_overlapping_cues("safety", () => {
+    expect watch("status 2", "state output", 1s) == ["on 25.1"]
+    expect poll("status", "state") == "on, on"
   })
 }
 
