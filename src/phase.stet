@@ -235,6 +235,7 @@ proof fn outputs_follow_grants(
   claim rules.dips_only_less_important(before, after)
   claim rules.keeps_levels(before, after)
   claim rules.keeps_ground(before, after)
+  claim rules.keeps_safety_levels(before, after)
   claim rules.dims_safety_last(after)
   claim rules.drops_preheat_first(after)
   claim rules.switches_by_priority(before, after, limit)
@@ -271,6 +272,7 @@ pub fn Phase.tick(edit self) {
   claim rules.dips_only_less_important(old @circuits, @circuits)
   claim rules.keeps_levels(old @circuits, @circuits)
   claim rules.keeps_ground(old @circuits, @circuits)
+  claim rules.keeps_safety_levels(old @circuits, @circuits)
   claim rules.dims_safety_last(@circuits)
   claim rules.drops_preheat_first(@circuits)
   claim rules.switches_by_priority(old @circuits, @circuits, @limit)

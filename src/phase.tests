@@ -177,6 +177,7 @@ test "a dimmer that has reached its level isn't dipped for an equal's surge, or 
   seed: Int,
 ) {
   check_overlapping_cues(seed, [:high, :normal, :normal, :low])
+  check_overlapping_cues(seed, [:safety, :safety, :safety, :normal])
 }
 
 test "a switched circuit shields more important dimmers just while it has power, lamps or not" {

@@ -119,6 +119,26 @@ pub spec fn keeps_ground(before: [Circuit], after: [Circuit]) -> Bool {
   }
 }
 
+// A safety dimmer that has reached its level keeps all that it drew then ahead of another's new
+// surge, and while it's falling, no other's surge grows.
+pub spec fn keeps_safety_levels(before: [Circuit], after: [Circuit]) -> Bool {
+  before.size == after.size and every at, circuit in after {
+    every other_at, other in after {
+      if circuit.priority is :safety
+          and circuit.is_lit_dimmer()
+          and circuit.is_held_back()
+          and allowance(before, after, at) < before[at].current_to_stay_on()
+          and other.is_lit_dimmer()
+          and other.current > other.settled_current() {
+        other.current <= before[other_at].current_to_stay_on()
+          and if allowance(before, after, at) <= before[at].current {
+            other.current <= before[other_at].current + 1
+          }
+      }
+    }
+  }
+}
+
 // The stage draws nothing while a safety dimmer is held back, even in its surge or its preheat.
 pub spec fn dims_safety_last(circuits: [Circuit]) -> Bool {
   every circuit in circuits {

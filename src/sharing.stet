@@ -578,6 +578,19 @@ pub spec fn holds_levels(demands: [Demand], grants: [Current]) -> Bool {
   }
 }
 
+// While a safety dimmer is short of what holds it, no other has a new surge, and while it's losing
+// that, no other's surge grows.
+pub spec fn holds_safety_levels(demands: [Demand], grants: [Current]) -> Bool {
+  grants.size == demands.size and every at, demand in demands {
+    every other_at, other in demands {
+      if demand.belongs(:safety, :dimmed) and other.belongs(:safety, :dimmed) {
+        if grants[at] < demand.held { grants[other_at] <= max(other.steady, other.held) }
+          and if grants[at] < demand.drawn { grants[other_at] <= max(other.steady, other.drawn) }
+      }
+    }
+  }
+}
+
 pub spec fn is_surge_above(priority: Priority, demands: [Demand], grants: [Current]) -> Bool {
   grants.size == demands.size and any at, demand in demands {
     demand.is_stage_dimmer() and Int(demand.priority) < Int(priority) and grants[at] > demand.steady
@@ -709,6 +722,7 @@ spec fn is_shared_by_priority(demands: [Demand], grants: [Current], limit: Int) 
     and dips_only_lesser(demands, grants)
     and holds_levels(demands, grants)
     and holds_ground(demands, grants)
+    and holds_safety_levels(demands, grants)
     and every at, demand in demands {
       every other_at, other in demands {
         if demand.kind is :dimmed and grants[at] < demand.wanted and other.kind is :preheat {
@@ -788,6 +802,7 @@ pub spec fn respects_show(demands: [Demand], grants: [Current], limit: Int) -> B
     and dips_only_lesser(demands, grants)
     and holds_levels(demands, grants)
     and holds_ground(demands, grants)
+    and holds_safety_levels(demands, grants)
 }
 
 // Returns a grant for each demand. Safety lighting is served as if it had the phase to itself,
@@ -804,6 +819,7 @@ pub fn share(demands: [Demand], limit: Current) -> List<Current> {
   claim dips_only_lesser(demands, result)
   claim holds_levels(demands, result)
   claim holds_ground(demands, result)
+  claim holds_safety_levels(demands, result)
   claim every at, demand in demands {
     if demand.priority is :safety {
       result[at] == share_by_priority(safety_part(demands), limit)[at]
