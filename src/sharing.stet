@@ -349,7 +349,7 @@ fn Supply.give_spare(edit self, demands: [Demand], kind: Kind) {
   for priority in Priority.all { @grant_rest(demands, priority, kind) }
 }
 
-// How much a stage dimmer is to have, once a round of sharing is over.
+// How much a dimmer is to have, once a round of sharing is over.
 type Aim =
   | drawn
   | drawn_within_boost  // as much of that as it may dip others for
@@ -711,6 +711,25 @@ fn Supply.warm_stage(edit self, demands: [Demand]) {
   prove builds_on(demands, kept, @grants)
 }
 
+// Safety dimmers keep their places in the same way. They have no less important ones to dip, since
+// they're shared out apart from the stage.
+fn Supply.warm_safety(edit self, demands: [Demand]) {
+  proved require @fits(demands)
+  proved require every at, demand in demands {
+    if demand.belongs(:safety, :dimmed) { @grants[at] <= demand.steady }
+  }
+
+  claim serves(old self, self, demands, :safety, :dimmed) and holds_safety_levels(demands, @grants)
+  claim every at, demand in demands {
+    if demand.belongs(:safety, :dimmed) {
+      @grants[at] <= demand.wanted and (@grants[at] >= demand.held or @room == 0)
+    }
+  }
+
+  @grant_in_turn(@lacks(demands, :safety, :drawn))
+  @grant_in_turn(@lacks(demands, :safety, :held))
+}
+
 spec fn is_shared_by_priority(demands: [Demand], grants: [Current], limit: Int) -> Bool {
   grants.size == demands.size
     and grants.sum() <= limit
@@ -745,6 +764,7 @@ fn share_by_priority(demands: [Demand], limit: Current) -> List<Current> {
   var supply = give_turns(demands, limit)
   spec after_turns = supply.grants
   supply.warm_stage(demands)
+  supply.warm_safety(demands)
   supply.give_spare(demands, :dimmed)
   supply.give_spare(demands, :preheat)
   prove every demand in demands {
