@@ -792,6 +792,61 @@ test "a load that has changed is a fault until it's put back or learned" {
   })
 }
 
+test "a circuit whose wattage has changed is unknown until it's measured against its new lamps" {
+  circuits = [circuit_with(1, [1000, 500]), circuit_with(2, [500, 500]), circuit_with(3, [1000])]
+  with_rack(circuits.map(circuit => circuit[..]), () => {
+    _ = send(packet([255; 4]))
+    wait(9s)
+    for (number, watts) in [(1, 500), (2, 1000), (3, 100)] {
+      order("fit {number} 1 {watts}")
+      expect poll("status {number}", "normal lamps").starts_with("unlearned unknown")
+    }
+
+    var seen = List.filled_by(3, _ => List<Text>())
+    until = Clock.monotonic() + 6s
+    while Clock.monotonic() < until {
+      expect poll("faults", "faults") == "0"
+      for at, line in poll("status", "normal lamps").split(',').list() {
+        seen[at].push(line.trim())
+      }
+
+      wait(5ms)
+    }
+
+    for at, watts in [1000, 1500, 100] {
+      seen[at].dedup()
+      expect seen[at] == ["unlearned unknown", "{watts} ok"]
+    }
+
+    order("blow 2 2")
+    wait(4s)
+    expect poll("faults", "circuit normal lamps watts likely") == "2 1500 lost 500 1x500"
+  })
+}
+
+test "a new socket cancels an earlier learn, and a socket's own wattage doesn't" {
+  (command, found) = each(("fit 1 3 500", "2150 lost 650 1x650"), ("fit 1 2 650", "1000 extra 650"))
+  with_rack([circuit_with(1, [1000, 650])], () => {
+    for step in ["blow 1 2", "learn 1", "level 1 255"] { order(step) }
+    wait(6s)
+    expect poll("status", "normal lamps") == "1000 ok"
+    expect send("fit 1 4 500") == "error fit 1 4 500: there's no such socket\n"
+    expect watch("status", "normal lamps", 100ms) == ["1000 ok"]
+
+    order(command)
+    wait(6s)
+    expect poll("status", "normal lamps watts likely") == found
+  })
+}
+
+test "a lamp that's refused for its load leaves the normal load alone" {
+  with_rack([circuit_with(1, [5000], "safety")], () => {
+    light_in_turn([1])
+    expect send("fit 1 2 5000").starts_with("error")
+    expect watch("status", "normal lamps", 100ms) == ["5000 ok"]
+  })
+}
+
 test "learning one circuit again doesn't hide another's lost lamp" {
   with_rack([wash, `{"number": 2, "phase": 1, "lamps": [500, 300]}`], () => {
     _ = send(packet([255, 255]))
