@@ -86,6 +86,11 @@ pub type Circuit {
     @monitor.was_told_to_learn == old @monitor.was_told_to_learn
   }
 
+  // Nothing that was learned of other lamps is held against the listed ones.
+  claim every method {
+    @listed_lamps() == (old self).listed_lamps() or @monitor.is_fresh()
+  }
+
   // A test doesn't take the breaker past 90, even once that has felt the latest current.
   claim if @state is :testing {
     not @breaker.after_tick(@current).is_tripped

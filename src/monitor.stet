@@ -62,6 +62,11 @@ pub fn Monitor.new(volts: Volts) -> Monitor { Monitor { volts } }
 
 pub fn Monitor.drive(self) -> Drive { @latest.drive }
 
+// Says that it reports nothing yet, and will judge its first measurement by the listed lamps.
+pub spec fn Monitor.is_fresh(self) -> Bool {
+  @normal_watts is none and not @was_told_to_learn and @finding() is :unknown(_)
+}
+
 // Says that if the normal load has just been learned, it hides no loss that nobody asked it to.
 pub spec fn Monitor.learned_from(self, before: Monitor, listed_watts: Int) -> Bool {
   if before.normal_watts is not none { return true }

@@ -288,3 +288,51 @@ test "whatever blows before the first measurement is reported, and nothing else 
     expect monitor.normal_watts == total
   }
 }
+
+type Swap { first: LampWatts, second: LampWatts?, is_blown: Bool }
+
+test "after a change of wattage, every finding is just the lamps that are out" (
+  drawn: List<Swap>,
+  added: LampWatts,
+  levels: (MeasurableLevel, u8, MeasurableLevel),
+  ticks: (u8, u8),
+  is_told_to_learn: Bool,
+) {
+  swaps = drawn.first_items(rig.max_lamps - 1)
+  lamps = swaps.map(swap => swap.first)
+  wiring = Wiring { number: 1, phase: 1, lamps, breaker_amps: 1000 }
+  var rack = Rack(Rig { phase_limit_amps: [1000; 3], circuits: [wiring] })
+  rack.set_level(1, levels.0)
+  for _ in 0..1000 { rack.tick() }
+
+  // The old lamps may still be warming or cooling when the new ones go in.
+  if is_told_to_learn { rack.relearn(1) }
+  rack.set_level(1, levels.1)
+  for _ in 0..ticks.0 { rack.tick() }
+  rack.set_level(1, levels.2)
+  for _ in 0..ticks.1 { rack.tick() }
+
+  var lost = 0
+  for at, swap in swaps {
+    if swap.second is some(watts) { rack.fit(1, at + 1, watts) }
+    if swap.is_blown {
+      rack.blow(1, at + 1)
+      lost += swap.second else swap.first
+    }
+  }
+
+  if swaps.all(swap => (swap.second else swap.first) == swap.first) {
+    rack.fit(1, swaps.size + 1, added)
+  }
+
+  for tick in 0..=2500 {
+    match rack.phases[0].circuits[0].monitor.finding() {
+      :unknown(_) => expect tick < 2500
+      :normal => expect tick > 0 and lost == 0
+      :lost(watts) => expect tick > 0 and (watts - lost).abs() <= 5
+      :extra(watts) => expect watts == 0
+    }
+
+    rack.tick()
+  }
+}
