@@ -20,6 +20,7 @@
 14. No circuit ever puts out more than its top.
 15. With every top at 100, every answer is what it would be if there were no tops.
 16. A dimmer that has reached its level isn't dipped for the surge of an equal or less important dimmer, in safety or stage lighting.
+17. After a change of wattage, a lost lamp is reported and a healthy circuit is never said to have lost one.
 
 ## Other rules
 - The rack moves in ticks of 10 ms, so a command shows in the output and the current from the next tick. A new top shows in `top=` only then too, so no line has an output above its top.

@@ -79,14 +79,15 @@ pub type Circuit {
 
   // The monitor's findings are about the voltage that the dimmer is really putting out.
   claim @monitor.drive() == @drive
-  claim every method except [relearn] {
-    if old @monitor.normal_watts is not none { @monitor.normal_watts == old @monitor.normal_watts }
-  }
-  claim every method except [relearn] {
-    @monitor.was_told_to_learn == old @monitor.was_told_to_learn
-  }
 
-  // Nothing that was learned of other lamps is held against the listed ones.
+  // What has been learned lasts just as long as the listed lamps do.
+  claim every method except [relearn] {
+    if @listed_lamps() == (old self).listed_lamps() {
+      @monitor.was_told_to_learn == old @monitor.was_told_to_learn
+        and (old @monitor.normal_watts is none
+          or @monitor.normal_watts == old @monitor.normal_watts)
+    }
+  }
   claim every method {
     @listed_lamps() == (old self).listed_lamps() or @monitor.is_fresh()
   }
@@ -172,7 +173,12 @@ pub fn Circuit.blow(edit self, socket: Int) {
 pub fn Circuit.fit(edit self, socket: Int, watts: LampWatts) {
   if not (1 <= socket <= min(@lamps.size + 1, max_lamps)) { fail NoSuchSocket {} }
   @check.forget()
-  if @lamps.get(socket - 1) is some(lamp) and not lamp.is_blown and lamp.watts == watts { return }
+  if @lamps.get(socket - 1) is some(lamp) and lamp.watts == watts {
+    if not lamp.is_blown { return }
+  } else {
+    @monitor.start_afresh()
+  }
+
   if socket > @lamps.size { @lamps.push(Lamp(watts)) } else { @lamps[socket - 1] = Lamp(watts) }
   @has_new_lamp = true
 }

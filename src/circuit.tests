@@ -153,3 +153,12 @@ test "a cold lamp whose surge matches the one that it replaced isn't passed as t
   circuit.fit(1, 100)
   expect circuit.run_test() == [] and circuit.outcome() == :unknown(:in_use)
 }
+
+test "nor is a replacement whose surge makes up for a lamp that has just blown" {
+  var circuit = wired([900, 100])
+  circuit.set_level(255)
+  for _ in 0..5 * ticks_per_second { circuit.tick(plenty) }
+  for socket in 1..=2 { circuit.blow(socket) }
+  circuit.fit(2, 100)
+  expect circuit.run_test() == [] and circuit.outcome() == :unknown(:in_use)
+}

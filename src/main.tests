@@ -772,11 +772,11 @@ test "a circuit that's told to learn before it's ever measured accepts what it f
 
 test "a load that has changed is a fault until it's put back or learned" {
   with_rack([wash], () => {
-    order("level 1 255")
+    for step in ["fit 1 2 1200", "blow 1 2", "learn 1", "level 1 255"] { order(step) }
     wait(3s)
     order("fit 1 2 1200")
     wait(3s)
-    expect poll("faults", "lamps watts") == "extra 550"
+    expect poll("faults", "lamps watts") == "extra 1200"
 
     order("learn 1")
     wait(2s)
@@ -1072,7 +1072,7 @@ test "a result lasts through a trip and a reset, until a newer one replaces it" 
 }
 
 test "a fit or a learn forgets a result unless it's refused, and the circuit keeps its place" {
-  (command, lamps) = each(("fit 1 1 1000", "ok"), ("fit 1 3 500", "extra 500"), ("learn 1", "ok"))
+  command = each("fit 1 1 1000", "fit 1 3 500", "learn 1")
   with_rack([wash], () => {
     order("check")
     wait(6s)
@@ -1083,8 +1083,17 @@ test "a fit or a learn forgets a result unless it's refused, and the circuit kee
     order(command)
     expect totals() == "left=1 ok=0 faults=0 unknown=0 untested=1"
     wait(6s)
-    expect poll("results", "lamps watts") == lamps
-    expect poll("results", "faults") == if lamps == "ok" { "0" } else { "1" }
+    expect poll("results", "faults lamps watts") == "0, ok"
+  })
+}
+
+test "a check reports an extra load as a fault" {
+  with_rack([wash], () => {
+    for step in ["blow 1 2", "learn 1", "check"] { order(step) }
+    wait(6s)
+    for step in ["fit 1 2 650", "check"] { order(step) }
+    wait(6s)
+    expect poll("results", "faults lamps watts") == "1, extra 650"
   })
 }
 

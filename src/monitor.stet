@@ -116,6 +116,9 @@ pub fn Monitor.relearn(edit self) {
   @ticks_to_settle = max(@ticks_to_settle, ticks_per_second)
 }
 
+// Forgets the normal load and any `relearn`, and waits as long as a new monitor would.
+pub fn Monitor.start_afresh(edit self) { self = Monitor { volts: @volts, latest: @latest } }
+
 pub fn Monitor.finding(self) -> Finding {
   claim (result is :unknown(:too_dim)) == (4 * @drive() < full_drive)
   claim never panics

@@ -38,7 +38,8 @@ pub spec fn Phase.keeps_trips(self, before: Phase) -> Bool {
 
 pub spec fn Phase.keeps_normal_loads(self, before: Phase) -> Bool {
   @circuits.size == before.circuits.size and every at, circuit in before.circuits {
-    if circuit.monitor.normal_watts is not none {
+    if circuit.monitor.normal_watts is not none
+        and @circuits[at].listed_lamps() == circuit.listed_lamps() {
       @circuits[at].monitor.normal_watts == circuit.monitor.normal_watts
     }
   }

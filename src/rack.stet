@@ -7,7 +7,7 @@ import ./units { microamps_per_amp }
 
 pub type Rack { pub readonly phases: List<Phase> }
   // Nothing changes a limit, a priority or a curve, only a reset closes a breaker, and only
-  // relearning changes a normal load.
+  // relearning or a change of wattage changes a normal load.
   claim every method {
     @phases.size == (old @phases).size
       and every at, phase in @phases { phase.is_wired_like(old @phases[at]) }

@@ -326,11 +326,11 @@ test "after a change of wattage, every finding is just the lamps that are out" (
   }
 
   for tick in 0..=2500 {
-    match rack.phases[0].circuits[0].monitor.finding() {
-      :unknown(_) => expect tick < 2500
-      :normal => expect tick > 0 and lost == 0
-      :lost(watts) => expect tick > 0 and (watts - lost).abs() <= 5
-      :extra(watts) => expect watts == 0
+    expect match rack.phases[0].circuits[0].monitor.finding() {
+      :unknown(_) => tick < 2500
+      :normal => tick > 0 and lost == 0
+      :lost(watts) => tick > 0 and (watts - lost).abs() <= 5
+      :extra(_) => false
     }
 
     rack.tick()
