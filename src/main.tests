@@ -1055,6 +1055,36 @@ test "a test doesn't trip a breaker, or close one" {
   })
 }
 
+test "a test doesn't trip another circuit whose breaker only just carries its preheat" {
+  circuits = [
+    `{"number": 1, "phase": 1, "breaker_amps": 16, "preheat_percent": 4, "lamps": `
+      + "{List.filled(12, 2000)}}",
+    `{"number": 2, "phase": 1, "breaker_amps": 100, "preheat_percent": 0, "lamps": `
+      + "{List.filled(4, 5000)}}",
+  ]
+  supply = `"phase_limit_amps": [40, 40, 40], "volts": 238`
+  with_rig(rig_file([circuits[0], circuits[1]], supply), () => {
+    wait(150s)
+    expect poll("status", "state amps heat").starts_with("preheat 18.08 99.6, ")
+    order("check 2")
+    wait(21s)
+    expect poll("results", "left lamps why") is "0, ok" | "0, unknown no_room"
+    wait(150s)
+    expect poll("status", "state") == "preheat, off"
+  })
+}
+
+test "preheat that fills a phase gives way to a test, if it's no danger to its breakers" {
+  circuits = List.filled_by(12, at => circuit_with(at + 1, [5000]))
+  with_rack(circuits.map(circuit => circuit[..]), () => {
+    wait(30s)
+    expect poll("phases", "amps") == "40.00, 0.00, 0.00"
+    order("check 12")
+    wait(12s)
+    expect poll("results", "circuit lamps") == "12 ok"
+  })
+}
+
 test "a result lasts through a trip and a reset, until a newer one replaces it" {
   with_rack([`{"number": 1, "phase": 1, "lamps": [2000, 2000]}`], () => {
     order("check")
