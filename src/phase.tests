@@ -1,4 +1,5 @@
 import random
+import ./breaker { Breaker }
 import ./check { Outcome }
 import ./circuit { State }
 import ./curve { Curve, full_drive }
@@ -335,4 +336,76 @@ test "a switched circuit that's lit during its test doesn't put out an equal tha
   // The third's cold surge leaves room for just one of the others.
   phase.hold([255, 255, 255], 1)
   expect phase.states() == [State.reduced, :on, :on]
+}
+
+// The lowest rating of a breaker that carries these currents, one in each tick.
+fn least_rating(currents: [Current]) -> Int {
+  var trips = 0, holds = 1000
+  while holds - trips > 1 {
+    var breaker = Breaker((trips + holds) / 2)
+    for current in currents { breaker.carry(current) }
+    if breaker.is_tripped { trips = breaker.rating } else { holds = breaker.rating }
+  }
+
+  holds
+}
+
+// Holds these levels for a second and then blacks out, with a check of each circuit that's named
+// at its tick. Returns each circuit's currents, or none if one trips.
+fn currents_in_blackout(
+  wirings: [Wiring],
+  limit: Current,
+  levels: [u8],
+  checks: [(CircuitNumber, Int)],
+  seconds: Int,
+) -> List<List<Current>>? {
+  var phase = Phase(1, limit, wirings.map(wiring => Circuit(wiring, 250)))
+  var currents = wirings.map(_ => List<Current>())
+  phase.follow(levels)
+  for tick in 0..seconds * ticks_per_second {
+    if tick == ticks_per_second { phase.follow(levels.map(_ => u8(0))) }
+    for (number, at_tick) in checks {
+      if at_tick == tick { phase.check(number, number) }
+    }
+
+    phase.tick()
+    for at, circuit in phase.circuits {
+      if circuit.breaker.is_tripped { return none }
+      currents[at].push(circuit.current)
+    }
+  }
+
+  currents
+}
+
+test "at blackout, a check trips no breaker that would otherwise have held" (seed: Int) {
+  var rng = random.new(seed), wirings = List<Wiring>(), levels = List<u8>(), preheat = 0
+  has_cue = rng.below(3) == 0
+  for number in 1..=2 + rng.below(3) {
+    watts = [2000, 5000, 25 + rng.below(4976)][rng.below(3)]
+    wiring = Wiring {
+      number,
+      phase: 1,
+      lamps: List.filled(1 + rng.below(12), watts),
+      breaker_amps: 1000,
+      priority: [Priority.high, :normal, :normal, :low][rng.below(4)],
+      preheat_percent: rng.below(11),
+    }
+
+    preheat += wiring.lamps.sum() * settled_share(wiring.preheat_percent * full_drive / 100) / 250
+    levels.push(if has_cue and rng.below(2) == 0 { 255 } else { 0 })
+    wirings.push(wiring)
+  }
+
+  // The phase may be too small for all the preheat, and half the breakers only just hold.
+  limit = microamps_per_amp + preheat * (70 + rng.below(100)) / 100
+  unchecked = currents_in_blackout(wirings, limit, levels, [], 200) else panic("1000 A is plenty")
+  var checks = List<(CircuitNumber, Int)>()
+  for at, edit wiring in wirings {
+    if rng.below(2) == 0 { wiring.breaker_amps = least_rating(unchecked[at]) }
+    start = ticks_per_second + rng.below([5, 60][rng.below(2)] * ticks_per_second)
+    if rng.below(3) > 0 { checks.push((wiring.number, start)) }
+  }
+
+  expect currents_in_blackout(wirings, limit, levels, checks, 150) is not none
 }
