@@ -21,6 +21,7 @@
 15. With every top at 100, every answer is what it would be if there were no tops.
 16. A dimmer that has reached its level isn't dipped for the surge of an equal or less important dimmer, in safety or stage lighting.
 17. After a change of wattage, a lost lamp is reported and a healthy circuit is never said to have lost one.
+18. With the desk at blackout, a check trips no breaker that would otherwise have held.
 
 ## Other rules
 - The rack moves in ticks of 10 ms, so a command shows in the output and the current from the next tick. A new top shows in `top=` only then too, so no line has an output above its top.
@@ -36,7 +37,9 @@
 - Safety lighting obeys the desk and its top, so it starts dark, and its breakers can trip. A rig in which it can't fit when it's warm and at full voltage is refused. If only its cold surges don't fit, they take turns.
 - A level at or below the preheat has no priority: a dimmer is *lit* only when its level, scaled by its top, calls for more voltage than its preheat.
 - A switched circuit that's on keeps its place ahead of one of the same priority that's starting, or that has just been given a cold lamp. If there's no room for that lamp's surge, its own circuit goes out, and waits to start again.
-- A stage circuit loses its preheat before any lit dimmer is reduced, or any test goes short. The least important lose theirs first, and then the highest numbers. A safety circuit's preheat comes ahead of the stage.
+- A stage circuit loses its preheat before any lit dimmer is reduced, and unless that preheat is delicate, before any test goes short. The least important lose theirs first, and then the highest numbers. A safety circuit's preheat comes ahead of the stage.
+- Preheat counts as a danger to its breaker, or *delicate*, if it settles above the breaker's rating. Once a test has drawn on its phase, it's the last of the stage's preheat to be lost, until it goes short or is lit.
+- While delicate preheat is short of current, or will be once hot lamps have cooled, no test on its phase gets more than its own preheat. Rule 18 then outranks taking the harmless preheat, since any lamp that a test warms or cools would change what's left for the delicate one.
 - A breaker carries 113% of its rating forever, trips in about 8 seconds at twice its rating, and takes about 14 seconds to cool, or longer if one tick took it far past its tripping heat. Resetting one that hasn't tripped does nothing.
 - A load that's within 12 W of normal is `ok`. A lost lamp stays reported, whenever the circuit can be measured, until it's replaced or `learn` is sent.
 - `faults` doesn't list a loss while its circuit is too dim to measure, so a poll during a blackout lists no lost lamps.

@@ -5,8 +5,8 @@ import ./curve { Curve, Drive, TopPercent, full_drive }
 import ./lamp { Lamp, settled_share }
 import ./monitor { Monitor }
 import ./rig { CircuitNumber, LampWatts, PhaseNumber, Volts, Wiring, max_lamps }
-import ./sharing { Demand, Kind, Priority, Standing }
-import ./units { Current, Load }
+import ./sharing { Demand, Kind, Preheat, Priority, Standing }
+import ./units { Current, Load, microamps_per_amp }
 
 // A test never takes a breaker past this.
 const max_test_heat = trip_heat * 9 / 10
@@ -38,6 +38,9 @@ pub type Circuit {
 
   // What it drew when it was last on, unless it has been unlit or has tripped since.
   current_when_on: Current? = none,
+
+  // Whether it has been unlit, with all of its preheat, ever since a test drew on its phase.
+  was_disturbed: Bool = false,
 
   // These describe the latest tick.
   pub readonly top: TopPercent,
@@ -220,8 +223,18 @@ fn Circuit.current_for(self, drive: Drive) -> Load {
 
 fn Circuit.wanted_current(self) -> Load { @current_for(@wanted_drive()) }
 
-fn Circuit.steady_current(self) -> Load {
-  min(@wanted_current(), @rated_current() * settled_share(@wanted_drive()) / full_drive)
+// What the lamps would draw at the voltage that's wanted, once they had settled.
+fn Circuit.warm_current(self) -> Load {
+  @rated_current() * settled_share(@wanted_drive()) / full_drive
+}
+
+fn Circuit.steady_current(self) -> Load { min(@wanted_current(), @warm_current()) }
+
+// However preheat is interrupted, it heats a breaker at most 27% more than it does once it has
+// settled. A breaker takes 28% more heat than its rated current gives, so that much is no danger.
+fn Circuit.preheat_risk(self, warm_current: Load) -> Preheat {
+  if @is_lit() or warm_current <= @breaker.rating * microamps_per_amp { return :sturdy }
+  if @was_disturbed { :guarded } else { :delicate }
 }
 
 // A test wins a circuit no place ahead of the ones that the desk lit first.
@@ -238,13 +251,33 @@ fn Circuit.kind(self) -> Kind {
 // What the desk asks of the circuit, whether or not it's under test.
 pub fn Circuit.demand(self) -> Demand {
   claim result.priority == @priority
+  claim (result.preheat is not :sturdy) == @has_delicate_preheat()
 
   wanted = @wanted_current()
+  warm = @warm_current()
 
   // A current is rounded down as it's drawn, and up as it's asked for, hence the extra microamp.
   held = if @current_when_on is some(current) { min(wanted, current + 1) } else { 0 }
   drawn = min(held, @current + 1)
-  Demand { priority: @priority, kind: @kind(), wanted, steady: @steady_current(), held, drawn }
+  Demand {
+    priority: @priority,
+    kind: @kind(),
+    wanted,
+    steady: min(wanted, warm),
+    held,
+    drawn,
+    preheat: @preheat_risk(warm),
+  }
+}
+
+// The most that its demand will come to, since hot lamps draw more as they cool to their preheat.
+pub fn Circuit.peak_demand(self) -> Demand {
+  demand = @demand()
+  if @is_lit() {
+    demand
+  } else {
+    Demand { ..demand, wanted: max(demand.wanted, @warm_current()) }
+  }
 }
 
 // The highest drive, up to the one that's wanted, that draws no more than `grant`.
@@ -337,6 +370,14 @@ pub spec fn Circuit.settled_current(self) -> Int {
   @lamps.sum(lamp => lamp.rated_current(@volts)) * settled_share(@due_drive()) / full_drive
 }
 
+// Says that it's unlit, and that its preheat would settle above its breaker's rating.
+pub spec fn Circuit.has_delicate_preheat(self) -> Bool {
+  not @is_in_show()
+    and not @breaker.after_tick(@current).is_tripped
+    and @lamps.sum(lamp => lamp.rated_current(@volts)) * settled_share(@preheat) / full_drive
+      > @breaker.rating * 1_000_000
+}
+
 // A dimmer's voltage moves in steps, so it may draw this much less than it's allowed. That's a
 // millionth of its current at full, and a microamp.
 pub spec fn Circuit.rounding(self) -> Int { @current_at_full() / full_drive + 1 }
@@ -421,8 +462,9 @@ pub spec fn Circuit.has_true_result(self, before: Circuit) -> Bool {
   }
 }
 
-// Runs the circuit for one tick, in which it may draw up to `grant`.
-pub fn Circuit.tick(edit self, grant: Current, turn: Turn = :wait) {
+// Runs the circuit for one tick, in which it may draw up to `grant`. `is_disturbed` says that a
+// test has changed how its phase is shared.
+pub fn Circuit.tick(edit self, grant: Current, turn: Turn = :wait, is_disturbed: Bool = false) {
   proved require if turn is :test { @can_test_with(grant) }
   claim @accounts_for_tick(old self)
   claim @used_grant(old self, (old self).demand(), grant)
@@ -453,6 +495,7 @@ pub fn Circuit.tick(edit self, grant: Current, turn: Turn = :wait) {
   claim if turn is :stop(_) { @has_new_result() }
 
   state = if turn is :test { State.testing } else { @state_within(grant) }
+  @was_disturbed = (@was_disturbed or is_disturbed) and not @is_lit() and grant >= @wanted_current()
   full_current = @full_current()
   listed_watts = @lamps.sum(lamp => lamp.watts)
   @drive = @drive_within(if turn is :test { @test_drive() } else { @wanted_drive() }, grant)

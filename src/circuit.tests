@@ -129,6 +129,28 @@ test "no test trips a breaker that only just carries its preheat" (
   expect peak_heat(wiring, Int(checked_at_tick)) < trip_heat
 }
 
+test "however preheat is interrupted, it heats a breaker at most 27% more than once it's settled" (
+  watts: LampWatts,
+  preheat_percent: PreheatPercent,
+  breaks: List<(u8, u8)>,
+) {
+  lamps = List.filled(max_lamps, LampWatts(each(watts, 5000)))
+  var circuit =
+    Circuit(Wiring { number: 1, phase: 1, lamps, preheat_percent, breaker_amps: 200 }, 100)
+
+  // Its share of the preheat changes, for up to 25 seconds at a time, and then it has all of it.
+  var peak = 0
+  for (share, tenths) in breaks.first_items(6) + [(u8(255), u8(255)), (u8(255), u8(255))] {
+    for _ in 0..10 * Int(tenths) {
+      circuit.tick(circuit.demand().wanted * Int(share) / 255)
+      peak = max(peak, circuit.breaker.heat)
+    }
+  }
+
+  settled = circuit.breaker.final_heat(circuit.warm_current() + 200_000)  // Its step is 0.2 A.
+  expect 100 * peak <= 127 * settled
+}
+
 test "a lit circuit that has tripped is said to have tripped" {
   var circuit = wired([5000], breaker_amps: 2)
   circuit.set_level(255)

@@ -139,6 +139,19 @@ pub fn Phase.cancel_check(edit self) {
   for edit circuit in @circuits { circuit.cancel_check() }
 }
 
+// Delicate preheat that's short, or is going to be, gets whatever the others leave. Any test would
+// change that, since the lamps that it warms or cools draw less or more afterward.
+fn must_tests_wait(circuits: [Circuit], limit: Current) -> Bool {
+  proved require circuits.size <= max_circuits
+
+  peaks = circuits.map(circuit => circuit.peak_demand())
+  for at, grant in sharing.share(peaks, limit) {
+    if peaks[at].preheat is not :sturdy and grant < peaks[at].wanted { return true }
+  }
+
+  false
+}
+
 // Returns each circuit's turn in this tick, and finds the current for the one that's tested. A test
 // that has begun goes on alone. Otherwise the line moves on past any that are lit or tripped.
 fn plan_check(
@@ -166,6 +179,8 @@ fn plan_check(
       grants[at] == old grants[at] or (demand.kind is :preheat and demand.priority is not :safety)
     }
   }
+
+  claim every at, demand in demands { grants[at] >= demand.kept(old grants[at]) }
 
   claim every at, circuit in circuits {
     if result[at] is not :wait {
@@ -199,9 +214,12 @@ fn plan_check(
     place = circuit.check.place
     if place is :idle or (place is :in_line and has_begun) { continue }
 
-    grant = circuit.test_grant(room + demands[at].kept(grants[at]))
+    must_wait =
+      demands.any(demand => demand.preheat is not :sturdy) and must_tests_wait(circuits, limit)
+    grant =
+      circuit.test_grant(if must_wait { grants[at] } else { room + demands[at].kept(grants[at]) })
     turns[at] = circuit.turn_with(grant)
-    if turns[at] is :test {
+    if turns[at] is :test and not must_wait {
       grants = sharing.share_with_test(demands, grants, limit, at, grant)
     }
 
@@ -290,6 +308,14 @@ pub fn Phase.tick(edit self) {
     }
   }
 
+  // Only the desk's demands can cost a circuit any preheat that's a danger to its breaker.
+  claim every at, circuit in old @circuits {
+    if circuit.has_delicate_preheat() and @circuits[at].is_held_back() {
+      sharing.share((old @circuits).map(each => each.demand()), @limit)[at]
+        < circuit.demand().wanted
+    }
+  }
+
   // If the safety lighting alone would fit the phase, all of it is driven as the desk asked.
   claim if (old @circuits).sum(circuit => circuit.demand().for_safety()) <= @limit {
     every circuit in @circuits {
@@ -299,8 +325,10 @@ pub fn Phase.tick(edit self) {
 
   spec before = @circuits
   demands = @circuits.map(circuit => circuit.demand())
-  var grants = sharing.share(demands, @limit)
+  for_desk = sharing.share(demands, @limit)
+  var grants = copy for_desk
   turns = plan_check(@circuits, demands, edit grants, @limit)
+  is_disturbed = grants != for_desk
   for at, edit circuit in @circuits {
     invariant every done in 0..at {
       @circuits[done].has_true_result(before[done])
@@ -309,7 +337,7 @@ pub fn Phase.tick(edit self) {
         and if turns[done] is :stop(_) { @circuits[done].has_new_result() }
     }
 
-    circuit.tick(grants[at], turns[at])
+    circuit.tick(grants[at], turns[at], is_disturbed)
   }
 
   proof outputs_follow_grants(before, @circuits, demands, grants, @limit)

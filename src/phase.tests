@@ -350,20 +350,22 @@ fn least_rating(currents: [Current]) -> Int {
   holds
 }
 
-// Holds these levels for a second and then blacks out, with a check of each circuit that's named
-// at its tick. Returns each circuit's currents, or none if one trips.
+// These levels are held for a second and a half, until the tick of the blackout.
+type Flash { levels: List<u8> = [], blackout: Int = 0 }
+
+// Checks each circuit that's named at its tick. Returns each one's currents, or none if any trips.
 fn currents_in_blackout(
   wirings: [Wiring],
   limit: Current,
-  levels: [u8],
+  flash: Flash,
   checks: [(CircuitNumber, Int)],
   seconds: Int,
 ) -> List<List<Current>>? {
   var phase = Phase(1, limit, wirings.map(wiring => Circuit(wiring, 250)))
   var currents = wirings.map(_ => List<Current>())
-  phase.follow(levels)
   for tick in 0..seconds * ticks_per_second {
-    if tick == ticks_per_second { phase.follow(levels.map(_ => u8(0))) }
+    if tick == flash.blackout - 150 { phase.follow(flash.levels) }
+    if tick == flash.blackout { phase.follow(flash.levels.map(_ => u8(0))) }
     for (number, at_tick) in checks {
       if at_tick == tick { phase.check(number, number) }
     }
@@ -379,8 +381,8 @@ fn currents_in_blackout(
 }
 
 test "at blackout, a check trips no breaker that would otherwise have held" (seed: Int) {
-  var rng = random.new(seed), wirings = List<Wiring>(), levels = List<u8>(), preheat = 0
-  has_cue = rng.below(3) == 0
+  var rng = random.new(seed), wirings = List<Wiring>(), preheat = 0
+  var flash = Flash { blackout: [0, 0, 150, 6000][rng.below(4)] }
   for number in 1..=2 + rng.below(3) {
     watts = [2000, 5000, 25 + rng.below(4976)][rng.below(3)]
     wiring = Wiring {
@@ -393,19 +395,72 @@ test "at blackout, a check trips no breaker that would otherwise have held" (see
     }
 
     preheat += wiring.lamps.sum() * settled_share(wiring.preheat_percent * full_drive / 100) / 250
-    levels.push(if has_cue and rng.below(2) == 0 { 255 } else { 0 })
+    flash.levels.push(if rng.below(2) == 0 { 255 } else { 0 })
     wirings.push(wiring)
   }
 
   // The phase may be too small for all the preheat, and half the breakers only just hold.
   limit = microamps_per_amp + preheat * (70 + rng.below(100)) / 100
-  unchecked = currents_in_blackout(wirings, limit, levels, [], 200) else panic("1000 A is plenty")
+  unchecked = currents_in_blackout(wirings, limit, flash, [], 200) else panic("1000 A is plenty")
   var checks = List<(CircuitNumber, Int)>()
   for at, edit wiring in wirings {
     if rng.below(2) == 0 { wiring.breaker_amps = least_rating(unchecked[at]) }
-    start = ticks_per_second + rng.below([5, 60][rng.below(2)] * ticks_per_second)
+    start = flash.blackout + rng.below([3, 60][rng.below(2)] * ticks_per_second)
     if rng.below(3) > 0 { checks.push((wiring.number, start)) }
   }
 
-  expect currents_in_blackout(wirings, limit, levels, checks, 150) is not none
+  expect currents_in_blackout(wirings, limit, flash, checks, 150) is not none
+}
+
+fn preheated(number: CircuitNumber, lamps: [LampWatts], percent: Int, amps: Int = 100) -> Wiring {
+  Wiring { number, phase: 1, lamps, preheat_percent: percent, breaker_amps: amps }
+}
+
+// Lets the preheat settle, checks one circuit, and waits to see that no breaker trips.
+fn outcome_in_blackout(wirings: [Wiring], amps: Int, tested: CircuitNumber) -> Outcome? {
+  var phase = Phase(1, amps * microamps_per_amp, wirings.map(wiring => Circuit(wiring, 238)))
+  phase.hold([], 150 * ticks_per_second)
+  expect not phase.states().has(:tripped)
+  phase.check(tested, tested)
+  phase.hold([], 150 * ticks_per_second)
+  expect not phase.states().has(:tripped)
+  phase.outcomes()[tested - 1]
+}
+
+test "harmless preheat gives way to a test, and doesn't then crowd out a delicate one" {
+  var wirings = List.filled_by(7, at => preheated(at + 1, [5000], 3, amps: 16))
+  delicate = each(0, 6)
+  wirings[delicate] = preheated(delicate + 1, [2000; 12], 4, amps: 17)
+  var phase = Phase(1, 40 * microamps_per_amp, wirings.map(wiring => Circuit(wiring, 238)))
+  phase.hold([], 100 * ticks_per_second)
+  phase.check(2, 3)
+  for _ in 0..60 * ticks_per_second {
+    phase.tick()
+    expect phase.circuits[delicate].drive == 40_000
+  }
+
+  expect phase.outcomes()[1..3].all(outcome => outcome == :measured(:normal))
+}
+
+test "preheat gives way to a test unless it settles above its breaker's rating" {
+  // It settles at 18.08 A.
+  (amps, outcome) = each((19, Outcome.measured(:normal)), (18, Outcome.unknown(:no_room)))
+  wirings = [preheated(1, [2000; 12], 4, amps), preheated(2, [5000], 0)]
+  expect outcome_in_blackout(wirings, 20, 2) == outcome
+}
+
+test "a test waits if its warm lamps would leave more preheat than another's breaker can carry" {
+  wirings = [preheated(1, [5000, 5000], 10), preheated(2, [5000], 10), preheated(3, [5000], 10, 2)]
+  expect outcome_in_blackout(wirings, 18, 2) == :unknown(:no_room)
+}
+
+test "a test waits if delicate preheat has all that it wants only until a cue's lamps have cooled" {
+  wirings = [
+    preheated(1, [2000; 3], 10),
+    preheated(2, [3729; 3], 5, 9),
+    preheated(3, [1159; 4], 10, 4),
+  ]
+  flash = Flash { levels: [255], blackout: 6000 }
+  checks = each(List<(CircuitNumber, Int)>(), [(2, 6085), (3, 6168), (1, 6186)])
+  expect currents_in_blackout(wirings, 19_367_368, flash, checks, 150) is not none
 }

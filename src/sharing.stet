@@ -15,6 +15,12 @@ pub type Kind =
   | dimmed
   | preheat  // a circuit that isn't meant to give light
 
+// Lamps that lose their preheat cool, and draw more when it comes back.
+pub type Preheat =
+  | sturdy    // Its breaker can take that, or else the circuit is lit.
+  | delicate  // It might not, so no test takes this preheat.
+  | guarded   // It's delicate, and the preheat that a test has taken mustn't crowd it out either.
+
 // `wanted` is what a circuit would draw now. `steady` leaves out the surge of a cold filament.
 pub data Demand {
   priority: Priority,
@@ -23,6 +29,7 @@ pub data Demand {
   steady: Load,
   held: Load = 0,   // what it drew when it was last at its level, as far as it still wants that
   drawn: Load = 0,  // as much of `held` as it had in the last tick
+  preheat: Preheat = :sturdy,
 } where steady <= wanted and drawn <= held <= wanted
 
 // A warming stage dimmer may dip less important ones until it has this much, which is its boost.
@@ -347,6 +354,30 @@ fn Supply.give_spare(edit self, demands: [Demand], kind: Kind) {
   }
 
   for priority in Priority.all { @grant_rest(demands, priority, kind) }
+}
+
+// Gives what's left to preheat, and first to any that's guarded.
+fn Supply.give_preheat(edit self, demands: [Demand]) {
+  proved require @fits(demands)
+  proved require every at, demand in demands { @grants[at] <= demand.wanted }
+  claim @grants.size == demands.size and @room <= old @room
+  claim @grants.sum() + @room == (old @grants).sum() + old @room
+  claim every at, demand in demands {
+    old @grants[at] <= @grants[at] <= demand.wanted
+      and (@grants[at] == old @grants[at] or (demand.kind is :preheat and old @room > 0))
+      and (demand.kind is not :preheat or @grants[at] == demand.wanted or @room == 0)
+  }
+
+  @grant_in_turn(List.filled_by(demands.size, at => {
+    demand = demands[at]
+    if demand.kind is :preheat and demand.preheat is :guarded {
+      demand.wanted - @grants[at]
+    } else {
+      0
+    }
+  }))
+
+  @give_spare(demands, :preheat)
 }
 
 // How much a dimmer is to have, once a round of sharing is over.
@@ -766,7 +797,7 @@ fn share_by_priority(demands: [Demand], limit: Current) -> List<Current> {
   supply.warm_stage(demands)
   supply.warm_safety(demands)
   supply.give_spare(demands, :dimmed)
-  supply.give_spare(demands, :preheat)
+  supply.give_preheat(demands)
   prove every demand in demands {
     if demand.kind is :switched(_) {
       granted_up_to(demand.rank(), demands, after_turns)
@@ -902,9 +933,9 @@ pub proof fn safety_ignores_the_stage(a: [Demand], b: [Demand], limit: Current) 
   prove safety_part(a) == safety_part(b)
 }
 
-// The part of a grant that no test may have, which is all of it unless it's the stage's preheat.
+// The part of a grant that no test may have, which is all of it unless it's sturdy stage preheat.
 pub fn Demand.kept(self, grant: Current) -> Current {
-  if @kind is :preheat and @priority is not :safety { 0 } else { grant }
+  if @kind is :preheat and @priority is not :safety and @preheat is :sturdy { 0 } else { grant }
 }
 
 fn kept_grants(demands: [Demand], grants: [Current]) -> List<Current> {
@@ -915,7 +946,7 @@ fn kept_grants(demands: [Demand], grants: [Current]) -> List<Current> {
   List.filled_by(demands.size, at => demands[at].kept(grants[at]))
 }
 
-// What's left for a test, once the lit circuits and the safety preheat have had their grants.
+// What's left for a test, once each circuit has the part of its grant that it keeps.
 pub fn room_for_test(demands: [Demand], grants: [Current], limit: Current) -> Current {
   proved require grants.size == demands.size <= max_circuits and grants.sum() <= limit
   claim every at, demand in demands { result + demand.kept(grants[at]) <= limit }
@@ -953,6 +984,8 @@ pub fn share_with_test(
       result[at] == grants[at]
     }
   }
+
+  claim every at, demand in demands { at == tested or result[at] >= demand.kept(grants[at]) }
 
   var others = copy demands, kept = kept_grants(demands, grants)
   others[tested] = no_demand

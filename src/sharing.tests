@@ -123,6 +123,14 @@ test "the least important preheat gives way to a test first" {
   expect share_with_test(demands, grants, 60, 3, 45) == [0, 5, 0, 45, 10]
 }
 
+test "delicate preheat is kept from a test, but goes first only once it's guarded" {
+  (preheat, grants) = each((Preheat.delicate, [10, 5]), (Preheat.guarded, [5, 10]))
+  demands = [demand(:high, :preheat, 10), Demand { ..demand(:low, :preheat, 10), preheat }]
+  expect room_for_test(demands, share(demands, 30), 30) == 20
+  expect share(demands, 15) == grants
+  expect share(demands + [dimmed(:low, 10, surge: 5)], 15) == [0, 0, 15]
+}
+
 test "there may be nothing to share, or nobody to share it" {
   expect share([dimmed(:safety, 0), dimmed(:low, 5)], 0) == [0, 0]
   expect share([], 10).is_empty()
