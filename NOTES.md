@@ -1,7 +1,7 @@
 # Notes
 
 ## Open questions
-- Should a switched circuit accept a top below 100? The ticket gives each circuit a top, but a switched one can't keep both rule 4 and rule 14 with less than 100, unless it never lights. For now that's refused, in the rig file and by `top`. The other choice is to accept it and give full power anyway, which would break rule 14 and spare no lamp.
+None.
 
 ## Rules that must always hold
 1. No phase ever carries more than its limit, even for a moment.
@@ -25,6 +25,7 @@
 
 ## Other rules
 - The rack moves in ticks of 10 ms, so a command shows in the output and the current from the next tick. A new top shows in `top=` only then too, so no line has an output above its top.
+- A switched circuit is refused a top below 100, in the rig file and by `top`.
 - Levels hold when a desk falls silent, and so do the slots that a short frame doesn't reach.
 - With several desks, the latest frame wins. A frame is dropped if its sequence number is behind that of the latest one, when that came from the same sender in the last second. A jump of 128 or more counts as behind, so a desk should count each universe separately.
 - Dimmed circuits of one priority that are reduced each get the same fraction of their steady current.
@@ -32,6 +33,7 @@
 - A dimmer that has been `on` keeps its place until it's unlit or trips, even if its fader moves or it goes short. It keeps what it drew when last `on`, as far as its level still needs that, ahead of any new surge. Of stage dimmers, only a more important one that's short of three times its settled current may dip it for a surge.
 - Dimmers that have places each keep what they're drawing, by priority and then by number, before any makes up what it has lost.
 - A switched circuit that's on has power even if all its lamps have blown, so more important dimmers aren't dipped for a surge then either. One that's under test doesn't count as on.
+- While a switched circuit shields a dimmer, that dimmer's settled current comes ahead of a more important one's surge, even one that's at its level.
 - A switched circuit's surge can't be spread out, so it may briefly dip dimmed circuits of its own priority, and any of a lower one. So may a safety circuit's surge dip the stage.
 - A switched circuit can't be eased on, so it waits until there's room for its whole cold surge. One that a surge has put out stays `reduced` until there's room for its own.
 - Safety lighting obeys the desk and its top, so it starts dark, and its breakers can trip. A rig in which it can't fit when it's warm and at full voltage is refused. If only its cold surges don't fit, they take turns.
@@ -42,8 +44,12 @@
 - While delicate preheat is short of current, or will be once hot lamps have cooled, no test on its phase gets more than its own preheat. Rule 18 then outranks taking the harmless preheat, since any lamp that a test warms or cools would change what's left for the delicate one.
 - A breaker carries 113% of its rating forever, trips in about 8 seconds at twice its rating, and takes about 14 seconds to cool, or longer if one tick took it far past its tripping heat. Resetting one that hasn't tripped does nothing.
 - A load that's within 12 W of normal is `ok`. A lost lamp stays reported, whenever the circuit can be measured, until it's replaced or `learn` is sent.
+- `learn` accepts the next measurement, even if a lamp blows before it.
+- An accepted `fit` that changes a socket's wattage, or fills a new socket, at once forgets the normal load and any earlier `learn`. The circuit is then measured as a fresh rack's would be.
 - `faults` doesn't list a loss while its circuit is too dim to measure, so a poll during a blackout lists no lost lamps.
 - Lost lamps are found from the output voltage and a 1 mA meter, and never from knowing which was blown.
+- A check may leave cooler lamps and a warmer breaker. A later cue may therefore surge harder, dip a less important dimmer, or trip that breaker.
+- A repeated `check` puts finished circuits back in line by number, so wait for `left=0`.
 - A lit or tripped circuit waits in line like any other. Its turn takes no time, so the next in line starts in the same tick.
 - A result comes from the reading in the last tick of its circuit's turn, so a lamp that blew just before isn't missed. The circuit shows `testing` until the tick after.
 - A switched circuit that the desk lights during its test counts as starting, so the test wins it no place ahead of its equals.
