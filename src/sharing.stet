@@ -739,7 +739,6 @@ fn Supply.warm_stage(edit self, demands: [Demand]) {
   prove @warms_from(old self, demands)
   prove builds_on(demands, kept, @grants)
   @boost(demands, :normal, :boosted)
-  prove builds_on(demands, kept, @grants)
 }
 
 // Safety dimmers keep their places in the same way. They have no less important ones to dip, since
