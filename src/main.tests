@@ -4,16 +4,13 @@ import server/scenarios {
   checkpoint, main_host, run_command, send_sigterm, udp_connect_to, wait, write_bytes, write_file,
 }
 import ./artnet { packet }
+import ./scenes/rigs { circuit, rig_file, spot, unheated_32_amp, wash }
 
 with scenarios
 
 const arguments: List<Text> = ["--listen", "127.0.0.1:8090", "--rig", "rig.json"]
 
-fn rig_file(circuits: [Str], supply: Str = `"phase_limit_amps": [40, 40, 40]`) -> Text {
-  "\{{supply}, \"circuits\": [{circuits.join(",")}]}"
-}
-
-fn with_rack(circuits: [Str], scenario: fn()) { with_rig(rig_file(circuits), scenario) }
+fn with_rack(circuits: [Text], scenario: fn()) { with_rig(rig_file(circuits), scenario) }
 
 fn with_rig(file: Str, scenario: fn()) {
   settings = arguments.map(argument => argument[..])
@@ -46,7 +43,7 @@ fn poll(command: Str, names: Str) -> Text {
 fn order(command: Str) { expect send(command) == "ok {command}\n" }
 
 // Returns what the rack says as it refuses to start with these circuits.
-fn complaint_about(circuits: [Str]) -> Text {
+fn complaint_about(circuits: [Text]) -> Text {
   var complaint = ""
   scenarios.run(main, autostart: false, () => {
     write_file("rig.json", rig_file(circuits))
@@ -57,9 +54,6 @@ fn complaint_about(circuits: [Str]) -> Text {
 
   complaint
 }
-
-const wash = `{"number": 1, "phase": 1, "lamps": [1000, 650]}`
-const spot = `{"number": 7, "phase": 2, "lamps": [2000]}`
 
 test "a poll lists the circuits in order" {
   with_rack([spot, wash], () => {
@@ -83,16 +77,15 @@ fn all_pages(verb: Str) -> List<Int> {
 }
 
 test "a long list comes in pages that each fit one packet, and miss no circuit" {
-  circuits = List.filled_by(512, i => `{"phase": 1, "lamps": [], "number": ` + "{i + 1}}")
-  with_rack(circuits.map(circuit => circuit[..]), () => {
+  circuits = List.filled_by(512, i => circuit(i + 1, [], breaker_amps: none))
+  with_rack(circuits, () => {
     expect all_pages("status") == List.filled_by(512, i => i + 1)
   })
 }
 
 test "faults come in pages too, and each page counts all of them" {
-  circuits =
-    List.filled_by(40, i => "\{\"number\": {i + 1}, \"phase\": {i % 3 + 1}, \"lamps\": [100]}")
-  with_rack(circuits.map(circuit => circuit[..]), () => {
+  circuits = List.filled_by(40, i => circuit(i + 1, [100], phase: i % 3 + 1, breaker_amps: none))
+  with_rack(circuits, () => {
     _ = send(packet([255; 39]))
     wait(3s)
     blown = List.filled_by(40, i => i + 1).filter(number => number % 4 != 0)
@@ -141,7 +134,7 @@ test "a bad rig file stops the rack from starting" {
 }
 
 test "a number that's out of range in the rig file is named" {
-  expect complaint_about([`{"number": 1, "phase": 4, "lamps": []}`])
+  expect complaint_about([circuit(1, [], phase: 4, breaker_amps: none)])
     .contains("phase must be 1 to 3")
 }
 
@@ -154,8 +147,8 @@ test "the rack stops promptly when it's told to" {
 }
 
 test "each circuit follows its own curve" {
-  square = `{"number": 2, "phase": 2, "lamps": [500], "curve": "square"}`
-  switched = `{"number": 3, "phase": 3, "lamps": [500], "curve": "switched"}`
+  square = circuit(2, [500], curve: "square", phase: 2, breaker_amps: none)
+  switched = circuit(3, [500], curve: "switched", phase: 3, breaker_amps: none)
   with_rack([wash, square, switched], () => {
     for number in 1..=3 { order("level {number} 153") }
     wait(1s)
@@ -182,7 +175,7 @@ test "a frame sets the circuits that it reaches, if it's for this universe" {
 }
 
 test "a full frame for the rig's own universe reaches the last circuit" {
-  last = `{"number": 512, "phase": 3, "lamps": []}`
+  last = circuit(512, [], phase: 3, breaker_amps: none)
   with_rig(rig_file([last], `"phase_limit_amps": [1, 1, 1], "universe": 291`), () => {
     _ = send(packet([7; 512], universe: 291))
     _ = send(packet([9; 512], universe: 0))
@@ -223,8 +216,8 @@ test "a second desk takes over, whatever its sequence numbers" {
 
 test "the rig's voltage and preheat are used, and a phase remembers its peak" {
   circuits = [
-    `{"number": 1, "phase": 1, "lamps": [300], "preheat_percent": 0}`,
-    `{"number": 2, "phase": 2, "lamps": [], "preheat_percent": 10}`,
+    circuit(1, [300], breaker_amps: none, preheat_percent: 0),
+    circuit(2, [], phase: 2, breaker_amps: none, preheat_percent: 10),
   ]
   with_rig(rig_file(circuits, `"phase_limit_amps": [30, 20, 10], "volts": 120`), () => {
     order("level 1 255")
@@ -235,8 +228,8 @@ test "the rig's voltage and preheat are used, and a phase remembers its peak" {
 }
 
 test "a lamp settles at its rated current, and an idle one is kept warm unless it's switched" {
-  switched = `{"number": 2, "phase": 2, "lamps": [500], "curve": "switched"}`
-  unheated = `{"number": 3, "phase": 3, "lamps": [500], "preheat_percent": 0}`
+  switched = circuit(2, [500], curve: "switched", phase: 2, breaker_amps: none)
+  unheated = circuit(3, [500], phase: 3, breaker_amps: none, preheat_percent: 0)
   with_rack([wash, switched, unheated, spot], () => {
     order("level 7 255")
     wait(2s)
@@ -246,7 +239,7 @@ test "a lamp settles at its rated current, and an idle one is kept warm unless i
 }
 
 test "an overloaded circuit trips, and stays off until it has cooled and been reset" {
-  with_rack([`{"number": 1, "phase": 1, "lamps": [2000, 2000]}`, spot], () => {
+  with_rack([circuit(1, [2000, 2000], breaker_amps: none), spot], () => {
     order("level 1 255")
     order("level 7 255")
     wait(5s)
@@ -269,21 +262,11 @@ test "an overloaded circuit trips, and stays off until it has cooled and been re
   })
 }
 
-// A circuit on phase 1, whose 40 A are enough for 9,200 W.
-fn stage_circuit(number: Int, watts: Int, priority: Str, curve: Str = "linear") -> Text {
-  fields = [
-    `"phase": 1, "breaker_amps": 32, "preheat_percent": 0`,
-    "\"number\": {number}, \"lamps\": [{watts}]",
-    "\"priority\": \"{priority}\", \"curve\": \"{curve}\"",
-  ]
-  "\{{fields.join(", ")}}"
-}
-
 test "an overloaded phase reduces its least important circuits, and restores them afterward" {
-  exits = stage_circuit(1, 460, "safety")
-  key = stage_circuit(2, 4600, "high")
-  fill = stage_circuit(3, 4600, "normal")
-  cyclorama = stage_circuit(4, 2300, "low")
+  exits = unheated_32_amp(1, [460], "safety")
+  key = unheated_32_amp(2, [4600], "high")
+  fill = unheated_32_amp(3, [4600], "normal")
+  cyclorama = unheated_32_amp(4, [2300], "low")
   with_rack([exits, key, fill, cyclorama, spot], () => {
     _ = send(packet([255; 8]))
     wait(10s)
@@ -304,10 +287,10 @@ test "an overloaded phase reduces its least important circuits, and restores the
 
 // Snaps on three high-priority circuits beside a lit one, and returns the states that follow.
 fn snap_on_beside(priority: Str) -> List<Text> {
-  circuits =
-    List.filled_by(4, at => stage_circuit(at + 1, 2000, if at == 3 { priority } else { "high" }))
+  priorities = ["high", "high", "high", priority]
+  circuits = List.filled_by(4, at => unheated_32_amp(at + 1, [2000], priorities[at]))
   var seen = List<Text>()
-  with_rack(circuits.map(circuit => circuit[..]), () => {
+  with_rack(circuits, () => {
     order("level 4 255")
     wait(3s)
     _ = send(packet([255; 4]))
@@ -339,28 +322,13 @@ test "cold lamps that are snapped on take turns with a less important one's curr
 }
 
 test "surges go by circuit number whatever the rig file's order, and don't count as reduced" {
-  with_rack([stage_circuit(2, 2000, "normal"), stage_circuit(1, 700, "normal")], () => {
+  with_rack([unheated_32_amp(2, [2000], "normal"), unheated_32_amp(1, [700], "normal")], () => {
     order("level 2 255")
     order("level 1 255")
     wait(20ms)
     expect poll("status", "state") == "on, warming"
     expect poll("phases", "reduced") == "0, 0, 0"
   })
-}
-
-// A circuit on phase 1 that has the default preheat, and a breaker that won't trip.
-fn circuit_with(
-  number: Int,
-  lamps: [Int],
-  priority: Str = "normal",
-  curve: Str = "linear",
-) -> Text {
-  fields = [
-    `"phase": 1, "breaker_amps": 100`,
-    "\"number\": {number}, \"lamps\": {lamps}",
-    "\"priority\": \"{priority}\", \"curve\": \"{curve}\"",
-  ]
-  "\{{fields.join(", ")}}"
 }
 
 // Raises these circuits to full 8 seconds apart, and gives the last of them that long too.
@@ -384,7 +352,7 @@ fn watch(command: Str, names: Str, length: Duration) -> List<Text> {
 }
 
 test "an important dimmer reaches a low level within a second on a full phase" {
-  with_rack([circuit_with(1, [5000], "high"), circuit_with(2, [5000, 5000], "low")], () => {
+  with_rack([circuit(1, [5000], "high"), circuit(2, [5000, 5000], "low")], () => {
     light_in_turn([2])
     order("level 1 64")
     wait(1s)
@@ -394,7 +362,7 @@ test "an important dimmer reaches a low level within a second on a full phase" {
 }
 
 test "a less important dimmer dips for a surge, and comes back by itself" {
-  with_rack([circuit_with(1, [2000], "high"), circuit_with(2, [5000, 2000], "low")], () => {
+  with_rack([circuit(1, [2000], "high"), circuit(2, [5000, 2000], "low")], () => {
     light_in_turn([2])
     order("level 1 255")
     expect watch("status", "state", 1s).has("warming, reduced")
@@ -414,14 +382,14 @@ fn check_slow_start(others: Str) {
 }
 
 test "an equal dimmer doesn't dip for a surge" {
-  with_rack([circuit_with(1, [2000], "high"), circuit_with(2, [5000, 2000], "high")], () => {
+  with_rack([circuit(1, [2000], "high"), circuit(2, [5000, 2000], "high")], () => {
     light_in_turn([2])
     check_slow_start("on 100.0")
   })
 }
 
 test "a dimmer that has just reached its level doesn't dip when an equal starts" {
-  with_rack([circuit_with(1, [2000]), circuit_with(2, [5000])], () => {
+  with_rack([circuit(1, [2000]), circuit(2, [5000])], () => {
     order("level 2 255")
     while poll("status 2", "state") != "on" { wait(5ms) }
     wait(300ms)
@@ -432,18 +400,18 @@ test "a dimmer that has just reached its level doesn't dip when an equal starts"
 }
 
 // Returns a number from one circuit's line of `status`.
-fn reading(circuit: Int, name: Str) -> F64 {
-  poll("status {circuit}", name).cut(',').0.to_float() else panic("that field is a number")
+fn reading(number: Int, name: Str) -> F64 {
+  poll("status {number}", name).cut(',').0.to_float() else panic("that field is a number")
 }
 
 // Polls in every tick for this long, and returns a circuit's lowest output.
-fn lowest_output(circuit: Int, length: Duration) -> F64 {
-  outputs = watch("status {circuit}", "output", length)
+fn lowest_output(number: Int, length: Duration) -> F64 {
+  outputs = watch("status {number}", "output", length)
   outputs.filter_map(each => each.cut(',').0.to_float()).min() else panic("it was polled")
 }
 
 test "a dimmer that's fading up keeps its current when an equal is snapped on" {
-  with_rack([circuit_with(1, [2000, 2000]), circuit_with(2, [5000])], () => {
+  with_rack([circuit(1, [2000, 2000]), circuit(2, [5000])], () => {
     wait(10s)
     start = Clock.monotonic()
     var is_back = false
@@ -467,7 +435,7 @@ test "a dimmer that's fading up keeps its current when an equal is snapped on" {
 
 test "a dimmer that goes short for an equal's settled current loses no more to its surge" {
   (lit, snapped) = each((2, 1), (1, 2))
-  with_rack([circuit_with(snapped, [2000, 2000]), circuit_with(lit, [5000])], () => {
+  with_rack([circuit(snapped, [2000, 2000]), circuit(lit, [5000])], () => {
     wait(10s)
     order("level {lit} 128")
     wait(690ms)  // The poll takes the rest of 0.7 seconds.
@@ -481,7 +449,7 @@ test "a dimmer that goes short for an equal's settled current loses no more to i
 }
 
 test "dimmers that start in one frame have no place to keep, and surge in turn" {
-  with_rack([circuit_with(1, [2000, 2000]), circuit_with(2, [5000])], () => {
+  with_rack([circuit(1, [2000, 2000]), circuit(2, [5000])], () => {
     wait(10s)
     _ = send(packet([255, 255]))
     expect poll("status", "amps") == "18.26, 21.74"
@@ -494,7 +462,7 @@ test "dimmers that start in one frame have no place to keep, and surge in turn" 
 
 // Snaps circuit 1 on just after an equal has reached a low level.
 fn with_overlapping_cues(priority: Str, scenario: fn()) {
-  with_rack([circuit_with(1, [2000, 2000], priority), circuit_with(2, [2000], priority)], () => {
+  with_rack([circuit(1, [2000, 2000], priority), circuit(2, [2000], priority)], () => {
     wait(10s)
     order("level 2 64")
     wait(500ms)
@@ -520,7 +488,7 @@ test "a safety dimmer that's at its level doesn't dip when another is snapped on
 }
 
 test "nothing dips for a surge that the spare current is enough for" {
-  with_rack([circuit_with(1, [1000], "high"), circuit_with(2, [5000], "low")], () => {
+  with_rack([circuit(1, [1000], "high"), circuit(2, [5000], "low")], () => {
     light_in_turn([2])
     order("level 1 255")
     expect watch("status 2", "state output", 1s) == ["on 100.0"]
@@ -529,17 +497,17 @@ test "nothing dips for a surge that the spare current is enough for" {
 }
 
 test "a dimmer doesn't dip for a surge while a less important switched circuit has power" {
-  key = circuit_with(1, [2000], "high")
-  work = circuit_with(3, [500], "low", "switched")
-  with_rack([key, circuit_with(2, [5000, 1600]), work], () => {
+  key = circuit(1, [2000], "high")
+  work = circuit(3, [500], "low", "switched")
+  with_rack([key, circuit(2, [5000, 1600]), work], () => {
     light_in_turn([3, 2])
     check_slow_start("on 100.0, on 100.0")
   })
 }
 
 test "a circuit with no priority gives way equally with a normal one" {
-  plain = `{"number": 2, "phase": 1, "lamps": [5000], "breaker_amps": 32}`
-  with_rack([stage_circuit(1, 5000, "normal"), plain], () => {
+  plain = circuit(2, [5000], breaker_amps: 32)
+  with_rack([unheated_32_amp(1, [5000], "normal"), plain], () => {
     _ = send(packet([255, 255]))
     wait(10s)
     expect poll("status", "state amps") == "reduced 20.00, reduced 20.00"
@@ -547,7 +515,8 @@ test "a circuit with no priority gives way equally with a normal one" {
 }
 
 test "a switched safety circuit may have the whole phase for its surge" {
-  with_rack([stage_circuit(1, 5000, "high"), stage_circuit(2, 920, "safety", "switched")], () => {
+  circuits = [unheated_32_amp(1, [5000], "high"), unheated_32_amp(2, [920], "safety", "switched")]
+  with_rack(circuits, () => {
     order("level 1 255")
     wait(3s)
     order("level 2 255")
@@ -557,7 +526,8 @@ test "a switched safety circuit may have the whole phase for its surge" {
 }
 
 test "a switched circuit stays out until there's room for all of its surge" {
-  with_rack([stage_circuit(1, 4600, "high"), stage_circuit(2, 690, "low", "switched")], () => {
+  circuits = [unheated_32_amp(1, [4600], "high"), unheated_32_amp(2, [690], "low", "switched")]
+  with_rack(circuits, () => {
     order("level 1 255")
     wait(3s)
     order("level 2 255")
@@ -573,9 +543,9 @@ test "a switched circuit stays out until there's room for all of its surge" {
 }
 
 test "a switched circuit that a safety surge has put out stays out until the load drops" {
-  exits = circuit_with(1, [1000], "safety")
-  work = circuit_with(2, [800], "normal", "switched")
-  with_rack([exits, work, circuit_with(3, [5000, 2300], "high")], () => {
+  exits = circuit(1, [1000], "safety")
+  work = circuit(2, [800], "normal", "switched")
+  with_rack([exits, work, circuit(3, [5000, 2300], "high")], () => {
     light_in_turn([2, 3, 1])
     expect poll("status", "state") == "on, reduced, on"
 
@@ -587,12 +557,12 @@ test "a switched circuit that a safety surge has put out stays out until the loa
 
 test "a new lamp in one switched circuit doesn't put out another" {
   circuits = [
-    stage_circuit(1, 100, "normal", "switched"),
-    stage_circuit(2, 900, "normal", "switched"),
-    stage_circuit(3, 4000, "high"),
-    stage_circuit(4, 4100, "high"),
+    unheated_32_amp(1, [100], "normal", "switched"),
+    unheated_32_amp(2, [900], "normal", "switched"),
+    unheated_32_amp(3, [4000], "high"),
+    unheated_32_amp(4, [4100], "high"),
   ]
-  with_rack(circuits.map(circuit => circuit[..]), () => {
+  with_rack(circuits, () => {
     _ = send(packet([255, 255]))
     wait(2s)
     _ = send(packet([255; 4]))
@@ -607,20 +577,21 @@ test "a new lamp in one switched circuit doesn't put out another" {
 }
 
 test "a rig whose safety lighting doesn't fit is refused" {
-  expect complaint_about([stage_circuit(1, 5000, "safety"), stage_circuit(2, 4300, "safety")])
-    .contains("phase 1 can't carry its safety lighting")
+  circuits = [unheated_32_amp(1, [5000], "safety"), unheated_32_amp(2, [4300], "safety")]
+  expect complaint_about(circuits).contains("phase 1 can't carry its safety lighting")
 }
 
 test "a rig with a switched circuit that could never start is refused" {
   circuits = [
-    stage_circuit(1, 460, "safety"),
-    stage_circuit(2, 900, each("high", "safety"), "switched"),
+    unheated_32_amp(1, [460], "safety"),
+    unheated_32_amp(2, [900], each("high", "safety"), "switched"),
   ]
-  expect complaint_about([circuits[0], circuits[1]]).contains("switched circuit 2 would never fit")
+  expect complaint_about(circuits).contains("switched circuit 2 would never fit")
 }
 
 test "the largest switched circuit that's accepted does start, beside the safety lighting" {
-  with_rack([stage_circuit(1, 460, "safety"), stage_circuit(2, 874, "low", "switched")], () => {
+  circuits = [unheated_32_amp(1, [460], "safety"), unheated_32_amp(2, [874], "low", "switched")]
+  with_rack(circuits, () => {
     _ = send(packet([255, 255]))
     wait(10s)
     expect poll("status", "state") == "on, on"
@@ -628,23 +599,24 @@ test "the largest switched circuit that's accepted does start, beside the safety
 }
 
 test "a phase that's loaded exactly to its limit ends with nothing reduced" {
-  with_rack(
-    [stage_circuit(1, 4600, "safety"), stage_circuit(2, 4600, each("safety", "low"))],
-    () => {
-      _ = send(packet([255, 255]))
-      wait(30s)
-      expect poll("status", "state amps") == "on 20.00, on 20.00"
-    },
-  )
+  circuits = [
+    unheated_32_amp(1, [4600], "safety"),
+    unheated_32_amp(2, [4600], each("safety", "low")),
+  ]
+  with_rack(circuits, () => {
+    _ = send(packet([255, 255]))
+    wait(30s)
+    expect poll("status", "state amps") == "on 20.00, on 20.00"
+  })
 }
 
 test "a switched circuit stays on while dimmers fill its phase exactly" {
   circuits = [
-    stage_circuit(1, 200, "normal", "switched"),
-    stage_circuit(2, 5000, "high"),
-    stage_circuit(3, 4000, "high"),
+    unheated_32_amp(1, [200], "normal", "switched"),
+    unheated_32_amp(2, [5000], "high"),
+    unheated_32_amp(3, [4000], "high"),
   ]
-  with_rack(circuits.map(circuit => circuit[..]), () => {
+  with_rack(circuits, () => {
     order("level 1 255")
     wait(2s)
     _ = send(packet([255; 3]))
@@ -654,7 +626,7 @@ test "a switched circuit stays on while dimmers fill its phase exactly" {
 }
 
 test "blowing and fitting lamps changes the current" {
-  with_rack([`{"number": 1, "phase": 1, "lamps": [920, 460]}`], () => {
+  with_rack([circuit(1, [920, 460], breaker_amps: none)], () => {
     order("level 1 255")
     steps = [
       ("blow 1 1", "2.00"),
@@ -675,7 +647,7 @@ test "blowing and fitting lamps changes the current" {
 }
 
 test "a lamp is refused if it has no socket, or would overload the safety lighting" {
-  with_rack([stage_circuit(1, 4600, "safety")], () => {
+  with_rack([unheated_32_amp(1, [4600], "safety")], () => {
     for command in ["blow 1 0", "blow 1 2", "fit 1 0 100", "fit 1 3 100"] {
       expect send(command) == "error {command}: there's no such socket\n"
     }
@@ -689,7 +661,8 @@ test "a lamp is refused if it has no socket, or would overload the safety lighti
 }
 
 test "a blown lamp keeps its room on the phase, so that it can always be replaced" {
-  with_rack([stage_circuit(1, 2000, "safety"), stage_circuit(2, 700, "low", "switched")], () => {
+  circuits = [unheated_32_amp(1, [2000], "safety"), unheated_32_amp(2, [700], "low", "switched")]
+  with_rack(circuits, () => {
     no_room = "the cold surge of switched circuit 2 would never fit its phase"
     order("blow 1 1")
     expect send("fit 2 1 900") == "error fit 2 1 900: {no_room}\n"
@@ -733,7 +706,7 @@ test "a poll names the circuit that lost a lamp, and the lamp's likely wattage" 
 }
 
 test "a lamp that blows before its circuit is first measured is reported" {
-  with_rack([circuit_with(1, [1000, 650, 650]), circuit_with(2, [500])], () => {
+  with_rack([circuit(1, [1000, 650, 650]), circuit(2, [500])], () => {
     order("blow 1 2")
     order("blow 2 1")
     expect poll("status", "normal lamps why")
@@ -752,7 +725,7 @@ test "a lamp that blows before its circuit is first measured is reported" {
 }
 
 test "a smaller lamp that's fitted before the first measurement isn't a loss" {
-  with_rack([circuit_with(1, [1000])], () => {
+  with_rack([circuit(1, [1000])], () => {
     order("fit 1 1 575")
     order("level 1 255")
     wait(6s)
@@ -793,8 +766,8 @@ test "a load that has changed is a fault until it's put back or learned" {
 }
 
 test "a circuit whose wattage has changed is unknown until it's measured against its new lamps" {
-  circuits = [circuit_with(1, [1000, 500]), circuit_with(2, [500, 500]), circuit_with(3, [1000])]
-  with_rack(circuits.map(circuit => circuit[..]), () => {
+  circuits = [circuit(1, [1000, 500]), circuit(2, [500, 500]), circuit(3, [1000])]
+  with_rack(circuits, () => {
     _ = send(packet([255; 4]))
     wait(9s)
     for (number, watts) in [(1, 500), (2, 1000), (3, 100)] {
@@ -826,7 +799,7 @@ test "a circuit whose wattage has changed is unknown until it's measured against
 
 test "a new socket cancels an earlier learn, and a socket's own wattage doesn't" {
   (command, found) = each(("fit 1 3 500", "2150 lost 650 1x650"), ("fit 1 2 650", "1000 extra 650"))
-  with_rack([circuit_with(1, [1000, 650])], () => {
+  with_rack([circuit(1, [1000, 650])], () => {
     for step in ["blow 1 2", "learn 1", "level 1 255"] { order(step) }
     wait(6s)
     expect poll("status", "normal lamps") == "1000 ok"
@@ -840,7 +813,7 @@ test "a new socket cancels an earlier learn, and a socket's own wattage doesn't"
 }
 
 test "a lamp that's refused for its load leaves the normal load alone" {
-  with_rack([circuit_with(1, [5000], "safety")], () => {
+  with_rack([circuit(1, [5000], "safety")], () => {
     light_in_turn([1])
     expect send("fit 1 2 5000").starts_with("error")
     expect watch("status", "normal lamps", 100ms) == ["5000 ok"]
@@ -848,7 +821,7 @@ test "a lamp that's refused for its load leaves the normal load alone" {
 }
 
 test "learning one circuit again doesn't hide another's lost lamp" {
-  with_rack([wash, `{"number": 2, "phase": 1, "lamps": [500, 300]}`], () => {
+  with_rack([wash, circuit(2, [500, 300], breaker_amps: none)], () => {
     _ = send(packet([255, 255]))
     wait(5s)
     for number in 1..=2 { order("blow {number} 2") }
@@ -859,12 +832,8 @@ test "learning one circuit again doesn't hide another's lost lamp" {
 }
 
 test "the likely lamps are ones that the circuit has" {
-  circuits = [
-    circuit_with(1, [1000, 1000]),
-    circuit_with(2, [2000]),
-    circuit_with(3, [500, 300, 700]),
-  ]
-  with_rack(circuits.map(circuit => circuit[..]), () => {
+  circuits = [circuit(1, [1000, 1000]), circuit(2, [2000]), circuit(3, [500, 300, 700])]
+  with_rack(circuits, () => {
     _ = send(packet([255; 4]))
     wait(6s)
     for lamp in ["1 1", "1 2", "3 2", "3 3"] { order("blow {lamp}") }
@@ -874,7 +843,7 @@ test "the likely lamps are ones that the circuit has" {
 }
 
 test "a lamp that has been taken out is never the likely one" {
-  with_rack([circuit_with(1, [1000, 500])], () => {
+  with_rack([circuit(1, [1000, 500])], () => {
     order("level 1 255")
     wait(3s)
     order("fit 1 1 500")
@@ -897,8 +866,9 @@ test "a lamp that was refused is never the likely one" {
 }
 
 test "a circuit that has been reduced or has tripped isn't said to have lost a lamp" {
-  overloaded = `{"number": 3, "phase": 2, "lamps": [2000, 2000]}`
-  with_rack([stage_circuit(1, 5000, "high"), stage_circuit(2, 5000, "low"), overloaded], () => {
+  overloaded = circuit(3, [2000, 2000], phase: 2, breaker_amps: none)
+  circuits = [unheated_32_amp(1, [5000], "high"), unheated_32_amp(2, [5000], "low"), overloaded]
+  with_rack(circuits, () => {
     _ = send(packet([0, 255, 255]))
     wait(5s)
     order("level 1 255")
@@ -914,7 +884,7 @@ test "a circuit that has been reduced or has tripped isn't said to have lost a l
 }
 
 test "a check of circuits that don't exist is refused, and so are bad numbers" {
-  with_rack([circuit_with(1, [1000]), circuit_with(2, [1000]), circuit_with(5, [1000])], () => {
+  with_rack([circuit(1, [1000]), circuit(2, [1000]), circuit(5, [1000])], () => {
     for command in ["check 3", "check 3 4"] {
       expect send(command) == "error {command}: there's no such circuit\n"
     }
@@ -952,11 +922,11 @@ fn totals(first: Int = 1) -> Text { send("results {first}").lines()[1] }
 
 test "a check finds a blown lamp, and its result lasts until the lamp is replaced" {
   circuits = [
-    circuit_with(1, [1000, 650, 650]),
-    circuit_with(2, [1000], curve: "square"),
-    `{"number": 3, "phase": 2, "lamps": [500], "curve": "switched", "breaker_amps": 100}`,
+    circuit(1, [1000, 650, 650]),
+    circuit(2, [1000], curve: "square"),
+    circuit(3, [500], curve: "switched", phase: 2),
   ]
-  with_rack(circuits.map(circuit => circuit[..]), () => {
+  with_rack(circuits, () => {
     expect send("results") == "ok results\nleft=0 ok=0 faults=0 unknown=0 untested=3\n"
     order("blow 1 2")
     order("check")
@@ -991,7 +961,7 @@ test "a check finds a blown lamp, and its result lasts until the lamp is replace
 }
 
 test "a check leaves lit circuits alone, and measures those that it can" {
-  with_rack([circuit_with(1, [1000]), circuit_with(2, [1000]), circuit_with(3, [1000])], () => {
+  with_rack([circuit(1, [1000]), circuit(2, [1000]), circuit(3, [1000])], () => {
     _ = send(packet([255, 30]))
     wait(6s)
     order("check")
@@ -1008,7 +978,7 @@ test "a check leaves lit circuits alone, and measures those that it can" {
 }
 
 test "a test takes nothing from less important lighting, and gives up if that leaves too little" {
-  with_rack([circuit_with(1, [5000, 4000], "low"), circuit_with(2, [1000], "high")], () => {
+  with_rack([circuit(1, [5000, 4000], "low"), circuit(2, [1000], "high")], () => {
     order("level 1 255")
     wait(20s)
     order("check 2")
@@ -1024,7 +994,7 @@ test "a test takes nothing from less important lighting, and gives up if that le
 }
 
 test "a switched circuit under test goes out for a dimmer's surge, and is measured afterward" {
-  with_rack([circuit_with(1, [5000], "low"), circuit_with(2, [800], "high", "switched")], () => {
+  with_rack([circuit(1, [5000], "low"), circuit(2, [800], "high", "switched")], () => {
     order("check 2")
     wait(500ms)
     expect poll("status 2", "state output") == "testing 100.0"
@@ -1038,8 +1008,8 @@ test "a switched circuit under test goes out for a dimmer's surge, and is measur
 
 test "a test doesn't trip a breaker, or close one" {
   circuits = [
-    `{"number": 1, "phase": 1, "lamps": [5000], "breaker_amps": 5}`,
-    `{"number": 2, "phase": 2, "lamps": [2000, 2000], "breaker_amps": 10}`,
+    circuit(1, [5000], breaker_amps: 5),
+    circuit(2, [2000, 2000], phase: 2, breaker_amps: 10),
   ]
   with_rack(circuits, () => {
     order("level 2 255")
@@ -1057,13 +1027,11 @@ test "a test doesn't trip a breaker, or close one" {
 
 test "a test doesn't trip another circuit whose breaker only just carries its preheat" {
   circuits = [
-    `{"number": 1, "phase": 1, "breaker_amps": 16, "preheat_percent": 4, "lamps": `
-      + "{List.filled(12, 2000)}}",
-    `{"number": 2, "phase": 1, "breaker_amps": 100, "preheat_percent": 0, "lamps": `
-      + "{List.filled(4, 5000)}}",
+    circuit(1, [2000; 12], breaker_amps: 16, preheat_percent: 4),
+    circuit(2, [5000; 4], preheat_percent: 0),
   ]
   supply = `"phase_limit_amps": [40, 40, 40], "volts": 238`
-  with_rig(rig_file([circuits[0], circuits[1]], supply), () => {
+  with_rig(rig_file(circuits, supply), () => {
     wait(150s)
     expect poll("status", "state amps heat").starts_with("preheat 18.08 99.6, ")
     order("check 2")
@@ -1075,8 +1043,8 @@ test "a test doesn't trip another circuit whose breaker only just carries its pr
 }
 
 test "preheat that fills a phase gives way to a test, if it's no danger to its breakers" {
-  circuits = List.filled_by(12, at => circuit_with(at + 1, [5000]))
-  with_rack(circuits.map(circuit => circuit[..]), () => {
+  circuits = List.filled_by(12, at => circuit(at + 1, [5000]))
+  with_rack(circuits, () => {
     wait(30s)
     expect poll("phases", "amps") == "40.00, 0.00, 0.00"
     order("check 12")
@@ -1086,7 +1054,7 @@ test "preheat that fills a phase gives way to a test, if it's no danger to its b
 }
 
 test "a result lasts through a trip and a reset, until a newer one replaces it" {
-  with_rack([`{"number": 1, "phase": 1, "lamps": [2000, 2000]}`], () => {
+  with_rack([circuit(1, [2000, 2000], breaker_amps: none)], () => {
     order("check")
     wait(10s)
     order("level 1 255")
@@ -1128,7 +1096,7 @@ test "a check reports an extra load as a fault" {
 }
 
 test "desks that ask for checks at once have each circuit tested just once" {
-  with_rack([circuit_with(1, [1000]), circuit_with(2, [1000]), circuit_with(3, [1000])], () => {
+  with_rack([circuit(1, [1000]), circuit(2, [1000]), circuit(3, [1000])], () => {
     commands = ["check 1", "check 1 2", "check 1 3", "check"]
     for command in commands { udp_connect_to(command, 8090) }
     replies = simulate(only: [], () => tasks.map(commands, command => send(command, from: command)))
@@ -1139,7 +1107,7 @@ test "desks that ask for checks at once have each circuit tested just once" {
 }
 
 test "a check ends when it's canceled, and keeps the results so far" {
-  with_rack([circuit_with(1, [1000]), circuit_with(2, [1000]), circuit_with(5, [1000])], () => {
+  with_rack([circuit(1, [1000]), circuit(2, [1000]), circuit(5, [1000])], () => {
     for _ in 0..2 {
       order("check")
       wait(3s)
@@ -1161,8 +1129,8 @@ test "a check ends when it's canceled, and keeps the results so far" {
 }
 
 test "results come in pages, and each page counts all of them" {
-  circuits = List.filled_by(60, at => circuit_with(at + 1, [100]))
-  with_rack(circuits.map(circuit => circuit[..]), () => {
+  circuits = List.filled_by(60, at => circuit(at + 1, [100]))
+  with_rack(circuits, () => {
     _ = send(packet([255; 60]))
     wait(10s)
     order("check")
@@ -1175,13 +1143,8 @@ test "results come in pages, and each page counts all of them" {
   })
 }
 
-// Gives a circuit a top in the rig file.
-fn topped(circuit: Str, percent: Str) -> Text {
-  "{circuit.trim_suffix("}")}, \"top_percent\": {percent}}"
-}
-
 test "a top scales the whole fader, but not the preheat or the wattage" {
-  with_rack([topped(circuit_with(1, [1000]), "80")], () => {
+  with_rack([circuit(1, [1000], top_percent: 80)], () => {
     light_in_turn([1])
     expect send("status").contains(" level=255 top=80 state=on output=80.0 amps=3.79 ")
     expect poll("status", "normal lamps") == "1000 ok"
@@ -1201,7 +1164,7 @@ test "a top scales the whole fader, but not the preheat or the wattage" {
 }
 
 test "a circuit that its top scales to exactly 25% can be measured" {
-  with_rack([topped(circuit_with(1, [1000]), "75")], () => {
+  with_rack([circuit(1, [1000], top_percent: 75)], () => {
     order("level 1 85")
     wait(15s)
     expect poll("status", "output lamps") == "25.0 ok"
@@ -1209,7 +1172,7 @@ test "a circuit that its top scales to exactly 25% can be measured" {
 }
 
 test "a top of 100 isn't shown, and a switched circuit may have it" {
-  with_rack([topped(circuit_with(1, [500], curve: each("linear", "switched")), "100")], () => {
+  with_rack([circuit(1, [500], curve: each("linear", "switched"), top_percent: 100)], () => {
     light_in_turn([1])
     expect send("status").contains(" level=255 state=on output=100.0 ")
   })
@@ -1217,21 +1180,22 @@ test "a top of 100 isn't shown, and a switched circuit may have it" {
 
 test "a top that isn't a whole percentage from 50 to 100 makes a bad rig" {
   percent = each("49", "101", "80.5", `"80"`, "null")
-  expect complaint_about([topped(wash, percent)]).contains("top_percent")
+  mistyped = circuit(1, [1000, 650], top_percent: 77).replace("77", percent)
+  expect complaint_about([mistyped]).contains("top_percent")
 }
 
 test "a rig that gives a switched circuit a lower top is refused" {
-  expect complaint_about([topped(circuit_with(1, [500], curve: "switched"), each("50", "99"))])
+  expect complaint_about([circuit(1, [500], curve: "switched", top_percent: each(50, 99))])
     .contains("top_percent must be 100 for a switched circuit")
 }
 
 test "whether lamps fit their phase is judged at full voltage, whatever their top" {
-  expect complaint_about([topped(circuit_with(1, [5000, 4300], "safety"), "50")])
+  expect complaint_about([circuit(1, [5000, 4300], "safety", top_percent: 50)])
     .contains("phase 1 can't carry its safety lighting")
 }
 
 test "a new top takes effect in the next tick, and no poll shows an output above its top" {
-  with_rack([circuit_with(1, [1000], curve: "square")], () => {
+  with_rack([circuit(1, [1000], curve: "square")], () => {
     order("level 1 128")
     wait(1s)
     order("top 1 50")
@@ -1249,7 +1213,7 @@ test "a new top takes effect in the next tick, and no poll shows an output above
 }
 
 test "a new top raises no alarm, and a lamp that's lost under it has its rated wattage" {
-  with_rack([circuit_with(1, [1000, 650, 650])], () => {
+  with_rack([circuit(1, [1000, 650, 650])], () => {
     light_in_turn([1])
     order("top 1 90")
     expect watch("faults", "faults circuit", 8s) == ["0"]
@@ -1262,7 +1226,7 @@ test "a new top raises no alarm, and a lamp that's lost under it has its rated w
 }
 
 test "the current that a top saves is there for other circuits" {
-  with_rack([circuit_with(1, [5000], "high"), circuit_with(2, [5000], "low")], () => {
+  with_rack([circuit(1, [5000], "high"), circuit(2, [5000], "low")], () => {
     _ = send(packet([255, 255]))
     wait(20s)
     expect poll("status", "state") == "on, reduced"
@@ -1274,7 +1238,7 @@ test "the current that a top saves is there for other circuits" {
 }
 
 test "a test's 50% isn't scaled, and its result outlasts a new top" {
-  with_rack([topped(circuit_with(1, [1000]), "60")], () => {
+  with_rack([circuit(1, [1000], top_percent: 60)], () => {
     order("level 1 {each(0, 12)}")  // Scaled by this top, 12 isn't lit.
     order("check")
     wait(1s)
@@ -1290,7 +1254,7 @@ test "a test's 50% isn't scaled, and its result outlasts a new top" {
 }
 
 test "a circuit that a higher top lights is taken back from its test" {
-  with_rack([topped(circuit_with(1, [1000]), "60")], () => {
+  with_rack([circuit(1, [1000], top_percent: 60)], () => {
     order("level 1 12")
     order("check")
     wait(1s)
@@ -1302,7 +1266,7 @@ test "a circuit that a higher top lights is taken back from its test" {
 }
 
 test "a top that can't be set is refused, and changes nothing" {
-  with_rack([circuit_with(1, [1000])], () => {
+  with_rack([circuit(1, [1000])], () => {
     light_in_turn([1])
     for command in ["top 1 49", "top 1 101", "top 1 80.5", "top 1", "top 1 80 80"] {
       expect send(command) == "error top: usage is top CIRCUIT PERCENT\n"
@@ -1314,7 +1278,7 @@ test "a top that can't be set is refused, and changes nothing" {
 }
 
 test "a switched circuit is refused a lower top, and keeps its full power" {
-  with_rack([circuit_with(1, [500], curve: "switched")], () => {
+  with_rack([circuit(1, [500], curve: "switched")], () => {
     light_in_turn([1])
     expect send("top 1 99") == "error top 1 99: a switched circuit gets full power or none\n"
     expect watch("status", "top state output", 100ms) == ["on 100.0"]
@@ -1323,7 +1287,7 @@ test "a switched circuit is refused a lower top, and keeps its full power" {
 }
 
 test "a top outlasts frames, a trip, a reset and a new lamp" {
-  with_rack([`{"number": 1, "phase": 1, "lamps": [2000, 2000]}`, spot], () => {
+  with_rack([circuit(1, [2000, 2000], breaker_amps: none), spot], () => {
     order("top 1 90")
     _ = send(packet([255; 8]))
     while poll("status", "state") != "tripped, on" { wait(100ms) }
@@ -1407,7 +1371,7 @@ test "desks that send at once each get their own reply, and no command is lost" 
 // Freezes the rack, and checks how much of that time it then simulates. Its clock is read from a
 // tripped breaker, which takes 13.9 s to cool.
 fn check_stall(stall: Duration, simulated: Duration) {
-  with_rack([`{"number": 1, "phase": 1, "lamps": [4600]}`], () => {
+  with_rack([circuit(1, [4600], breaker_amps: none)], () => {
     order("level 1 255")
     while poll("status", "state") != "tripped" { wait(10ms) }
 
