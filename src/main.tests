@@ -4,6 +4,10 @@ import server/scenarios {
   checkpoint, main_host, run_command, send_sigterm, udp_connect_to, wait, write_bytes, write_file,
 }
 import ./artnet { packet }
+import ./scenes/desk {
+  all_pages, light_one_by_one, lowest_output, order, order_at_once, poll, reading, send, totals,
+  watch,
+}
 import ./scenes/rigs { circuit, rig_file, spot, unheated_32_amp, wash }
 
 with scenarios
@@ -19,28 +23,6 @@ fn with_rig(file: Str, scenario: fn()) {
     scenario()
   })
 }
-
-// Sends a datagram and returns the reply, which is empty if none comes.
-fn send(datagram: [u8], from: Str = "desk") -> Text {
-  write_bytes(from, datagram, 100ms).bytes().utf8_lossy()
-}
-
-// Returns the named fields of each line of a poll's reply that has them, joined by commas.
-fn poll(command: Str, names: Str) -> Text {
-  var found = List<Text>()
-  for line in send(command).lines() {
-    values = names.words().filter_map(name => {
-      line.words().filter_map(field => field.strip_prefix("{name}=")).first()
-    })
-
-    if not values.is_empty() { found.push(values.join(" ")) }
-  }
-
-  found.join(", ")
-}
-
-// Sends a command that has to succeed.
-fn order(command: Str) { expect send(command) == "ok {command}\n" }
 
 // Returns what the rack says as it refuses to start with these circuits.
 fn complaint_about(circuits: [Text]) -> Text {
@@ -60,20 +42,6 @@ test "a poll lists the circuits in order" {
     expect poll("status\n", "circuit phase") == "1 1, 7 2"
     expect poll("status 2", "circuit") == "7"
   })
-}
-
-// Follows a poll from page to page, as a desk would, and returns the circuits that it lists.
-fn all_pages(verb: Str) -> List<Int> {
-  var listed = List<Int>(), first = 1
-  loop {
-    // A reply repeats its command, so use the longest.
-    page = send("{verb} {first.zero_pad(63 - verb.size)}")
-    expect page.size <= 1400
-    listed += page.words().filter_map(field => (try field.strip_prefix("circuit=")).to_int())
-    next = page.trim().cut_text("next=").1?.to_int() else return listed
-    expect next > first
-    first = next
-  }
 }
 
 test "a long list comes in pages that each fit one packet, and miss no circuit" {
@@ -331,29 +299,9 @@ test "surges go by circuit number whatever the rig file's order, and don't count
   })
 }
 
-// Raises these circuits to full 8 seconds apart, and gives the last of them that long too.
-fn light_in_turn(numbers: [Int]) {
-  for number in numbers {
-    order("level {number} 255")
-    wait(8s)
-  }
-}
-
-// Polls in every tick for this long, and returns each different answer.
-fn watch(command: Str, names: Str, length: Duration) -> List<Text> {
-  until = Clock.monotonic() + length  // A checkpoint would let several ticks go by.
-  var seen = List<Text>()
-  while Clock.monotonic() < until {
-    _ = seen.push_unique(poll(command, names))
-    wait(5ms)
-  }
-
-  seen
-}
-
 test "an important dimmer reaches a low level within a second on a full phase" {
   with_rack([circuit(1, [5000], "high"), circuit(2, [5000, 5000], "low")], () => {
-    light_in_turn([2])
+    light_one_by_one([2])
     order("level 1 64")
     wait(1s)
     expect poll("status", "state output").starts_with("on 25.1, reduced ")
@@ -363,7 +311,7 @@ test "an important dimmer reaches a low level within a second on a full phase" {
 
 test "a less important dimmer dips for a surge, and comes back by itself" {
   with_rack([circuit(1, [2000], "high"), circuit(2, [5000, 2000], "low")], () => {
-    light_in_turn([2])
+    light_one_by_one([2])
     order("level 1 255")
     expect watch("status", "state", 1s).has("warming, reduced")
     expect poll("status", "state").starts_with("on, ")
@@ -383,7 +331,7 @@ fn check_slow_start(others: Str) {
 
 test "an equal dimmer doesn't dip for a surge" {
   with_rack([circuit(1, [2000], "high"), circuit(2, [5000, 2000], "high")], () => {
-    light_in_turn([2])
+    light_one_by_one([2])
     check_slow_start("on 100.0")
   })
 }
@@ -397,17 +345,6 @@ test "a dimmer that has just reached its level doesn't dip when an equal starts"
     expect watch("status 2", "state output", 3s) == ["on 100.0"]
     expect poll("status", "state") == "on, on"
   })
-}
-
-// Returns a number from one circuit's line of `status`.
-fn reading(number: Int, name: Str) -> F64 {
-  poll("status {number}", name).cut(',').0.to_float() else panic("that field is a number")
-}
-
-// Polls in every tick for this long, and returns a circuit's lowest output.
-fn lowest_output(number: Int, length: Duration) -> F64 {
-  outputs = watch("status {number}", "output", length)
-  outputs.filter_map(each => each.cut(',').0.to_float()).min() else panic("it was polled")
 }
 
 test "a dimmer that's fading up keeps its current when an equal is snapped on" {
@@ -489,7 +426,7 @@ test "a safety dimmer that's at its level doesn't dip when another is snapped on
 
 test "nothing dips for a surge that the spare current is enough for" {
   with_rack([circuit(1, [1000], "high"), circuit(2, [5000], "low")], () => {
-    light_in_turn([2])
+    light_one_by_one([2])
     order("level 1 255")
     expect watch("status 2", "state output", 1s) == ["on 100.0"]
     expect poll("status", "state") == "on, on"
@@ -500,7 +437,7 @@ test "a dimmer doesn't dip for a surge while a less important switched circuit h
   key = circuit(1, [2000], "high")
   work = circuit(3, [500], "low", "switched")
   with_rack([key, circuit(2, [5000, 1600]), work], () => {
-    light_in_turn([3, 2])
+    light_one_by_one([3, 2])
     check_slow_start("on 100.0, on 100.0")
   })
 }
@@ -546,7 +483,7 @@ test "a switched circuit that a safety surge has put out stays out until the loa
   exits = circuit(1, [1000], "safety")
   work = circuit(2, [800], "normal", "switched")
   with_rack([exits, work, circuit(3, [5000, 2300], "high")], () => {
-    light_in_turn([2, 3, 1])
+    light_one_by_one([2, 3, 1])
     expect poll("status", "state") == "on, reduced, on"
 
     order("level 3 0")
@@ -814,7 +751,7 @@ test "a new socket cancels an earlier learn, and a socket's own wattage doesn't"
 
 test "a lamp that's refused for its load leaves the normal load alone" {
   with_rack([circuit(1, [5000], "safety")], () => {
-    light_in_turn([1])
+    light_one_by_one([1])
     expect send("fit 1 2 5000").starts_with("error")
     expect watch("status", "normal lamps", 100ms) == ["5000 ok"]
   })
@@ -917,8 +854,6 @@ test "a check takes one circuit, a range or all of them, until it's canceled" {
     expect watch("status", "state", 100ms) == ["preheat, preheat"]
   })
 }
-
-fn totals(first: Int = 1) -> Text { send("results {first}").lines()[1] }
 
 test "a check finds a blown lamp, and its result lasts until the lamp is replaced" {
   circuits = [
@@ -1097,10 +1032,7 @@ test "a check reports an extra load as a fault" {
 
 test "desks that ask for checks at once have each circuit tested just once" {
   with_rack([circuit(1, [1000]), circuit(2, [1000]), circuit(3, [1000])], () => {
-    commands = ["check 1", "check 1 2", "check 1 3", "check"]
-    for command in commands { udp_connect_to(command, 8090) }
-    replies = simulate(only: [], () => tasks.map(commands, command => send(command, from: command)))
-    expect replies == commands.map(command => "ok {command}\n")
+    order_at_once(["check 1", "check 1 2", "check 1 3", "check"])
     wait(14s)  // Each test takes about 4 seconds.
     expect totals() == "left=0 ok=3 faults=0 unknown=0 untested=0"
   })
@@ -1145,7 +1077,7 @@ test "results come in pages, and each page counts all of them" {
 
 test "a top scales the whole fader, but not the preheat or the wattage" {
   with_rack([circuit(1, [1000], top_percent: 80)], () => {
-    light_in_turn([1])
+    light_one_by_one([1])
     expect send("status").contains(" level=255 top=80 state=on output=80.0 amps=3.79 ")
     expect poll("status", "normal lamps") == "1000 ok"
     expect poll("phases", "reduced") == "0, 0, 0"
@@ -1173,7 +1105,7 @@ test "a circuit that its top scales to exactly 25% can be measured" {
 
 test "a top of 100 isn't shown, and a switched circuit may have it" {
   with_rack([circuit(1, [500], curve: each("linear", "switched"), top_percent: 100)], () => {
-    light_in_turn([1])
+    light_one_by_one([1])
     expect send("status").contains(" level=255 state=on output=100.0 ")
   })
 }
@@ -1214,7 +1146,7 @@ test "a new top takes effect in the next tick, and no poll shows an output above
 
 test "a new top raises no alarm, and a lamp that's lost under it has its rated wattage" {
   with_rack([circuit(1, [1000, 650, 650])], () => {
-    light_in_turn([1])
+    light_one_by_one([1])
     order("top 1 90")
     expect watch("faults", "faults circuit", 8s) == ["0"]
     expect poll("status", "output amps normal lamps") == "90.0 9.37 2300 ok"
@@ -1267,7 +1199,7 @@ test "a circuit that a higher top lights is taken back from its test" {
 
 test "a top that can't be set is refused, and changes nothing" {
   with_rack([circuit(1, [1000])], () => {
-    light_in_turn([1])
+    light_one_by_one([1])
     for command in ["top 1 49", "top 1 101", "top 1 80.5", "top 1", "top 1 80 80"] {
       expect send(command) == "error top: usage is top CIRCUIT PERCENT\n"
     }
@@ -1279,7 +1211,7 @@ test "a top that can't be set is refused, and changes nothing" {
 
 test "a switched circuit is refused a lower top, and keeps its full power" {
   with_rack([circuit(1, [500], curve: "switched")], () => {
-    light_in_turn([1])
+    light_one_by_one([1])
     expect send("top 1 99") == "error top 1 99: a switched circuit gets full power or none\n"
     expect watch("status", "top state output", 100ms) == ["on 100.0"]
     order("top 1 100")
@@ -1301,10 +1233,7 @@ test "a top outlasts frames, a trip, a reset and a new lamp" {
 
 test "desks that set tops at once each set their own circuit's" {
   with_rack([wash, spot], () => {
-    commands = ["top 1 60", "top 7 70", "level 1 255", "level 7 255"]
-    for command in commands { udp_connect_to(command, 8090) }
-    replies = simulate(only: [], () => tasks.map(commands, command => send(command, from: command)))
-    expect replies == commands.map(command => "ok {command}\n")
+    order_at_once(["top 1 60", "top 7 70", "level 1 255", "level 7 255"])
     wait(2s)
     expect poll("status", "top output") == "60 60.0, 70 70.0"
   })
@@ -1359,10 +1288,7 @@ test "datagrams that are ignored don't use up a desk's commands" {
 
 test "desks that send at once each get their own reply, and no command is lost" {
   with_rack([wash, spot], () => {
-    commands = ["level 1 10", "level 7 70", "fit 1 3 100", "blow 7 1"]
-    for command in commands { udp_connect_to(command, 8090) }
-    replies = simulate(only: [], () => tasks.map(commands, command => send(command, from: command)))
-    expect replies == commands.map(command => "ok {command}\n")
+    order_at_once(["level 1 10", "level 7 70", "fit 1 3 100", "blow 7 1"])
     expect poll("status", "level") == "10, 70"
     order("blow 1 3")
   })
