@@ -32,7 +32,7 @@ test "the current that's counted is what the lamps drew, even in the tick that t
   expect circuit.state is :tripped
 }
 
-fn wired(lamps: [LampWatts], curve: Curve = :linear, breaker_amps: Int = 100) -> Circuit {
+fn circuit_of(lamps: [LampWatts], curve: Curve = :linear, breaker_amps: Int = 100) -> Circuit {
   Circuit(Wiring { number: 1, phase: 1, lamps, curve, breaker_amps }, 250)
 }
 
@@ -59,7 +59,7 @@ fn Circuit.outcome(self) -> Outcome? { @check.record?.outcome }
 
 test "a test drives any dimmer at half, and a switched circuit at full, until it's measured" {
   curve = each(Curve.all)
-  var circuit = wired([1000, 500], curve)
+  var circuit = circuit_of([1000, 500], curve)
   circuit.blow(2)
   expect circuit.run_test() == [if curve is :switched { 1_000_000 } else { 500_000 }]
   expect circuit.outcome() is some(:measured(:lost(watts))) and (watts - 500).abs() <= 5
@@ -67,13 +67,13 @@ test "a test drives any dimmer at half, and a switched circuit at full, until it
 }
 
 test "a dimmer with too little current is measured on what there is" {
-  var circuit = wired([1000])
+  var circuit = circuit_of([1000])
   expect circuit.run_test(2_200_000).all(drive => drive < 400_000)
   expect circuit.outcome() == :measured(:normal)
 }
 
 test "a test gives up after 20 seconds, however often it's asked for" {
-  var circuit = wired([1000], each(:linear, :switched))
+  var circuit = circuit_of([1000], each(:linear, :switched))
   for _ in 0..20 * ticks_per_second {
     circuit.join_line()
     circuit.tick_in_turn(1_000_000)
@@ -86,7 +86,7 @@ test "a test gives up after 20 seconds, however often it's asked for" {
 }
 
 test "a test stops just before it would take the breaker past 90" {
-  var circuit = wired([1000], breaker_amps: 1)
+  var circuit = circuit_of([1000], breaker_amps: 1)
   _ = circuit.run_test(4_500_000)
   expect circuit.outcome() == :unknown(:hot)
   expect trip_heat * 89 / 100 < circuit.breaker.heat <= trip_heat * 90 / 100
@@ -152,14 +152,14 @@ test "however preheat is interrupted, it heats a breaker at most 27% more than o
 }
 
 test "a lit circuit that has tripped is said to have tripped" {
-  var circuit = wired([5000], breaker_amps: 2)
+  var circuit = circuit_of([5000], breaker_amps: 2)
   circuit.set_level(255)
   while not circuit.breaker.is_tripped { circuit.tick(plenty) }
   expect circuit.run_test() == [] and circuit.outcome() == :unknown(:tripped)
 }
 
 test "a lit circuit isn't passed on a reading from before its turn" {
-  var circuit = wired([1000, 500])
+  var circuit = circuit_of([1000, 500])
   circuit.set_level(255)
   for _ in 0..5 * ticks_per_second { circuit.tick(plenty) }
   expect circuit.run_test() == [] and circuit.outcome() == :measured(:normal)
@@ -169,15 +169,15 @@ test "a lit circuit isn't passed on a reading from before its turn" {
 }
 
 test "a cold lamp whose surge matches the one that it replaced isn't passed as that one" {
-  var circuit = wired([1000])
+  var circuit = circuit_of([1000])
   circuit.set_level(255)
   for _ in 0..5 * ticks_per_second { circuit.tick(plenty) }
   circuit.fit(1, 100)
   expect circuit.run_test() == [] and circuit.outcome() == :unknown(:in_use)
 }
 
-test "nor is a replacement whose surge makes up for a lamp that has just blown" {
-  var circuit = wired([900, 100])
+test "a circuit isn't passed when a replacement's surge makes up for a lamp that has just blown" {
+  var circuit = circuit_of([900, 100])
   circuit.set_level(255)
   for _ in 0..5 * ticks_per_second { circuit.tick(plenty) }
   for socket in 1..=2 { circuit.blow(socket) }

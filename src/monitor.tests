@@ -125,7 +125,7 @@ fn check_loss(
   expect bench.monitor.finding() is :lost(watts) and (watts - lost).abs() <= 5
 }
 
-test "the smallest lamp is missed on the largest circuit" {
+test "the loss of the smallest lamp is found on the largest circuit" {
   levels = [250_000, full_drive]
   check_loss(25, [5000; 11], each(100, 250), each(levels), each(levels))
 }

@@ -8,7 +8,7 @@ import ./rig { Wiring }
 import ./sharing { Priority }
 import ./units { microamps_per_amp, ticks_per_second }
 
-fn wired(watts: LampWatts, priority: Priority, curve: Curve = :linear) -> Wiring {
+fn wiring_of(watts: LampWatts, priority: Priority, curve: Curve = :linear) -> Wiring {
   Wiring { number: 1, phase: 1, lamps: [watts], breaker_amps: 100, priority, curve }
 }
 
@@ -28,7 +28,7 @@ test "even the faintest glow comes ahead of less important lighting" {
   // The first three are each curve's lowest level that's above the preheat.
   (curve, level) =
     each((Curve.linear, 8), (Curve.square, 45), (Curve.s_curve, 27), (Curve.linear, 40))
-  var phase = phase_of([wired(5000, :low), wired(1000, :high, curve)])
+  var phase = phase_of([wiring_of(5000, :low), wiring_of(1000, :high, curve)])
   phase.hold([255, 0], 5 * ticks_per_second)
   phase.hold([255, u8(level)], 120 * ticks_per_second)
   expect phase.states() == [State.reduced, :on]
@@ -41,8 +41,8 @@ test "a dimmer that can get three times its settled current reaches any level wi
 ) {
   curve = each(Curve.linear, :square, :s_curve)
   (priority, lesser) = each((Priority.high, Priority.normal), (Priority.normal, Priority.low))
-  cue = Wiring { ..wired(watts, priority, curve), preheat_percent: 0 }
-  wash = Wiring { ..wired(5000, lesser), lamps: [5000; 4] }
+  cue = Wiring { ..wiring_of(watts, priority, curve), preheat_percent: 0 }
+  wash = Wiring { ..wiring_of(5000, lesser), lamps: [5000; 4] }
   var phase = Phase(1, 60 * microamps_per_amp, [Circuit(wash, 250), Circuit(cue, 250)])
   phase.hold([255, 0], ticks_per_second)
   phase.hold([255, level], ticks_per_second)
@@ -53,7 +53,7 @@ test "a dimmer that can get three times its settled current reaches any level wi
 }
 
 test "a cold lamp on a full phase takes three times its settled current, and no more" {
-  var phase = phase_of([wired(4000, :low), wired(1000, :high)])
+  var phase = phase_of([wiring_of(4000, :low), wiring_of(1000, :high)])
   phase.hold([255, 0], 5 * ticks_per_second)
   phase.hold([255, 255], 1)
   expect phase.states() == [State.reduced, :warming]
@@ -62,7 +62,7 @@ test "a cold lamp on a full phase takes three times its settled current, and no 
 }
 
 test "a cold lamp that fills a phase exactly takes nothing from a lit equal" {
-  var phase = phase_of([wired(2500, :normal), wired(2500, :normal)])
+  var phase = phase_of([wiring_of(2500, :normal), wiring_of(2500, :normal)])
   phase.hold([0, 255], 5 * ticks_per_second)
   for _ in 0..5 * ticks_per_second {
     phase.hold([255, 255], 1)
@@ -75,8 +75,8 @@ type StagePriority = Priority where it is not :safety
 type Lit { priority: StagePriority, is_switched: Bool, size: u8, level: u8 }
 
 fn Lit.wiring(self) -> Wiring {
-  if @is_switched { return wired(25 + Int(@size) / 2, @priority, :switched) }
-  wired(1500 - 5 * Int(@size), @priority)
+  if @is_switched { return wiring_of(25 + Int(@size) / 2, @priority, :switched) }
+  wiring_of(1500 - 5 * Int(@size), @priority)
 }
 
 test "a surge dips only less important dimmers, however lately the others came up" (
@@ -85,7 +85,7 @@ test "a surge dips only less important dimmers, however lately the others came u
   lead_ticks: u8,
 ) {
   others = drawn.first_items(4)
-  var phase = phase_of([wired(1000, priority)] + others.map(other => other.wiring()))
+  var phase = phase_of([wiring_of(1000, priority)] + others.map(other => other.wiring()))
   phase.hold([u8(0)] + others.map(other => 255 - other.level), 1 + Int(lead_ticks))
 
   // The rule is about the surge alone, so wait until there's room for the 4 A that it settles at.
@@ -153,7 +153,7 @@ fn check_overlapping_cues(seed: Int, priorities: [Priority]) {
     for _ in 0..4 {
       priority = priorities[rng.below(priorities.size)]
       watts = 200 + rng.below(if priority is :safety { 1000 } else { 3000 })
-      wirings.push(Wiring { ..wired(watts, priority), preheat_percent: 0 })
+      wirings.push(Wiring { ..wiring_of(watts, priority), preheat_percent: 0 })
     }
 
     var phase = phase_of(wirings)
@@ -183,7 +183,8 @@ test "a dimmer that has reached its level isn't dipped for an equal's surge, or 
 
 test "a switched circuit shields more important dimmers just while it has power, lamps or not" {
   (level, state) = each((u8(255), State.on), (u8(0), State.reduced))
-  var phase = phase_of([wired(1000, :high), wired(3500, :normal), wired(100, :low, :switched)])
+  var phase =
+    phase_of([wiring_of(1000, :high), wiring_of(3500, :normal), wiring_of(100, :low, :switched)])
   if each(false, true) { phase.blow(2, 1) }
   phase.hold([0, 255, 255], 8 * ticks_per_second)
   phase.hold([255, 255, level], 1)
@@ -196,9 +197,9 @@ test "a dimmer that only just fits beside a switched circuit leaves it on, and r
   switched_watts = 25 + Int(extra_watts)
   spare_watts = each(0, 1, 4, 5)
   var phase = phase_of([
-    wired(switched_watts, each(:normal, :low), :switched),
-    wired(5000 - switched_watts - spare_watts, :high),
-    wired(1000, :low),
+    wiring_of(switched_watts, each(:normal, :low), :switched),
+    wiring_of(5000 - switched_watts - spare_watts, :high),
+    wiring_of(1000, :low),
   ])
   phase.hold([255, 0, 255], ticks_per_second)
   phase.hold([255, 255, 255], 15 * ticks_per_second)
@@ -206,17 +207,17 @@ test "a dimmer that only just fits beside a switched circuit leaves it on, and r
 }
 
 test "preheat gives way to any lit dimmer, unless it's for safety lighting" {
-  var phase = phase_of([wired(5000, :low), wired(1000, :high), wired(1000, :safety)])
+  var phase = phase_of([wiring_of(5000, :low), wiring_of(1000, :high), wiring_of(1000, :safety)])
   level: u8 = each(0, 7)
   phase.hold([255, level, level], 5 * ticks_per_second)
   expect phase.states() == [State.reduced, :off, :preheat]
 }
 
-test "a switched circuit that's on keeps its place, except from a more important one" {
+test "a switched circuit that's on stays on when another starts, unless that's more important" {
   on = each(0, 1)
   starting = 1 - on
   priority = each(Priority.normal, :high)
-  var wirings = List.filled(2, wired(500, :normal, :switched))
+  var wirings = List.filled(2, wiring_of(500, :normal, :switched))
   wirings[starting].priority = priority
   var phase = phase_of(wirings)
   phase.set_level(on, 255)
@@ -227,8 +228,8 @@ test "a switched circuit that's on keeps its place, except from a more important
   expect phase.circuits[winner].drive == full_drive and phase.circuits[1 - winner].drive == 0
 }
 
-test "a relamped switched circuit keeps its place ahead of an equal that's waiting to start" {
-  var phase = phase_of([wired(500, :normal, :switched), wired(400, :normal, :switched)])
+test "a relamped switched circuit stays ahead of an equal that's waiting to start" {
+  var phase = phase_of([wiring_of(500, :normal, :switched), wiring_of(400, :normal, :switched)])
   phase.hold([0, 255], ticks_per_second)
   phase.hold([255, 255], ticks_per_second)
   phase.fit(1, 2, 25)
@@ -237,8 +238,8 @@ test "a relamped switched circuit keeps its place ahead of an equal that's waiti
 }
 
 test "a circuit that trips leaves its current to the others in that very tick" {
-  overloaded = Wiring { ..wired(2500, each(:safety, :high)), breaker_amps: 5 }
-  var phase = phase_of([overloaded, wired(5000, :low)])
+  overloaded = Wiring { ..wiring_of(2500, each(:safety, :high)), breaker_amps: 5 }
+  var phase = phase_of([overloaded, wiring_of(5000, :low)])
   for at in 0..2 { phase.set_level(at, 255) }
   while not phase.circuits[0].breaker.is_tripped { phase.tick() }
   expect phase.circuits[1].current > phase.limit - 1000
@@ -261,7 +262,7 @@ fn Phase.outcomes(self) -> List<Outcome?> {
 }
 
 test "a test that has begun isn't interrupted, and the lowest number in line is next" {
-  wirings = List.filled_by(3, at => Wiring { ..wired(500, :normal), number: at + 1 })
+  wirings = List.filled_by(3, at => Wiring { ..wiring_of(500, :normal), number: at + 1 })
   var phase = phase_of(wirings), seen = List<List<State>>()
   phase.check(2, 3)
   for _ in 0..20 * ticks_per_second {
@@ -280,7 +281,7 @@ test "a test that has begun isn't interrupted, and the lowest number in line is 
 }
 
 test "lit circuits don't hold up the line, but one that's behind a test waits for its turn" {
-  var phase = phase_of(List.filled(4, wired(500, :normal)))
+  var phase = phase_of(List.filled(4, wiring_of(500, :normal)))
   phase.hold([255, 30, 0, 255], 5 * ticks_per_second)
   phase.check_all()
   phase.tick()
@@ -289,7 +290,7 @@ test "lit circuits don't hold up the line, but one that's behind a test waits fo
 }
 
 test "a test takes the stage's preheat, but not the safety lighting's" {
-  var phase = phase_of([wired(5000, :low), wired(1000, :high), wired(1000, :safety)])
+  var phase = phase_of([wiring_of(5000, :low), wiring_of(1000, :high), wiring_of(1000, :safety)])
   phase.check_all()
   phase.tick()
   expect phase.states() == [State.testing, :off, :preheat]
@@ -298,7 +299,7 @@ test "a test takes the stage's preheat, but not the safety lighting's" {
 
 test "on a full phase, a dimmer under test has only its preheat, and only if it's for safety" {
   (priority, drive) = each((Priority.safety, 30_000), (Priority.high, 0))
-  var phase = phase_of([wired(1000, priority), wired(5000, :low)])
+  var phase = phase_of([wiring_of(1000, priority), wiring_of(5000, :low)])
   phase.hold([0, 255], 5 * ticks_per_second)
   phase.check_all()
   phase.tick()
@@ -306,7 +307,8 @@ test "on a full phase, a dimmer under test has only its preheat, and only if it'
 }
 
 test "a switched circuit that's waiting for its test leaves the stage its preheat" {
-  var phase = phase_of([wired(500, :high, :switched), wired(1000, :low), wired(1000, :low)])
+  var phase =
+    phase_of([wiring_of(500, :high, :switched), wiring_of(1000, :low), wiring_of(1000, :low)])
   phase.hold([0, 255, 0], 5 * ticks_per_second)
   phase.check_all()
   phase.tick()
@@ -314,7 +316,8 @@ test "a switched circuit that's waiting for its test leaves the stage its prehea
 }
 
 test "a switched circuit under test shields no dimmer from a surge, lamps or not" {
-  var phase = phase_of([wired(100, :low, :switched), wired(1000, :high), wired(3500, :normal)])
+  var phase =
+    phase_of([wiring_of(100, :low, :switched), wiring_of(1000, :high), wiring_of(3500, :normal)])
   if each(false, true) { phase.blow(0, 1) }
   phase.hold([0, 0, 255], 8 * ticks_per_second)
   phase.check_all()
@@ -326,8 +329,8 @@ test "a switched circuit under test shields no dimmer from a surge, lamps or not
 }
 
 test "a switched circuit that's lit during its test doesn't put out an equal that was on" {
-  work = wired(400, :normal, :switched)
-  var phase = phase_of([work, work, wired(450, :high, :switched)])
+  work = wiring_of(400, :normal, :switched)
+  var phase = phase_of([work, work, wiring_of(450, :high, :switched)])
   phase.hold([0, 255, 0], 5 * ticks_per_second)
   phase.check_all()
   phase.hold([], ticks_per_second)

@@ -14,7 +14,7 @@ test "the least important circuits give way first, and equals give way in propor
   expect share(demands, 5) == [0, 0, 0, 5]
 }
 
-test "surges take turns with the spare current, and don't dim a lamp that's as important" {
+test "surges have the spare current one by one, and don't dim a lamp that's as important" {
   demands = [dimmed(:normal, 10, surge: 90), dimmed(:high, 10, surge: 20), dimmed(:normal, 10)]
   expect share(demands, 60) == [20, 30, 10]
   expect share([dimmed(:low, 10, surge: 90), dimmed(:low, 10, surge: 90)], 60) == [50, 10]

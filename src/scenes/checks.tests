@@ -191,7 +191,7 @@ test "a result lasts through a trip and a reset, until a newer one replaces it" 
   })
 }
 
-test "a fit or a learn forgets a result unless it's refused, and the circuit keeps its place" {
+test "a fit or a learn forgets a result unless it's refused, and the circuit stays in line" {
   command = each("fit 1 1 1000", "fit 1 3 500", "learn 1")
   with_rack([wash], () => {
     order("check")

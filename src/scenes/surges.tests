@@ -43,7 +43,7 @@ fn with_overlapping_cues(priority: Str, scenario: fn()) {
   })
 }
 
-test "cold lamps that are snapped on come up in turn, and a lit equal doesn't dip" {
+test "cold lamps that are snapped on come up one by one, and a lit equal doesn't dip" {
   expect snap_on_beside("high") == [
     "warming, warming, warming, on",
     "on, warming, warming, on",
@@ -52,7 +52,7 @@ test "cold lamps that are snapped on come up in turn, and a lit equal doesn't di
   ]
 }
 
-test "cold lamps that are snapped on take turns with a less important one's current" {
+test "cold lamps that are snapped on come up one by one, on a less important one's current" {
   expect snap_on_beside("low") == [
     "warming, warming, warming, reduced",
     "on, warming, warming, reduced",
@@ -150,7 +150,7 @@ test "a dimmer that goes short for an equal's settled current loses no more to i
   })
 }
 
-test "dimmers that start in one frame have no place to keep, and surge in turn" {
+test "dimmers that start in one frame have no place to keep, and surge one after another" {
   with_rack([circuit(1, [2000, 2000]), circuit(2, [5000])], () => {
     wait(10s)
     _ = send(packet([255, 255]))
