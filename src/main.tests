@@ -3,7 +3,7 @@
 import server/scenarios {
   checkpoint, main_host, run_command, send_sigterm, udp_connect_to, wait, write_file,
 }
-import ./scenes/desk { order, poll, send }
+import ./scenes/desk { order, poll, run_check, send }
 import ./scenes/rigs { circuit, rig_file, unheated_32_amp, wash }
 
 with scenarios
@@ -87,4 +87,17 @@ test "the rack catches up on a stall of up to 5 seconds" {
 
 test "after a longer stall, the rack says so and goes on from where it was" {
   check_stall(each(5.1s, 60s), simulated: 0s)
+}
+
+test "a long stall doesn't age a result, and a short one does" {
+  with_rack([circuit(1, [1000])], () => {
+    run_check()
+    wait(2.5s)
+    expect poll("results", "age") == "2"
+    for (stall, age) in [(8s, "2"), (3s, "5")] {
+      main_host().pause(stall)
+      wait(stall)
+      expect poll("results", "age") == age
+    }
+  })
 }

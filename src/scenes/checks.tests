@@ -2,7 +2,7 @@
 import server/scenarios { wait }
 import ../artnet { packet }
 import ../main { with_rack, with_rig }
-import ./desk { all_pages, order, order_at_once, poll, send, totals, watch }
+import ./desk { all_pages, order, order_at_once, poll, reading, run_check, send, totals, watch }
 import ./rigs { circuit, rig_file, spot, wash }
 
 with scenarios
@@ -164,6 +164,23 @@ test "a test doesn't trip another circuit whose breaker only just carries its pr
   })
 }
 
+test "a cue just after a check can trip a breaker that would otherwise have held" {
+  is_checked = each(false, true)
+  supply = `"phase_limit_amps": [100, 100, 100]`
+  with_rig(rig_file([circuit(1, [2000; 4], breaker_amps: 16)], supply), () => {
+    wait(10s)
+    if is_checked {
+      run_check()
+      expect poll("results", "lamps") == "ok"
+    }
+
+    order("level 1 255")
+    wait(3s)
+    expect poll("status", "state") == if is_checked { "tripped" } else { "on" }
+    if not is_checked { expect 74.0 <= reading(1, "heat") <= 77.0 }
+  })
+}
+
 test "preheat that fills a phase gives way to a test, if it's no danger to its breakers" {
   circuits = List.filled_by(12, at => circuit(at + 1, [5000]))
   with_rack(circuits, () => {
@@ -221,6 +238,26 @@ test "desks that ask for checks at once have each circuit tested just once" {
   with_rack([circuit(1, [1000]), circuit(2, [1000]), circuit(3, [1000])], () => {
     order_at_once(["check 1", "check 1 2", "check 1 3", "check"])
     wait(14s)  // Each test takes about 4 seconds.
+    expect totals() == "left=0 ok=3 faults=0 unknown=0 untested=0"
+  })
+}
+
+test "a repeated check puts a finished circuit back ahead of one that's waiting" {
+  with_rack([circuit(1, [1000]), circuit(2, [1000]), circuit(3, [1000])], () => {
+    order("check")
+    wait(10ms)
+    expect watch("status", "state", 6s)
+      == ["testing, preheat, preheat", "preheat, testing, preheat"]
+    expect totals() == "left=2 ok=1 faults=0 unknown=0 untested=2"
+
+    order("check")
+    expect totals() == "left=3 ok=1 faults=0 unknown=0 untested=2"
+    expect watch("status", "state", 14s) == [
+      "preheat, testing, preheat",
+      "testing, preheat, preheat",
+      "preheat, preheat, testing",
+      "preheat, preheat, preheat",
+    ]
     expect totals() == "left=0 ok=3 faults=0 unknown=0 untested=0"
   })
 }

@@ -64,6 +64,24 @@ test "an overloaded circuit trips, and stays off until it has cooled and been re
   })
 }
 
+test "a smaller lamp doesn't close a breaker" {
+  with_rack([circuit(1, [2000, 2000], breaker_amps: 10)], () => {
+    order("level 1 255")
+    wait(12s)
+    expect poll("status", "state normal") == "tripped 4000"
+
+    order("fit 1 2 100")
+    expect poll("faults", "faults unknown state normal") == "1 1, tripped unlearned"
+    expect send("reset 1") == "error reset 1: the breaker is still hot\n"
+    wait(20s)
+    expect poll("status", "state") == "tripped"
+
+    order("reset 1")
+    wait(6s)
+    expect poll("status", "state amps normal lamps") == "on 9.13 2100 ok"
+  })
+}
+
 test "blowing and fitting lamps changes the current" {
   with_rack([circuit(1, [920, 460], breaker_amps: none)], () => {
     order("level 1 255")

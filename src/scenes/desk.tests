@@ -1,11 +1,15 @@
 // What a desk can do in a scene, once `with_rack` in main.tests has started the rack.
 import tasks
 import server/scenarios { udp_connect_to, wait, write_bytes }
+import ../artnet { packet }
 
 // Sends a datagram and returns the reply, which is empty if none comes.
 pub fn send(datagram: [u8], from: Str = "desk") -> Text {
   write_bytes(from, datagram, 100ms).bytes().utf8_lossy()
 }
+
+// Unlike `send`, this doesn't spend 100 ms waiting for a reply that never comes.
+pub fn send_frame(levels: [u8]) { _ = write_bytes("desk", packet(levels), 0ms) }
 
 // Sends a command that has to succeed.
 pub fn order(command: Str) { expect send(command) == "ok {command}\n" }
@@ -23,6 +27,12 @@ pub fn light_one_by_one(numbers: [Int]) {
     order("level {number} 255")
     wait(8s)
   }
+}
+
+// Checks every circuit, and returns as soon as none is left.
+pub fn run_check() {
+  order("check")
+  while poll("results", "left") != "0" { wait(5ms) }
 }
 
 // Returns the named fields of each line of a poll's reply that has them, joined by commas.

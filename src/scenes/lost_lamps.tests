@@ -145,6 +145,19 @@ test "a new socket cancels an earlier learn, and a socket's own wattage doesn't"
   })
 }
 
+test "a wattage that's changed and changed back still cancels learn" {
+  with_rack([circuit(1, [1000, 650])], () => {
+    for step in ["blow 1 2", "learn 1", "level 1 255"] { order(step) }
+    wait(6s)
+    expect poll("status", "normal lamps") == "1000 ok"
+
+    for step in ["fit 1 1 500", "fit 1 1 1000"] { order(step) }
+    expect poll("status", "normal lamps") == "unlearned unknown"
+    wait(6s)
+    expect poll("status", "normal lamps watts likely") == "1650 lost 650 1x650"
+  })
+}
+
 test "a lamp that's refused for its load leaves the normal load alone" {
   with_rack([circuit(1, [5000], "safety")], () => {
     light_one_by_one([1])

@@ -2,7 +2,7 @@
 import server/scenarios { wait }
 import ../artnet { packet }
 import ../main { with_rack }
-import ./desk { light_one_by_one, lowest_output, order, poll, reading, send, watch }
+import ./desk { light_one_by_one, lowest_output, order, poll, reading, send, send_frame, watch }
 import ./rigs { circuit, unheated_32_amp }
 
 with scenarios
@@ -162,6 +162,20 @@ test "dimmers that start in one frame have no place to keep, and surge one after
   })
 }
 
+test "a dimmer that's unlit loses its place" {
+  (is_unlit, amps) = each((true, "18.26, 21.74"), (false, "17.39, 22.61"))
+  with_rack([circuit(1, [2000, 2000]), circuit(2, [5000])], () => {
+    wait(10s)
+    order("level 2 128")
+    wait(700ms)
+    if is_unlit { order("level 2 0") }
+    wait(20ms)
+    send_frame([255, 255])
+    wait(30ms)
+    expect poll("status", "amps") == amps
+  })
+}
+
 test "a fader that rises one step during an equal's surge doesn't dip its dimmer" {
   with_overlapping_cues(each("normal", "safety"), () => {
     expect lowest_output(2, 50ms) == 25.1
@@ -193,5 +207,31 @@ test "a dimmer doesn't dip for a surge while a less important switched circuit h
   with_rack([key, circuit(2, [5000, 1600]), work], () => {
     light_one_by_one([3, 2])
     check_slow_start("on 100.0, on 100.0")
+  })
+}
+
+test "a shielded dimmer's settled current comes ahead of a more important one that's at its level" {
+  is_shielded = each(true, false)
+  circuits = [
+    circuit(1, [25], "low", "switched"),
+    circuit(2, [2000], "high"),
+    circuit(3, [5000, 3000]),
+  ]
+  with_rack(circuits, () => {
+    if is_shielded { order("level 1 255") }
+    wait(10s)
+    order("level 2 64")
+    wait(300ms)
+    expect poll("status 2", "state output").starts_with("on 25.1, ")
+    order("level 3 255")
+    if is_shielded {
+      wait(10ms)
+      expect poll("status 2", "state amps") == "warming 5.11, warming 34.78"
+      expect 15.5 <= reading(2, "output") <= 16.5
+      wait(1.45s)
+      expect poll("status 2", "state output").starts_with("on 25.1, ")
+    } else {
+      expect watch("status 2", "state output", 3s).all(shown => shown.starts_with("on 25.1, "))
+    }
   })
 }
