@@ -2,10 +2,10 @@
 import ./breaker { Breaker, trip_heat }
 import ./check { Check, Turn }
 import ./curve { Curve, Drive, TopPercent, full_drive }
+import ./demand { Demand, Kind, Preheat, Priority, Standing }
 import ./lamp { Lamp, settled_share }
 import ./monitor { Monitor }
 import ./rig { CircuitNumber, LampWatts, PhaseNumber, Volts, Wiring, max_lamps }
-import ./sharing { Demand, Kind, Preheat, Priority, Standing }
 import ./units { Current, Load, microamps_per_amp }
 
 // A test never takes a breaker past this.

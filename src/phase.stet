@@ -2,10 +2,12 @@
 import ./check { Turn }
 import ./circuit { Circuit }
 import ./curve { TopPercent }
+import ./demand { Demand }
+import ./grant_rules
 import ./lamp { cold_surge }
 import ./rig { CircuitNumber, LampWatts, PhaseNumber }
 import ./rules
-import ./sharing { Demand }
+import ./sharing
 import ./units { Current, max_circuits }
 
 pub type Phase {
@@ -161,14 +163,15 @@ fn plan_check(
   limit: Current,
 ) -> List<Turn> {
   proved require demands.size == circuits.size and grants.size == circuits.size <= max_circuits
-  proved require sharing.respects_show(demands, grants, limit)
+  proved require grant_rules.respects_show(demands, grants, limit)
   proved require every at, demand in demands {
-    demand == circuits[at].demand() and sharing.is_served(demand, grants[at], limit - grants.sum())
+    demand == circuits[at].demand()
+      and grant_rules.is_served(demand, grants[at], limit - grants.sum())
   }
 
-  claim result.size == circuits.size and sharing.respects_show(demands, grants, limit)
+  claim result.size == circuits.size and grant_rules.respects_show(demands, grants, limit)
   claim every at, demand in demands {
-    sharing.is_served(demand, grants[at], limit - grants.sum())
+    grant_rules.is_served(demand, grants[at], limit - grants.sum())
       or (result[at] is :test and grants[at] > demand.wanted)
   }
 
@@ -242,11 +245,11 @@ proof fn outputs_follow_grants(
   require every at, circuit in after { circuit.used_grant(before[at], demands[at], grants[at]) }
   require every circuit in after { circuit.has_true_state() }
   require every at, demand in demands {
-    sharing.is_served(demand, grants[at], limit - grants.sum())
+    grant_rules.is_served(demand, grants[at], limit - grants.sum())
       or (after[at].state is :testing and grants[at] > demand.wanted)
   }
 
-  require sharing.respects_show(demands, grants, limit)
+  require grant_rules.respects_show(demands, grants, limit)
 
   claim rules.dims_only_when_full(before, after, limit)
   claim rules.dims_by_priority(before, after)
@@ -262,15 +265,18 @@ proof fn outputs_follow_grants(
   prove every at in 0..after.size { grants[at] <= rules.allowance(before, after, at) }
   prove every at, circuit in before {
     if demands[at].kind is :switched(_) {
-      sharing.granted_up_to(demands[at].rank(), demands, grants)
+      grant_rules.granted_up_to(grant_rules.rank_of(demands[at]), demands, grants)
         <= rules.allowance_ahead(circuit, before, after)
     }
   }
 
-  prove every at, demand in demands { demand.need(grants[at]) <= rules.need(before, after, at) }
+  prove every at, demand in demands {
+    grant_rules.need(demand, grants[at]) <= rules.need(before, after, at)
+  }
+
   prove every at, circuit in before {
     if demands[at].kind is :switched(_) {
-      sharing.needed_up_to(demands[at].rank(), demands, grants)
+      grant_rules.needed_up_to(grant_rules.rank_of(demands[at]), demands, grants)
         <= rules.need_ahead(circuit, before, after)
     }
   }
@@ -317,7 +323,8 @@ pub fn Phase.tick(edit self) {
   }
 
   // If the safety lighting alone would fit the phase, all of it is driven as the desk asked.
-  claim if (old @circuits).sum(circuit => circuit.demand().for_safety()) <= @limit {
+  claim if (old @circuits).sum(circuit => grant_rules.wanted_for_safety(circuit.demand()))
+      <= @limit {
     every circuit in @circuits {
       if circuit.priority is :safety { not circuit.is_held_back() }
     }

@@ -3,9 +3,9 @@ import ./breaker { Breaker }
 import ./check { Outcome }
 import ./circuit { State }
 import ./curve { Curve, full_drive }
+import ./demand { Priority }
 import ./lamp { settled_share }
 import ./rig { Wiring }
-import ./sharing { Priority }
 import ./units { microamps_per_amp, ticks_per_second }
 
 fn wiring_of(watts: LampWatts, priority: Priority, curve: Curve = :linear) -> Wiring {

@@ -1,9 +1,9 @@
 // Random shows on one crowded phase, with the rules checked after every tick.
 import ./breaker { trip_heat }
 import ./curve { Curve, full_drive }
+import ./demand { Priority }
 import ./likely
 import ./rig { Wiring }
-import ./sharing { Priority }
 
 const limit_amps = 30
 

@@ -1,7 +1,7 @@
 // The rig file, which says how the rack is supplied and what hangs on each circuit.
 import json { Json }
 import ./curve { Curve, TopPercent }
-import ./sharing { Priority }
+import ./demand { Priority }
 import ./units { max_circuits }
 
 pub const max_lamps = 12

@@ -1,3 +1,5 @@
+import ./demand { Preheat }
+
 fn dimmed(priority: Priority, steady: Size, surge: Size = 0) -> Demand {
   Demand { priority, kind: :dimmed, wanted: steady + surge, steady }
 }

@@ -1,0 +1,62 @@
+// Proofs about sharing. Nothing here is built.
+part of sharing
+
+// Whatever the stage asks for, safety lighting is granted the same.
+pub proof fn safety_ignores_the_stage(a: [Demand], b: [Demand], limit: Current) {
+  require a.size == b.size <= max_circuits
+  require every at in 0..a.size {
+    a[at] == b[at] or (a[at].priority is not :safety and b[at].priority is not :safety)
+  }
+
+  claim if share(a, limit) returns with_a {
+    if share(b, limit) returns with_b {
+      every at in 0..a.size {
+        if a[at].priority is :safety { with_a[at] == with_b[at] }
+      }
+    }
+  }
+
+  prove safety_part(a) == safety_part(b)
+}
+
+proof fn all_is_granted_up_to(rank: Int, demands: [Demand], grants: [Current]) {
+  require grants.size == demands.size
+  require every at, demand in demands { rank_of(demand) <= rank or grants[at] == 0 }
+
+  claim granted_up_to(rank, demands, grants) == grants.sum()
+}
+
+proof fn granted_grows(demands: [Demand], before: [Current], after: [Current]) {
+  require before.size == demands.size and after.size == demands.size
+  require every at in 0..demands.size { before[at] <= after[at] }
+
+  claim every rank: Int {
+    granted_up_to(rank, demands, before) <= granted_up_to(rank, demands, after)
+  }
+}
+
+// A dip moves current only toward more important circuits, so it leaves no more room for a switched
+// one.
+proof fn dips_free_no_room(
+  switched: Demand,
+  demands: [Demand],
+  before: [Current],
+  after: [Current],
+) {
+  require before.size == demands.size and respects_priority(demands, after)
+  require every at, demand in demands {
+    before[at] <= after[at]
+      or (demand.kind is :dimmed and after[at] < demand.steady and before.sum() <= after.sum())
+  }
+
+  claim if switched.kind is :switched(_) {
+    granted_up_to(rank_of(switched), demands, before)
+      <= granted_up_to(rank_of(switched), demands, after)
+  }
+
+  rank = rank_of(switched)
+  if switched.kind is :switched(_)
+      and any at, demand in demands { rank_of(demand) <= rank and after[at] < before[at] } {
+    all_is_granted_up_to(rank, demands, after)
+  }
+}
