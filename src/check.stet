@@ -4,7 +4,7 @@ import ./units { ticks_per_second }
 
 const max_test_ticks = 20 * ticks_per_second
 
-pub type Place = idle | in_line | under_test(ticks: Size)
+pub type Progress = idle | in_line | under_test(ticks: Size)
 
 // Why a test can't go on.
 pub type Obstacle = tripped | in_use | hot | no_room
@@ -21,23 +21,23 @@ pub type Outcome = measured(Measurement) | unknown(Obstacle)
 
 pub data Record { outcome: Outcome, age_ticks: Size = 0 }
 
-pub type Check { pub readonly place: Place = :idle, pub readonly record: Record? = none }
+pub type Check { pub readonly progress: Progress = :idle, pub readonly record: Record? = none }
 
 pub fn Check.new() -> Check { Check {} }
 
-pub fn Check.is_due(self) -> Bool { @place is not :idle }
+pub fn Check.is_due(self) -> Bool { @progress is not :idle }
 
 fn Check.ticks_tested(self) -> Size {
-  if @place is :under_test(ticks) { ticks } else { 0 }
+  if @progress is :under_test(ticks) { ticks } else { 0 }
 }
 
 pub fn Check.is_out_of_time(self) -> Bool { @ticks_tested() >= max_test_ticks }
 
 pub fn Check.join_line(edit self) {
-  if @place is :idle { @place = :in_line }
+  if @progress is :idle { @progress = :in_line }
 }
 
-pub fn Check.cancel(edit self) { @place = :idle }
+pub fn Check.cancel(edit self) { @progress = :idle }
 
 pub fn Check.forget(edit self) { @record = none }
 
@@ -46,7 +46,7 @@ pub fn Check.age(edit self) {
 }
 
 fn Check.finish(edit self, outcome: Outcome) {
-  @place = :idle
+  @progress = :idle
   @record = Record { outcome }
 }
 
@@ -57,5 +57,5 @@ pub fn Check.take_turn(edit self, turn: Turn, finding: Finding) {
 
   if finding is not :unknown(_) { return @finish(:measured(finding)) }
   if turn is :stop(obstacle) { return @finish(:unknown(obstacle)) }
-  @place = :under_test(@ticks_tested() + 1)
+  @progress = :under_test(@ticks_tested() + 1)
 }

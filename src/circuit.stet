@@ -36,8 +36,9 @@ pub type Circuit {
   next_top: TopPercent,        // the top that the next tick will go by
   has_new_lamp: Bool = false,  // whether one has been fitted since the latest tick
 
-  // What it drew when it was last on, unless it has been unlit or has tripped since.
-  current_when_on: Current? = none,
+  // A dimmer's place is what it drew when it was last on, which it keeps ahead of new surges. It
+  // has none once it's unlit or trips.
+  place: Current? = none,
 
   // Whether it has been unlit, with all of its preheat, ever since a test drew on its phase.
   was_disturbed: Bool = false,
@@ -77,8 +78,8 @@ pub type Circuit {
   claim every method except [tick] { @drive == old @drive and @current == old @current }
 
   // Only a tick gives a circuit its place ahead of surges, or takes that away.
-  claim if @state is :on { @current_when_on == @current }
-  claim every method except [tick] { @current_when_on == old @current_when_on }
+  claim if @state is :on { @place == @current }
+  claim every method except [tick] { @place == old @place }
 
   // The monitor's findings are about the voltage that the dimmer is really putting out.
   claim @monitor.drive() == @drive
@@ -221,23 +222,27 @@ fn Circuit.current_for(self, drive: Drive) -> Load {
   (@full_current() * drive).ceil_div(full_drive)
 }
 
+// What the lamps would draw at the voltage that's wanted, as hot or as cold as they are now.
 fn Circuit.wanted_current(self) -> Load { @current_for(@wanted_drive()) }
 
-// What the lamps would draw at the voltage that's wanted, once they had settled.
-fn Circuit.warm_current(self) -> Load {
+// What they would draw at that voltage once they had settled. Cooler lamps draw more than this, and
+// hotter ones less.
+fn Circuit.next_settled_current(self) -> Load {
   @rated_current() * settled_share(@wanted_drive()) / full_drive
 }
 
-fn Circuit.steady_current(self) -> Load { min(@wanted_current(), @warm_current()) }
+// What's wanted, without any surge. It's the settled current, unless the lamps are too hot to draw
+// that much.
+fn Circuit.steady_current(self) -> Load { min(@wanted_current(), @next_settled_current()) }
 
 // However preheat is interrupted, it heats a breaker at most 27% more than it does once it has
 // settled. A breaker takes 28% more heat than its rated current gives, so that much is no danger.
-fn Circuit.preheat_risk(self, warm_current: Load) -> Preheat {
-  if @is_lit() or warm_current <= @breaker.rating * microamps_per_amp { return :sturdy }
+fn Circuit.preheat_risk(self, settled: Load) -> Preheat {
+  if @is_lit() or settled <= @breaker.rating * microamps_per_amp { return :sturdy }
   if @was_disturbed { :guarded } else { :delicate }
 }
 
-// A test wins a circuit no place ahead of the ones that the desk lit first.
+// A test doesn't put a circuit ahead of the ones that the desk lit first.
 fn Circuit.standing(self) -> Standing {
   if @drive == 0 or @state is :testing { return :off }
   if @full_current() > @current { :relamped } else { :on }
@@ -254,19 +259,19 @@ pub fn Circuit.demand(self) -> Demand {
   claim (result.preheat is not :sturdy) == @has_delicate_preheat()
 
   wanted = @wanted_current()
-  warm = @warm_current()
+  settled = @next_settled_current()
 
   // A current is rounded down as it's drawn, and up as it's asked for, hence the extra microamp.
-  held = if @current_when_on is some(current) { min(wanted, current + 1) } else { 0 }
-  drawn = min(held, @current + 1)
+  place = if @place is some(current) { min(wanted, current + 1) } else { 0 }
+  drawn = min(place, @current + 1)
   Demand {
     priority: @priority,
     kind: @kind(),
     wanted,
-    steady: min(wanted, warm),
-    held,
+    steady: min(wanted, settled),
+    place,
     drawn,
-    preheat: @preheat_risk(warm),
+    preheat: @preheat_risk(settled),
   }
 }
 
@@ -276,7 +281,7 @@ pub fn Circuit.peak_demand(self) -> Demand {
   if @is_lit() {
     demand
   } else {
-    Demand { ..demand, wanted: max(demand.wanted, @warm_current()) }
+    Demand { ..demand, wanted: max(demand.wanted, @next_settled_current()) }
   }
 }
 
@@ -360,12 +365,13 @@ pub spec fn Circuit.is_on_without_surge(self) -> Bool {
   @has_power() and @current_at_full() <= @current
 }
 
-// What it drew when it was last on, rounded up, if it still has that place.
-pub spec fn Circuit.current_to_stay_on(self) -> Int {
-  if @current_when_on is some(current) { current + 1 } else { 0 }
+// The current of its place, rounded up, or 0 if it has none.
+pub spec fn Circuit.place_current(self) -> Int {
+  if @place is some(current) { current + 1 } else { 0 }
 }
 
-// What the lamps would draw once they had settled at the voltage that's due.
+// What the lamps would draw once they had settled at the voltage that was due in the latest tick.
+// Before that tick, the code knew it as `next_settled_current`.
 pub spec fn Circuit.settled_current(self) -> Int {
   @lamps.sum(lamp => lamp.rated_current(@volts)) * settled_share(@due_drive()) / full_drive
 }
@@ -419,8 +425,8 @@ pub spec fn Circuit.used_grant(self, before: Circuit, demand: Demand, grant: Int
     and (@current == 0 or not @breaker.is_tripped)
     and demand.wanted <= before.current_at_full()
     and demand.steady == min(demand.wanted, @settled_current())
-    and demand.held == min(demand.wanted, before.current_to_stay_on())
-    and demand.drawn == min(demand.held, before.current + 1)
+    and demand.place == min(demand.wanted, before.place_current())
+    and demand.drawn == min(demand.place, before.current + 1)
     and @current <= grant
     and if @state is :testing {
       demand.kind is :preheat and grant <= @current + before.rounding()
@@ -472,11 +478,11 @@ pub fn Circuit.tick(edit self, grant: Current, turn: Turn = :wait, is_disturbed:
   claim @top == old @next_top
 
   // It keeps its place from when it's on until it's unlit or trips.
-  claim @current_to_stay_on()
+  claim @place_current()
     == if @breaker.is_tripped or not @is_in_show() {
       0
     } else if @is_held_back() {
-      (old self).current_to_stay_on()
+      (old self).place_current()
     } else {
       @current + 1
     }
@@ -511,7 +517,7 @@ pub fn Circuit.tick(edit self, grant: Current, turn: Turn = :wait, is_disturbed:
 
   @current = full_current * @drive / full_drive
   if @state is not :warming | :reduced {
-    @current_when_on = if @state is :on { @current } else { none }
+    @place = if @state is :on { @current } else { none }
   }
 
   for edit lamp in @lamps { lamp.burn(@drive) }

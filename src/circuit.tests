@@ -147,7 +147,8 @@ test "however preheat is interrupted, it heats a breaker at most 27% more than o
     }
   }
 
-  settled = circuit.breaker.final_heat(circuit.warm_current() + 200_000)  // Its step is 0.2 A.
+  // Its step is 0.2 A.
+  settled = circuit.breaker.final_heat(circuit.next_settled_current() + 200_000)
   expect 100 * peak <= 127 * settled
 }
 

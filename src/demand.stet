@@ -21,16 +21,15 @@ pub type Preheat =
   | delicate  // It might not, so no test takes this preheat.
   | guarded   // It's delicate, and the preheat that a test has taken mustn't crowd it out either.
 
-// `wanted` is what a circuit would draw now. `steady` leaves out the surge of a cold filament.
 pub data Demand {
   priority: Priority,
   kind: Kind,
-  wanted: Load,
-  steady: Load,
-  held: Load = 0,   // what it drew when it was last at its level, as far as it still wants that
-  drawn: Load = 0,  // as much of `held` as it had in the last tick
+  wanted: Load,     // what its lamps would draw now, at the voltage that's wanted
+  steady: Load,     // as much of `wanted` as they would draw once settled. The rest is a surge.
+  place: Load = 0,  // as much of `wanted` as it drew when it was last on, if it still has its place
+  drawn: Load = 0,  // as much of `place` as it had in the last tick
   preheat: Preheat = :sturdy,
-} where steady <= wanted and drawn <= held <= wanted
+} where steady <= wanted and drawn <= place <= wanted
 
 // A warming stage dimmer may dip less important ones until it has this much, which is its boost.
 pub fn Demand.boosted(self) -> Load { min(@wanted, 3 * @steady) }
@@ -44,6 +43,6 @@ pub fn Demand.steady_at(self, priority: Priority) -> Load {
 }
 
 // The part of a grant that no test may have, which is all of it unless it's sturdy stage preheat.
-pub fn Demand.kept(self, grant: Current) -> Current {
+pub fn Demand.reserved(self, grant: Current) -> Current {
   if @kind is :preheat and @priority is not :safety and @preheat is :sturdy { 0 } else { grant }
 }

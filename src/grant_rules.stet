@@ -60,7 +60,7 @@ pub spec fn dips_only_lesser(demands: [Demand], grants: [Current]) -> Bool {
     every other_at, other in demands {
       if is_stage_dimmer(demand) and is_stage_dimmer(other) and grants[at] < demand.steady {
         grants[other_at] <= other.steady
-          or (grants[other_at] <= max(3 * other.steady, other.held)
+          or (grants[other_at] <= max(3 * other.steady, other.place)
             and Int(other.priority) < Int(demand.priority)
             and not is_shielded(demand.priority, demands, grants))
       }
@@ -76,8 +76,8 @@ pub spec fn holds_levels(demands: [Demand], grants: [Current]) -> Bool {
       if is_stage_dimmer(demand)
           and other.kind is :dimmed
           and Int(other.priority) >= Int(demand.priority)
-          and grants[at] < min(demand.held, 3 * demand.steady) {
-        grants[other_at] <= max(other.steady, other.held)
+          and grants[at] < min(demand.place, 3 * demand.steady) {
+        grants[other_at] <= max(other.steady, other.place)
       }
     }
   }
@@ -111,7 +111,7 @@ pub spec fn holds_safety_levels(demands: [Demand], grants: [Current]) -> Bool {
   grants.size == demands.size and every at, demand in demands {
     every other_at, other in demands {
       if demand.belongs(:safety, :dimmed) and other.belongs(:safety, :dimmed) {
-        if grants[at] < demand.held { grants[other_at] <= max(other.steady, other.held) }
+        if grants[at] < demand.place { grants[other_at] <= max(other.steady, other.place) }
           and if grants[at] < demand.drawn { grants[other_at] <= max(other.steady, other.drawn) }
       }
     }

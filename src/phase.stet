@@ -177,21 +177,21 @@ fn plan_check(
 
   claim every at, demand in demands {
     if result[at] is :test {
-      circuits[at].can_test_with(grants[at]) and grants[at] >= demand.kept(old grants[at])
+      circuits[at].can_test_with(grants[at]) and grants[at] >= demand.reserved(old grants[at])
     } else {
       grants[at] == old grants[at] or (demand.kind is :preheat and demand.priority is not :safety)
     }
   }
 
-  claim every at, demand in demands { grants[at] >= demand.kept(old grants[at]) }
+  claim every at, demand in demands { grants[at] >= demand.reserved(old grants[at]) }
 
   claim every at, circuit in circuits {
     if result[at] is not :wait {
-      circuit.check.place is not :idle and every other_at, other in circuits {
-        if circuit.check.place is :in_line { other.check.place is not :under_test(_) }
+      circuit.check.progress is not :idle and every other_at, other in circuits {
+        if circuit.check.progress is :in_line { other.check.progress is not :under_test(_) }
           and if other_at < at {
             result[other_at] is not :test
-              and if circuit.check.place is :in_line and other.check.place is :in_line {
+              and if circuit.check.progress is :in_line and other.check.progress is :in_line {
                 result[other_at] is :stop(_)
               }
           }
@@ -200,27 +200,28 @@ fn plan_check(
   }
 
   var turns = List.filled(circuits.size, Turn.wait)
-  has_begun = circuits.any(circuit => circuit.check.place is :under_test(_))
+  has_begun = circuits.any(circuit => circuit.check.progress is :under_test(_))
   room = sharing.room_for_test(demands, grants, limit)
   for at, circuit in circuits {
     invariant grants == old grants and turns.size == circuits.size
     invariant every later in at..circuits.size { turns[later] is :wait }
     invariant every done in 0..at {
-      if circuits[done].check.place is :idle
-          or (circuits[done].check.place is :in_line and has_begun) {
+      if circuits[done].check.progress is :idle
+          or (circuits[done].check.progress is :in_line and has_begun) {
         turns[done] is :wait
       } else {
         turns[done] is :stop(_)
       }
     }
 
-    place = circuit.check.place
-    if place is :idle or (place is :in_line and has_begun) { continue }
+    progress = circuit.check.progress
+    if progress is :idle or (progress is :in_line and has_begun) { continue }
 
     must_wait =
       demands.any(demand => demand.preheat is not :sturdy) and must_tests_wait(circuits, limit)
-    grant =
-      circuit.test_grant(if must_wait { grants[at] } else { room + demands[at].kept(grants[at]) })
+    grant = circuit.test_grant(
+      if must_wait { grants[at] } else { room + demands[at].reserved(grants[at]) }
+    )
     turns[at] = circuit.turn_with(grant)
     if turns[at] is :test and not must_wait {
       grants = sharing.share_with_test(demands, grants, limit, at, grant)

@@ -73,7 +73,7 @@ pub spec fn dips_only_less_important(before: [Circuit], after: [Circuit]) -> Boo
           and surging.current > surging.settled_current() {
         Int(surging.priority) < Int(dipped.priority)
           and not is_shielded(dipped, after)
-          and surging.current <= max(3 * surging.settled_current(), before[at].current_to_stay_on())
+          and surging.current <= max(3 * surging.settled_current(), before[at].place_current())
       }
     }
   }
@@ -87,10 +87,10 @@ pub spec fn keeps_levels(before: [Circuit], after: [Circuit]) -> Bool {
       if is_stage_dimmer(circuit)
           and circuit.is_held_back()
           and allowance(before, after, at)
-            < min(before[at].current_to_stay_on(), 3 * circuit.settled_current())
+            < min(before[at].place_current(), 3 * circuit.settled_current())
           and other.is_lit_dimmer()
           and Int(other.priority) >= Int(circuit.priority) {
-        other.current <= max(other.settled_current(), before[other_at].current_to_stay_on())
+        other.current <= max(other.settled_current(), before[other_at].place_current())
       }
     }
   }
@@ -103,8 +103,7 @@ pub spec fn keeps_ground(before: [Circuit], after: [Circuit]) -> Bool {
     every other_at, other in after {
       if is_stage_dimmer(circuit)
           and circuit.is_held_back()
-          and allowance(before, after, at)
-            < min(before[at].current_to_stay_on(), before[at].current + 1)
+          and allowance(before, after, at) < min(before[at].place_current(), before[at].current + 1)
           and allowance(before, after, at) < 3 * circuit.settled_current()
           and other.is_lit_dimmer()
           and Int(other.priority) >= Int(circuit.priority)
@@ -127,10 +126,10 @@ pub spec fn keeps_safety_levels(before: [Circuit], after: [Circuit]) -> Bool {
       if circuit.priority is :safety
           and circuit.is_lit_dimmer()
           and circuit.is_held_back()
-          and allowance(before, after, at) < before[at].current_to_stay_on()
+          and allowance(before, after, at) < before[at].place_current()
           and other.is_lit_dimmer()
           and other.current > other.settled_current() {
-        other.current <= before[other_at].current_to_stay_on()
+        other.current <= before[other_at].place_current()
           and if allowance(before, after, at) <= before[at].current {
             other.current <= before[other_at].current + 1
           }
@@ -219,11 +218,11 @@ pub spec fn had_turn(circuit: Circuit) -> Bool {
 pub spec fn tests_in_turn(before: [Circuit], after: [Circuit]) -> Bool {
   before.size == after.size and every at, circuit in before {
     if had_turn(after[at]) {
-      circuit.check.place is not :idle and every other_at, other in before {
-        if circuit.check.place is :in_line { other.check.place is not :under_test(_) }
+      circuit.check.progress is not :idle and every other_at, other in before {
+        if circuit.check.progress is :in_line { other.check.progress is not :under_test(_) }
           and if other_at < at {
             after[other_at].state is not :testing
-              and if circuit.check.place is :in_line and other.check.place is :in_line {
+              and if circuit.check.progress is :in_line and other.check.progress is :in_line {
                 after[other_at].has_new_result()
               }
           }

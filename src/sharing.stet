@@ -22,23 +22,23 @@ fn share_by_priority(demands: [Demand], limit: Current) -> List<Current> {
     every at, demand in demands { result[at] == demand.wanted }
   }
 
-  var supply = give_turns(demands, limit)
-  spec after_turns = supply.grants
+  var supply = serve_by_priority(demands, limit)
+  spec after_steady = supply.grants
   supply.warm_stage(demands)
   supply.warm_safety(demands)
   supply.give_spare(demands, :dimmed)
   supply.give_preheat(demands)
   prove every demand in demands {
     if demand.kind is :switched(_) {
-      granted_up_to(rank_of(demand), demands, after_turns)
+      granted_up_to(rank_of(demand), demands, after_steady)
         <= granted_up_to(rank_of(demand), demands, supply.grants)
     }
   } by {
-    dips_free_no_room(demand, demands, after_turns, supply.grants)
+    dips_free_no_room(demand, demands, after_steady, supply.grants)
   }
 
   prove every rank: Int {
-    granted_up_to(rank, demands, after_turns) <= needed_up_to(rank, demands, supply.grants)
+    granted_up_to(rank, demands, after_steady) <= needed_up_to(rank, demands, supply.grants)
   }
 
   supply.grants

@@ -58,7 +58,7 @@ test "nothing is dipped for one surge while another is beyond three times its st
 
 test "a dimmer that's at its level keeps its surge, except from a more important one's boost" {
   starting = dimmed(:normal, 10, surge: 90)
-  at_level = Demand { ..dimmed(:normal, 10, surge: 40), held: 50 }
+  at_level = Demand { ..dimmed(:normal, 10, surge: 40), place: 50 }
   expect share([starting, at_level], 70) == [20, 50]
   expect share([starting, at_level, dimmed(:low, 10)], 75) == [25, 50, 0]
   expect share([starting, at_level, dimmed(:low, 30)], 50) == [20, 30, 0]
@@ -66,8 +66,8 @@ test "a dimmer that's at its level keeps its surge, except from a more important
 }
 
 test "a dimmer that has gone short makes it up ahead of a new surge, but not from one that's on" {
-  short = Demand { ..dimmed(:normal, 10, surge: 90), held: 60, drawn: 30 }
-  on = Demand { ..dimmed(:normal, 10, surge: 10), held: 20, drawn: 20 }
+  short = Demand { ..dimmed(:normal, 10, surge: 90), place: 60, drawn: 30 }
+  on = Demand { ..dimmed(:normal, 10, surge: 10), place: 20, drawn: 20 }
   expect share([dimmed(:normal, 10, surge: 90), short], 75) == [15, 60]
   expect share([short, on], 60) == [40, 20]
   expect share([Demand { ..short, drawn: 15 }, on, dimmed(:low, 20)], 40) == [20, 20, 0]

@@ -2,36 +2,36 @@
 part of sharing
 
 // Serves switched circuits, and the steady current of dimmed ones.
-fn give_turns(demands: [Demand], limit: Current) -> Supply {
+fn serve_by_priority(demands: [Demand], limit: Current) -> Supply {
   proved require demands.size <= max_circuits
   claim result.grants.size == demands.size and result.grants.sum() + result.room == limit
-  claim every at, demand in demands { result.gave_turn(demands, demand, result.grants[at]) }
+  claim every at, demand in demands { result.has_served(demands, demand, result.grants[at]) }
   claim respects_priority(demands, result.grants)
 
   var supply = Supply { grants: List.filled(demands.size, Current(0)), room: limit }
-  for turn, priority in Priority.all {
-    // The priorities before this one have had their turn, and the rest have nothing yet.
+  for done, priority in Priority.all {
+    // The priorities before this one have been served, and the rest have nothing yet.
     invariant supply.grants.size == demands.size and supply.grants.sum() + supply.room == limit
     invariant every at, demand in demands {
-      if Int(demand.priority) < turn {
-        supply.gave_turn(demands, demand, supply.grants[at])
+      if Int(demand.priority) < done {
+        supply.has_served(demands, demand, supply.grants[at])
       } else {
         supply.grants[at] == 0
       }
     }
 
-    // A dimmer that went short left no room for any later turn.
+    // A dimmer that went short left no room for any later priority.
     invariant respects_priority(demands, supply.grants)
 
     spec before = supply.grants
-    supply.give_turn(demands, priority)
+    supply.serve_priority(demands, priority)
     proof granted_grows(demands, before, supply.grants)  // What didn't fit still doesn't.
   }
 
   supply
 }
 
-fn Supply.give_turn(edit self, demands: [Demand], priority: Priority) {
+fn Supply.serve_priority(edit self, demands: [Demand], priority: Priority) {
   proved require @fits(demands)
   proved require every at, demand in demands {
     Int(demand.priority) < Int(priority) or @grants[at] == 0
@@ -41,7 +41,7 @@ fn Supply.give_turn(edit self, demands: [Demand], priority: Priority) {
   claim @grants.sum() + @room == (old @grants).sum() + old @room
   claim every at, demand in demands {
     if demand.priority == priority {
-      @grants[at] <= old @room and @gave_turn(demands, demand, @grants[at])
+      @grants[at] <= old @room and @has_served(demands, demand, @grants[at])
     } else {
       @grants[at] == old @grants[at]
     }
@@ -104,8 +104,8 @@ fn Supply.grant_steady(edit self, demands: [Demand], priority: Priority) {
   }
 }
 
-// Says that a circuit has had its turn, in which a dimmer gets no more than its steady current.
-spec fn Supply.gave_turn(self, demands: [Demand], demand: Demand, grant: Int) -> Bool {
+// Says that a circuit has been served in this round, where a dimmer gets only its steady current.
+spec fn Supply.has_served(self, demands: [Demand], demand: Demand, grant: Int) -> Bool {
   match demand.kind {
     :switched(_) => grant == demand.wanted
       or (grant == 0

@@ -47,7 +47,7 @@ fn portion(steady: Load, unserved: Size, room: Size) -> Load {
   if unserved <= room { steady } else { steady * room / unserved }
 }
 
-fn Supply.grant_in_turn(edit self, amounts: [Load]) {
+fn Supply.grant_in_order(edit self, amounts: [Load]) {
   proved require @grants.size == amounts.size and @grants.sum() + @room <= max_current
   claim @grants.size == amounts.size and @grants.sum() + @room == (old @grants).sum() + old @room
   claim @room == max(old @room - amounts.sum(), 0)
@@ -113,7 +113,7 @@ fn Supply.give_preheat(edit self, demands: [Demand]) {
       and (demand.kind is not :preheat or @grants[at] == demand.wanted or @room == 0)
   }
 
-  @grant_in_turn(List.filled_by(demands.size, at => {
+  @grant_in_order(List.filled_by(demands.size, at => {
     demand = demands[at]
     if demand.kind is :preheat and demand.preheat is :guarded {
       demand.wanted - @grants[at]

@@ -5,16 +5,16 @@ part of sharing
 type Aim =
   | drawn
   | drawn_within_boost  // as much of that as it may dip others for
-  | held
-  | held_within_boost
+  | place
+  | place_within_boost
   | boosted
 
 fn Aim.current_for(self, demand: Demand) -> Load {
   match self {
     :drawn => demand.drawn
     :drawn_within_boost => min(demand.drawn, demand.boosted())
-    :held => demand.held
-    :held_within_boost => min(demand.held, demand.boosted())
+    :place => demand.place
+    :place_within_boost => min(demand.place, demand.boosted())
     :boosted => demand.boosted()
   }
 }
@@ -36,7 +36,7 @@ fn Supply.lacks(self, demands: [Demand], priority: Priority, aim: Aim) -> List<L
 // Gives the stage's dimmers as much of what holds them at their levels as they already have.
 fn Supply.keep_drawn(edit self, demands: [Demand]) {
   proved require @fits(demands) and respects_priority(demands, @grants)
-  proved require every at, demand in demands { @gave_turn(demands, demand, @grants[at]) }
+  proved require every at, demand in demands { @has_served(demands, demand, @grants[at]) }
   claim @warms_from(old self, demands)
   claim every at, demand in demands {
     if is_stage_dimmer(demand) {
@@ -47,9 +47,9 @@ fn Supply.keep_drawn(edit self, demands: [Demand]) {
     }
   }
 
-  @grant_in_turn(@lacks(demands, :high, :drawn))
-  @grant_in_turn(@lacks(demands, :normal, :drawn))
-  @grant_in_turn(@lacks(demands, :low, :drawn))
+  @grant_in_order(@lacks(demands, :high, :drawn))
+  @grant_in_order(@lacks(demands, :normal, :drawn))
+  @grant_in_order(@lacks(demands, :low, :drawn))
   prove @warms_from(old self, demands)
   @boost(demands, :high, :drawn_within_boost)
   prove @warms_from(old self, demands)
@@ -60,31 +60,31 @@ fn Supply.keep_drawn(edit self, demands: [Demand]) {
 // could dip it. For the same reason, each keeps what it has before any makes up what it has lost.
 fn Supply.warm_stage(edit self, demands: [Demand]) {
   proved require @fits(demands) and respects_priority(demands, @grants)
-  proved require every at, demand in demands { @gave_turn(demands, demand, @grants[at]) }
+  proved require every at, demand in demands { @has_served(demands, demand, @grants[at]) }
   claim @warms_from(old self, demands)
   claim respects_boosts(demands, @grants) and holds_levels(demands, @grants)
   claim every at, demand in demands {
-    if is_stage_dimmer(demand) and @grants[at] < demand.held { @room == 0 }
+    if is_stage_dimmer(demand) and @grants[at] < demand.place { @room == 0 }
   }
 
   claim holds_ground(demands, @grants)
 
   @keep_drawn(demands)
-  spec kept = @grants
-  @grant_in_turn(@lacks(demands, :high, :held))
-  @grant_in_turn(@lacks(demands, :normal, :held))
-  @grant_in_turn(@lacks(demands, :low, :held))
+  spec after_drawn = @grants
+  @grant_in_order(@lacks(demands, :high, :place))
+  @grant_in_order(@lacks(demands, :normal, :place))
+  @grant_in_order(@lacks(demands, :low, :place))
   prove @warms_from(old self, demands)
-  prove builds_on(demands, kept, @grants)
-  @boost(demands, :high, :held_within_boost)
+  prove builds_on(demands, after_drawn, @grants)
+  @boost(demands, :high, :place_within_boost)
   prove @warms_from(old self, demands)
-  prove builds_on(demands, kept, @grants)
-  @boost(demands, :normal, :held_within_boost)
+  prove builds_on(demands, after_drawn, @grants)
+  @boost(demands, :normal, :place_within_boost)
   prove @warms_from(old self, demands)
-  prove builds_on(demands, kept, @grants)
+  prove builds_on(demands, after_drawn, @grants)
   @boost(demands, :high, :boosted)
   prove @warms_from(old self, demands)
-  prove builds_on(demands, kept, @grants)
+  prove builds_on(demands, after_drawn, @grants)
   @boost(demands, :normal, :boosted)
 }
 
@@ -99,17 +99,17 @@ fn Supply.warm_safety(edit self, demands: [Demand]) {
   claim serves(old self, self, demands, :safety, :dimmed) and holds_safety_levels(demands, @grants)
   claim every at, demand in demands {
     if demand.belongs(:safety, :dimmed) {
-      @grants[at] <= demand.wanted and (@grants[at] >= demand.held or @room == 0)
+      @grants[at] <= demand.wanted and (@grants[at] >= demand.place or @room == 0)
     }
   }
 
-  @grant_in_turn(@lacks(demands, :safety, :drawn))
-  @grant_in_turn(@lacks(demands, :safety, :held))
+  @grant_in_order(@lacks(demands, :safety, :drawn))
+  @grant_in_order(@lacks(demands, :safety, :place))
 }
 
 // Brings the dimmers of one priority to their aim, with the spare current and then with that of
 // less important dimmers. If none of those has any to give, there's no dip to avoid, so the spare
-// current is left for whole surges to take turns with.
+// current is left for one whole surge after another.
 fn Supply.boost(edit self, demands: [Demand], priority: Priority, aim: Aim) {
   proved require @fits(demands) and priority is not :safety
   claim @grants.size == demands.size and @room <= old @room
@@ -155,7 +155,7 @@ fn Supply.boost(edit self, demands: [Demand], priority: Priority, aim: Aim) {
   lacks = @lacks(demands, priority, aim)
   if dips_low { @dip(demands, :low, lacks.sum()) }
   if dips_normal { @dip(demands, :normal, lacks.sum()) }
-  @grant_in_turn(lacks)
+  @grant_in_order(lacks)
 }
 
 // Says whether the dimmers of this priority have any current that a surge may take.
@@ -212,7 +212,7 @@ fn Supply.dip(edit self, demands: [Demand], priority: Priority, needed: Size) {
   @take_evenly(rest, needed)
 }
 
-// What stays true as the stage's dimmers are warmed, from the turns that left the supply as
+// What stays true as the stage's dimmers are warmed, from the first round, which left the supply as
 // `start`.
 spec fn Supply.warms_from(self, start: Supply, demands: [Demand]) -> Bool {
   @grants.size == demands.size
@@ -223,7 +223,7 @@ spec fn Supply.warms_from(self, start: Supply, demands: [Demand]) -> Bool {
     and dips_only_lesser(demands, @grants)
     and every at, demand in demands {
       if is_stage_dimmer(demand) {
-        @grants[at] <= max(demand.boosted(), demand.held)
+        @grants[at] <= max(demand.boosted(), demand.place)
           and (@grants[at] >= demand.steady or @room == 0)
       } else {
         @grants[at] == start.grants[at]
@@ -233,14 +233,14 @@ spec fn Supply.warms_from(self, start: Supply, demands: [Demand]) -> Bool {
 
 // Says that since `keep_drawn`, a dimmer has lost current only to a more important surge, and that
 // if one was short then, no equal or less important one has gained any.
-spec fn builds_on(demands: [Demand], kept: [Current], grants: [Current]) -> Bool {
-  kept.size == demands.size and grants.size == demands.size and every at, demand in demands {
-    if grants[at] < kept[at] { is_surge_above(demand.priority, demands, grants) }
+spec fn builds_on(demands: [Demand], after_drawn: [Current], grants: [Current]) -> Bool {
+  after_drawn.size == demands.size and grants.size == demands.size and every at, demand in demands {
+    if grants[at] < after_drawn[at] { is_surge_above(demand.priority, demands, grants) }
       and every other_at, other in demands {
         if is_stage_dimmer(demand)
-            and kept[at] < min(demand.drawn, 3 * demand.steady)
+            and after_drawn[at] < min(demand.drawn, 3 * demand.steady)
             and Int(other.priority) >= Int(demand.priority) {
-          grants[other_at] <= kept[other_at]
+          grants[other_at] <= after_drawn[other_at]
         }
       }
   }

@@ -1,20 +1,20 @@
 // Finds the current for a test, once the desk's demands have been served.
 part of sharing
 
-fn kept_grants(demands: [Demand], grants: [Current]) -> List<Current> {
+fn reserved_grants(demands: [Demand], grants: [Current]) -> List<Current> {
   proved require grants.size == demands.size
   claim result.size == grants.size and result.sum() <= grants.sum()
-  claim every at, demand in demands { result[at] == demand.kept(grants[at]) }
+  claim every at, demand in demands { result[at] == demand.reserved(grants[at]) }
 
-  List.filled_by(demands.size, at => demands[at].kept(grants[at]))
+  List.filled_by(demands.size, at => demands[at].reserved(grants[at]))
 }
 
-// What's left for a test, once each circuit has the part of its grant that it keeps.
+// What's left for a test, once each circuit has the part of its grant that's reserved.
 pub fn room_for_test(demands: [Demand], grants: [Current], limit: Current) -> Current {
   proved require grants.size == demands.size <= max_circuits and grants.sum() <= limit
-  claim every at, demand in demands { result + demand.kept(grants[at]) <= limit }
+  claim every at, demand in demands { result + demand.reserved(grants[at]) <= limit }
 
-  limit - kept_grants(demands, grants).sum()
+  limit - reserved_grants(demands, grants).sum()
 }
 
 // Returns the grants with `current` for the circuit that's under test. The stage's preheat is
@@ -31,10 +31,10 @@ pub fn share_with_test(
   proved require tested < demands.size and demands[tested].kind is :preheat
   proved require min(
     demands[tested].wanted,
-    room_for_test(demands, grants, limit) + demands[tested].kept(grants[tested]),
+    room_for_test(demands, grants, limit) + demands[tested].reserved(grants[tested]),
   )
     <= current
-    <= room_for_test(demands, grants, limit) + demands[tested].kept(grants[tested])
+    <= room_for_test(demands, grants, limit) + demands[tested].reserved(grants[tested])
 
   claim respects_show(demands, result, limit) and result[tested] == current
   claim every at, demand in demands {
@@ -48,13 +48,13 @@ pub fn share_with_test(
     }
   }
 
-  claim every at, demand in demands { at == tested or result[at] >= demand.kept(grants[at]) }
+  claim every at, demand in demands { at == tested or result[at] >= demand.reserved(grants[at]) }
 
-  var others = copy demands, kept = kept_grants(demands, grants)
+  var others = copy demands, reserved = reserved_grants(demands, grants)
   others[tested] = no_demand
-  kept[tested] = 0
-  room = limit - kept.sum() - current
-  var supply = Supply { grants: kept, room }
+  reserved[tested] = 0
+  room = limit - reserved.sum() - current
+  var supply = Supply { grants: reserved, room }
   supply.give_spare(others, :preheat)
   supply.grants[tested] = current
   supply.grants
