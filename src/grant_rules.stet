@@ -1,6 +1,29 @@
 // Who may go short for whom, in terms of demands and grants. Only claims use these.
+//
+// Each rule here has the same name as the one in rules.stet that it's used to prove, which says the
+// same of what the circuits put out. `is_served` is about just one circuit, and stands behind
+// `dims_only_when_full`.
 import ./demand { Demand, Priority }
 import ./units { Current }
+
+// What holds of a phase's grants, with or without a test.
+pub spec fn keeps_all_rules(demands: [Demand], grants: [Current], limit: Int) -> Bool {
+  keeps_priority_rules(demands, grants, limit) and dims_safety_last(demands, grants)
+}
+
+// These hold too of the safety lighting and of the stage, as each is shared by itself.
+pub spec fn keeps_priority_rules(demands: [Demand], grants: [Current], limit: Int) -> Bool {
+  grants.size == demands.size
+    and grants.sum() <= limit
+    and dims_by_priority(demands, grants)
+    and warms_by_priority(demands, grants)
+    and dips_only_less_important(demands, grants)
+    and keeps_places(demands, grants)
+    and keeps_drawn_current(demands, grants)
+    and keeps_safety_places(demands, grants)
+    and drops_preheat_first(demands, grants)
+    and switches_by_priority(demands, grants, limit)
+}
 
 // A circuit gets all that it wants, unless what's left over is of no use to it.
 pub spec fn is_served(demand: Demand, grant: Int, left_over: Int) -> Bool {
@@ -11,7 +34,7 @@ pub spec fn is_served(demand: Demand, grant: Int, left_over: Int) -> Bool {
 }
 
 // While a dimmed circuit is short of its steady current, no less important circuit gets any.
-pub spec fn respects_priority(demands: [Demand], grants: [Current]) -> Bool {
+pub spec fn dims_by_priority(demands: [Demand], grants: [Current]) -> Bool {
   grants.size == demands.size and every at in 0..demands.size {
     every other in 0..demands.size {
       if demands[at].kind is :dimmed
@@ -41,7 +64,8 @@ pub spec fn gave_way(priority: Priority, demands: [Demand], grants: [Current]) -
   }
 }
 
-pub spec fn respects_boosts(demands: [Demand], grants: [Current]) -> Bool {
+// A stage dimmer is short of its boost only if the less important dimmers have given way.
+pub spec fn warms_by_priority(demands: [Demand], grants: [Current]) -> Bool {
   grants.size == demands.size and every at, demand in demands {
     if is_stage_dimmer(demand) and grants[at] < min(demand.wanted, 3 * demand.steady) {
       gave_way(demand.priority, demands, grants)
@@ -54,8 +78,8 @@ pub spec fn is_stage_dimmer(demand: Demand) -> Bool {
 }
 
 // While a dimmer is short of its steady current, only more important ones have any surge, and none
-// does if it's shielded. Theirs is no more than their boost, or what holds them at their level.
-pub spec fn dips_only_lesser(demands: [Demand], grants: [Current]) -> Bool {
+// does if it's shielded. Theirs is no more than their boost, or their place.
+pub spec fn dips_only_less_important(demands: [Demand], grants: [Current]) -> Bool {
   grants.size == demands.size and every at, demand in demands {
     every other_at, other in demands {
       if is_stage_dimmer(demand) and is_stage_dimmer(other) and grants[at] < demand.steady {
@@ -68,9 +92,9 @@ pub spec fn dips_only_lesser(demands: [Demand], grants: [Current]) -> Bool {
   }
 }
 
-// While a dimmer is short of what holds it at its level, no equal or less important one has any
-// surge but what holds it too.
-pub spec fn holds_levels(demands: [Demand], grants: [Current]) -> Bool {
+// While a dimmer is short of its place, no equal or less important one has any surge beyond its
+// own place.
+pub spec fn keeps_places(demands: [Demand], grants: [Current]) -> Bool {
   grants.size == demands.size and every at, demand in demands {
     every other_at, other in demands {
       if is_stage_dimmer(demand)
@@ -89,9 +113,9 @@ pub spec fn is_surge_above(priority: Priority, demands: [Demand], grants: [Curre
   }
 }
 
-// While a dimmer is losing what holds it, no equal or less important one's surge grows, unless a
+// While a dimmer is losing what it drew, no equal or less important one's surge grows, unless a
 // more important surge is dipping them in proportion.
-pub spec fn holds_ground(demands: [Demand], grants: [Current]) -> Bool {
+pub spec fn keeps_drawn_current(demands: [Demand], grants: [Current]) -> Bool {
   grants.size == demands.size and every at, demand in demands {
     every other_at, other in demands {
       if is_stage_dimmer(demand)
@@ -105,9 +129,9 @@ pub spec fn holds_ground(demands: [Demand], grants: [Current]) -> Bool {
   }
 }
 
-// While a safety dimmer is short of what holds it, no other has a new surge, and while it's losing
+// While a safety dimmer is short of its place, no other has a new surge, and while it's losing
 // that, no other's surge grows.
-pub spec fn holds_safety_levels(demands: [Demand], grants: [Current]) -> Bool {
+pub spec fn keeps_safety_places(demands: [Demand], grants: [Current]) -> Bool {
   grants.size == demands.size and every at, demand in demands {
     every other_at, other in demands {
       if demand.belongs(:safety, :dimmed) and other.belongs(:safety, :dimmed) {
@@ -118,27 +142,41 @@ pub spec fn holds_safety_levels(demands: [Demand], grants: [Current]) -> Bool {
   }
 }
 
-// A stage circuit gets nothing while a safety dimmer is short of anything, and no preheat while a
-// lit dimmer is.
-pub spec fn respects_surges(demands: [Demand], grants: [Current]) -> Bool {
+// The stage gets nothing while a safety dimmer is short, even of its surge or its preheat.
+pub spec fn dims_safety_last(demands: [Demand], grants: [Current]) -> Bool {
   grants.size == demands.size and every at, demand in demands {
     every other_at, other in demands {
-      if grants[at] < demand.wanted and other.priority is not :safety and grants[other_at] > 0 {
-        match demand.kind {
-          :switched(_) => true
-          :dimmed => demand.priority is not :safety and other.kind is not :preheat
-          :preheat => demand.priority is not :safety
-        }
+      if demand.priority is :safety
+          and demand.kind is not :switched(_)
+          and grants[at] < demand.wanted {
+        other.priority is :safety or grants[other_at] == 0
       }
     }
   }
 }
 
-// Within a priority, switched circuits come first, by their standing.
+// The stage gets no preheat while a lit dimmer is short.
+pub spec fn drops_preheat_first(demands: [Demand], grants: [Current]) -> Bool {
+  grants.size == demands.size and every at, demand in demands {
+    every other_at, other in demands {
+      if demand.kind is :dimmed and grants[at] < demand.wanted and other.kind is :preheat {
+        other.priority is :safety or grants[other_at] == 0
+      }
+    }
+  }
+}
+
+// Within a priority, switched circuits come first, with a rank for each of their three standings.
+// All its other circuits share one more.
+const ranks_per_priority = 4
+
+pub spec fn first_rank(priority: Priority) -> Int { ranks_per_priority * Int(priority) }
+
+// A lower number is served sooner.
 pub spec fn rank_of(demand: Demand) -> Int {
-  4 * Int(demand.priority) + match demand.kind {
+  first_rank(demand.priority) + match demand.kind {
     :switched(standing) => Int(standing)
-    :dimmed | :preheat => 3
+    :dimmed | :preheat => ranks_per_priority - 1
   }
 }
 
@@ -150,14 +188,6 @@ pub spec fn granted_up_to(rank: Int, demands: [Demand], grants: [Current]) -> In
 // Says that a circuit wouldn't fit even if all those that rank below it gave way.
 pub spec fn is_outranked(demand: Demand, demands: [Demand], grants: [Current], limit: Int) -> Bool {
   granted_up_to(rank_of(demand), demands, grants) + demand.wanted > limit
-}
-
-pub spec fn respects_rank(demands: [Demand], grants: [Current], limit: Int) -> Bool {
-  grants.size == demands.size and every at, demand in demands {
-    if demand.kind is :switched(_) and grants[at] < demand.wanted {
-      is_outranked(demand, demands, grants, limit)
-    }
-  }
 }
 
 // The most that a circuit may keep from a switched one.
@@ -174,50 +204,17 @@ pub spec fn needed_up_to(rank: Int, demands: [Demand], grants: [Current]) -> Int
   })
 }
 
-// No stage dimmer's surge or preheat keeps a switched circuit off.
-pub spec fn respects_needs(demands: [Demand], grants: [Current], limit: Int) -> Bool {
+// A switched circuit is kept off only if it doesn't fit beside those that rank as high, both as
+// they are and without any stage dimmer's surge or preheat.
+pub spec fn switches_by_priority(demands: [Demand], grants: [Current], limit: Int) -> Bool {
   grants.size == demands.size and every at, demand in demands {
     if demand.kind is :switched(_) and grants[at] < demand.wanted {
-      needed_up_to(rank_of(demand), demands, grants) + demand.wanted > limit
+      is_outranked(demand, demands, grants, limit)
+        and needed_up_to(rank_of(demand), demands, grants) + demand.wanted > limit
     }
   }
 }
 
 pub spec fn wanted_for_safety(demand: Demand) -> Int {
   if demand.priority is :safety { demand.wanted } else { 0 }
-}
-
-pub spec fn is_shared_by_priority(demands: [Demand], grants: [Current], limit: Int) -> Bool {
-  grants.size == demands.size
-    and grants.sum() <= limit
-    and every at, demand in demands { is_served(demand, grants[at], limit - grants.sum()) }
-    and respects_priority(demands, grants)
-    and respects_rank(demands, grants, limit)
-    and respects_needs(demands, grants, limit)
-    and respects_boosts(demands, grants)
-    and dips_only_lesser(demands, grants)
-    and holds_levels(demands, grants)
-    and holds_ground(demands, grants)
-    and holds_safety_levels(demands, grants)
-    and every at, demand in demands {
-      every other_at, other in demands {
-        if demand.kind is :dimmed and grants[at] < demand.wanted and other.kind is :preheat {
-          grants[other_at] == 0
-        }
-      }
-    }
-}
-
-pub spec fn respects_show(demands: [Demand], grants: [Current], limit: Int) -> Bool {
-  grants.size == demands.size
-    and grants.sum() <= limit
-    and respects_priority(demands, grants)
-    and respects_rank(demands, grants, limit)
-    and respects_needs(demands, grants, limit)
-    and respects_surges(demands, grants)
-    and respects_boosts(demands, grants)
-    and dips_only_lesser(demands, grants)
-    and holds_levels(demands, grants)
-    and holds_ground(demands, grants)
-    and holds_safety_levels(demands, grants)
 }

@@ -163,13 +163,13 @@ fn plan_check(
   limit: Current,
 ) -> List<Turn> {
   proved require demands.size == circuits.size and grants.size == circuits.size <= max_circuits
-  proved require grant_rules.respects_show(demands, grants, limit)
+  proved require grant_rules.keeps_all_rules(demands, grants, limit)
   proved require every at, demand in demands {
     demand == circuits[at].demand()
       and grant_rules.is_served(demand, grants[at], limit - grants.sum())
   }
 
-  claim result.size == circuits.size and grant_rules.respects_show(demands, grants, limit)
+  claim result.size == circuits.size and grant_rules.keeps_all_rules(demands, grants, limit)
   claim every at, demand in demands {
     grant_rules.is_served(demand, grants[at], limit - grants.sum())
       or (result[at] is :test and grants[at] > demand.wanted)
@@ -250,15 +250,15 @@ proof fn outputs_follow_grants(
       or (after[at].state is :testing and grants[at] > demand.wanted)
   }
 
-  require grant_rules.respects_show(demands, grants, limit)
+  require grant_rules.keeps_all_rules(demands, grants, limit)
 
   claim rules.dims_only_when_full(before, after, limit)
   claim rules.dims_by_priority(before, after)
   claim rules.warms_by_priority(before, after)
   claim rules.dips_only_less_important(before, after)
-  claim rules.keeps_levels(before, after)
-  claim rules.keeps_ground(before, after)
-  claim rules.keeps_safety_levels(before, after)
+  claim rules.keeps_places(before, after)
+  claim rules.keeps_drawn_current(before, after)
+  claim rules.keeps_safety_places(before, after)
   claim rules.dims_safety_last(after)
   claim rules.drops_preheat_first(after)
   claim rules.switches_by_priority(before, after, limit)
@@ -296,9 +296,9 @@ pub fn Phase.tick(edit self) {
   claim rules.dims_by_priority(old @circuits, @circuits)
   claim rules.warms_by_priority(old @circuits, @circuits)
   claim rules.dips_only_less_important(old @circuits, @circuits)
-  claim rules.keeps_levels(old @circuits, @circuits)
-  claim rules.keeps_ground(old @circuits, @circuits)
-  claim rules.keeps_safety_levels(old @circuits, @circuits)
+  claim rules.keeps_places(old @circuits, @circuits)
+  claim rules.keeps_drawn_current(old @circuits, @circuits)
+  claim rules.keeps_safety_places(old @circuits, @circuits)
   claim rules.dims_safety_last(@circuits)
   claim rules.drops_preheat_first(@circuits)
   claim rules.switches_by_priority(old @circuits, @circuits, @limit)

@@ -1,5 +1,6 @@
 // Who may be held back for whom, in terms of what a phase's circuits put out in a tick. These don't
-// mention demands or grants, so that a slip in working those out can't be in the rules too.
+// mention demands or grants, so that a slip in working those out can't be in the rules too. Each is
+// proved from the rule of the same name in grant_rules.stet, if there is one.
 import ./circuit { Circuit }
 
 // The most that a circuit was allowed, judging by what it drew.
@@ -81,7 +82,7 @@ pub spec fn dips_only_less_important(before: [Circuit], after: [Circuit]) -> Boo
 
 // A stage dimmer that has reached its level keeps what it drew then, up to three times its settled
 // current, ahead of any new surge of an equal or less important one.
-pub spec fn keeps_levels(before: [Circuit], after: [Circuit]) -> Bool {
+pub spec fn keeps_places(before: [Circuit], after: [Circuit]) -> Bool {
   before.size == after.size and every at, circuit in after {
     every other_at, other in after {
       if is_stage_dimmer(circuit)
@@ -98,7 +99,7 @@ pub spec fn keeps_levels(before: [Circuit], after: [Circuit]) -> Bool {
 
 // While such a dimmer is falling, no equal or less important one's surge grows, unless a more
 // important stage dimmer is surging too.
-pub spec fn keeps_ground(before: [Circuit], after: [Circuit]) -> Bool {
+pub spec fn keeps_drawn_current(before: [Circuit], after: [Circuit]) -> Bool {
   before.size == after.size and every at, circuit in after {
     every other_at, other in after {
       if is_stage_dimmer(circuit)
@@ -120,7 +121,7 @@ pub spec fn keeps_ground(before: [Circuit], after: [Circuit]) -> Bool {
 
 // A safety dimmer that has reached its level keeps all that it drew then ahead of another's new
 // surge, and while it's falling, no other's surge grows.
-pub spec fn keeps_safety_levels(before: [Circuit], after: [Circuit]) -> Bool {
+pub spec fn keeps_safety_places(before: [Circuit], after: [Circuit]) -> Bool {
   before.size == after.size and every at, circuit in after {
     every other_at, other in after {
       if circuit.priority is :safety

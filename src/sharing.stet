@@ -3,10 +3,10 @@ part sharing/supply, sharing/steady, sharing/surges, sharing/test_room, sharing/
 
 import ./demand { Demand, Kind, Priority }
 import ./grant_rules {
-  dips_only_lesser, gave_way, granted_up_to, holds_ground, holds_levels, holds_safety_levels,
-  is_outranked, is_served, is_shared_by_priority, is_shielded, is_stage_dimmer, is_surge_above,
-  needed_up_to, rank_of, respects_boosts, respects_needs, respects_priority, respects_rank,
-  respects_show, respects_surges, wanted_for_safety,
+  dims_by_priority, dips_only_less_important, first_rank, gave_way, granted_up_to, is_outranked,
+  is_served, is_shielded, is_stage_dimmer, is_surge_above, keeps_all_rules, keeps_drawn_current,
+  keeps_places, keeps_priority_rules, keeps_safety_places, needed_up_to, rank_of, wanted_for_safety,
+  warms_by_priority,
 }
 import ./units { Current, Load, max_circuits, max_current }
 
@@ -17,7 +17,18 @@ const no_demand: Demand = Demand { priority: :low, kind: :preheat, wanted: 0, st
 fn share_by_priority(demands: [Demand], limit: Current) -> List<Current> {
   proved require demands.size <= max_circuits
   claim never panics
-  claim is_shared_by_priority(demands, result, limit)
+  claim keeps_priority_rules(demands, result, limit)
+  claim every at, demand in demands { is_served(demand, result[at], limit - result.sum()) }
+
+  // Even safety preheat comes after the dimmers that it's shared with.
+  claim every at, demand in demands {
+    every other_at, other in demands {
+      if demand.kind is :dimmed and result[at] < demand.wanted and other.kind is :preheat {
+        result[other_at] == 0
+      }
+    }
+  }
+
   claim if demands.sum(demand => demand.wanted) <= limit {
     every at, demand in demands { result[at] == demand.wanted }
   }
@@ -57,16 +68,8 @@ fn stage_part(demands: [Demand]) -> List<Demand> {
 pub fn share(demands: [Demand], limit: Current) -> List<Current> {
   proved require demands.size <= max_circuits
   claim result.size == demands.size and result.sum() <= limit
+  claim keeps_all_rules(demands, result, limit)
   claim every at, demand in demands { is_served(demand, result[at], limit - result.sum()) }
-  claim respects_priority(demands, result)
-  claim respects_rank(demands, result, limit)
-  claim respects_needs(demands, result, limit)
-  claim respects_surges(demands, result)
-  claim respects_boosts(demands, result)
-  claim dips_only_lesser(demands, result)
-  claim holds_levels(demands, result)
-  claim holds_ground(demands, result)
-  claim holds_safety_levels(demands, result)
   claim every at, demand in demands {
     if demand.priority is :safety {
       result[at] == share_by_priority(safety_part(demands), limit)[at]
@@ -86,27 +89,6 @@ pub fn share(demands: [Demand], limit: Current) -> List<Current> {
     if demand.priority is :safety { stage[at] == 0 } else { safety[at] == 0 }
   }
 
-  prove every rank: Int {
-    granted_up_to(rank, safety_part(demands), safety) <= granted_up_to(rank, demands, grants)
-  }
-
-  prove every rank: Int {
-    if rank >= 4 {
-      safety.sum() + granted_up_to(rank, stage_part(demands), stage)
-        == granted_up_to(rank, demands, grants)
-    }
-  }
-
-  prove every rank: Int {
-    needed_up_to(rank, safety_part(demands), safety) <= needed_up_to(rank, demands, grants)
-  }
-
-  prove every rank: Int {
-    if rank >= 4 {
-      safety.sum() + needed_up_to(rank, stage_part(demands), stage)
-        == needed_up_to(rank, demands, grants)
-    }
-  }
-
+  proof ranks_add_up(demands, safety, stage, grants)
   grants
 }

@@ -43,7 +43,7 @@ proof fn dips_free_no_room(
   before: [Current],
   after: [Current],
 ) {
-  require before.size == demands.size and respects_priority(demands, after)
+  require before.size == demands.size and dims_by_priority(demands, after)
   require every at, demand in demands {
     before[at] <= after[at]
       or (demand.kind is :dimmed and after[at] < demand.steady and before.sum() <= after.sum())
@@ -58,5 +58,37 @@ proof fn dips_free_no_room(
   if switched.kind is :switched(_)
       and any at, demand in demands { rank_of(demand) <= rank and after[at] < before[at] } {
     all_is_granted_up_to(rank, demands, after)
+  }
+}
+
+// A switched circuit that didn't fit in its own part of the phase doesn't fit in the whole. For a
+// stage circuit, that's because all of the safety lighting outranks it.
+proof fn ranks_add_up(demands: [Demand], safety: [Current], stage: [Current], grants: [Current]) {
+  require safety.size == demands.size and stage.size == demands.size and grants.size == demands.size
+  require every at, demand in demands {
+    grants[at] == safety[at] + stage[at]
+      and if demand.priority is :safety { stage[at] == 0 } else { safety[at] == 0 }
+  }
+
+  claim every rank: Int {
+    granted_up_to(rank, safety_part(demands), safety) <= granted_up_to(rank, demands, grants)
+  }
+
+  claim every rank: Int {
+    needed_up_to(rank, safety_part(demands), safety) <= needed_up_to(rank, demands, grants)
+  }
+
+  claim every rank: Int {
+    if rank >= first_rank(:high) {
+      safety.sum() + granted_up_to(rank, stage_part(demands), stage)
+        == granted_up_to(rank, demands, grants)
+    }
+  }
+
+  claim every rank: Int {
+    if rank >= first_rank(:high) {
+      safety.sum() + needed_up_to(rank, stage_part(demands), stage)
+        == needed_up_to(rank, demands, grants)
+    }
   }
 }

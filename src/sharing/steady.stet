@@ -6,7 +6,7 @@ fn serve_by_priority(demands: [Demand], limit: Current) -> Supply {
   proved require demands.size <= max_circuits
   claim result.grants.size == demands.size and result.grants.sum() + result.room == limit
   claim every at, demand in demands { result.has_served(demands, demand, result.grants[at]) }
-  claim respects_priority(demands, result.grants)
+  claim dims_by_priority(demands, result.grants)
 
   var supply = Supply { grants: List.filled(demands.size, Current(0)), room: limit }
   for done, priority in Priority.all {
@@ -21,7 +21,7 @@ fn serve_by_priority(demands: [Demand], limit: Current) -> Supply {
     }
 
     // A dimmer that went short left no room for any later priority.
-    invariant respects_priority(demands, supply.grants)
+    invariant dims_by_priority(demands, supply.grants)
 
     spec before = supply.grants
     supply.serve_priority(demands, priority)
@@ -49,13 +49,13 @@ fn Supply.serve_priority(edit self, demands: [Demand], priority: Priority) {
 
   @grant_whole(demands, priority, :switched(:on))
   spec after_on = @grants
-  proof all_is_granted_up_to(4 * Int(priority), demands, after_on)
+  proof all_is_granted_up_to(first_rank(priority), demands, after_on)
   @grant_whole(demands, priority, :switched(:relamped))
   spec after_relamped = @grants
-  proof all_is_granted_up_to(4 * Int(priority) + 1, demands, after_relamped)
+  proof all_is_granted_up_to(first_rank(priority) + 1, demands, after_relamped)
   @grant_whole(demands, priority, :switched(:off))
   spec after_off = @grants
-  proof all_is_granted_up_to(4 * Int(priority) + 2, demands, after_off)
+  proof all_is_granted_up_to(first_rank(priority) + 2, demands, after_off)
   @grant_steady(demands, priority)
   proof granted_grows(demands, after_on, @grants)
   proof granted_grows(demands, after_relamped, @grants)

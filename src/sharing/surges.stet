@@ -35,7 +35,7 @@ fn Supply.lacks(self, demands: [Demand], priority: Priority, aim: Aim) -> List<L
 
 // Gives the stage's dimmers as much of what holds them at their levels as they already have.
 fn Supply.keep_drawn(edit self, demands: [Demand]) {
-  proved require @fits(demands) and respects_priority(demands, @grants)
+  proved require @fits(demands) and dims_by_priority(demands, @grants)
   proved require every at, demand in demands { @has_served(demands, demand, @grants[at]) }
   claim @warms_from(old self, demands)
   claim every at, demand in demands {
@@ -59,15 +59,15 @@ fn Supply.keep_drawn(edit self, demands: [Demand]) {
 // A dimmer that has reached its level is served before any that hasn't, or else an equal's surge
 // could dip it. For the same reason, each keeps what it has before any makes up what it has lost.
 fn Supply.warm_stage(edit self, demands: [Demand]) {
-  proved require @fits(demands) and respects_priority(demands, @grants)
+  proved require @fits(demands) and dims_by_priority(demands, @grants)
   proved require every at, demand in demands { @has_served(demands, demand, @grants[at]) }
   claim @warms_from(old self, demands)
-  claim respects_boosts(demands, @grants) and holds_levels(demands, @grants)
+  claim warms_by_priority(demands, @grants) and keeps_places(demands, @grants)
   claim every at, demand in demands {
     if is_stage_dimmer(demand) and @grants[at] < demand.place { @room == 0 }
   }
 
-  claim holds_ground(demands, @grants)
+  claim keeps_drawn_current(demands, @grants)
 
   @keep_drawn(demands)
   spec after_drawn = @grants
@@ -96,7 +96,7 @@ fn Supply.warm_safety(edit self, demands: [Demand]) {
     if demand.belongs(:safety, :dimmed) { @grants[at] <= demand.steady }
   }
 
-  claim serves(old self, self, demands, :safety, :dimmed) and holds_safety_levels(demands, @grants)
+  claim serves(old self, self, demands, :safety, :dimmed) and keeps_safety_places(demands, @grants)
   claim every at, demand in demands {
     if demand.belongs(:safety, :dimmed) {
       @grants[at] <= demand.wanted and (@grants[at] >= demand.place or @room == 0)
@@ -219,8 +219,8 @@ spec fn Supply.warms_from(self, start: Supply, demands: [Demand]) -> Bool {
     and start.grants.size == demands.size
     and @grants.sum() + @room == start.grants.sum() + start.room
     and @room <= start.room
-    and respects_priority(demands, @grants)
-    and dips_only_lesser(demands, @grants)
+    and dims_by_priority(demands, @grants)
+    and dips_only_less_important(demands, @grants)
     and every at, demand in demands {
       if is_stage_dimmer(demand) {
         @grants[at] <= max(demand.boosted(), demand.place)

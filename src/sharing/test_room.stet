@@ -26,7 +26,7 @@ pub fn share_with_test(
   tested: Size,
   current: Current,
 ) -> List<Current> {
-  proved require demands.size <= max_circuits and respects_show(demands, grants, limit)
+  proved require demands.size <= max_circuits and keeps_all_rules(demands, grants, limit)
   proved require every at, demand in demands { is_served(demand, grants[at], limit - grants.sum()) }
   proved require tested < demands.size and demands[tested].kind is :preheat
   proved require min(
@@ -36,7 +36,7 @@ pub fn share_with_test(
     <= current
     <= room_for_test(demands, grants, limit) + demands[tested].reserved(grants[tested])
 
-  claim respects_show(demands, result, limit) and result[tested] == current
+  claim keeps_all_rules(demands, result, limit) and result[tested] == current
   claim every at, demand in demands {
     is_served(demand, result[at], limit - result.sum())
       or (at == tested and current > demand.wanted)
