@@ -32,7 +32,7 @@ pub data Demand {
 } where steady <= wanted and drawn <= place <= wanted
 
 // A warming stage dimmer may dip less important ones until it has this much, which is its boost.
-pub fn Demand.boosted(self) -> Load { min(@wanted, 3 * @steady) }
+pub fn Demand.boost(self) -> Load { min(@wanted, 3 * @steady) }
 
 pub fn Demand.belongs(self, priority: Priority, kind: Kind) -> Bool {
   @priority == priority and @kind == kind

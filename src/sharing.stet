@@ -12,8 +12,7 @@ import ./units { Current, Load, max_circuits, max_current }
 
 const no_demand: Demand = Demand { priority: :low, kind: :preheat, wanted: 0, steady: 0 }
 
-// Switched circuits are settled first, against the dimmers' steady current alone, so that no stage
-// dimmer's surge decides which of them have power.
+// Shares a current among the safety lighting, or among the stage. These are the rounds, in order.
 fn share_by_priority(demands: [Demand], limit: Current) -> List<Current> {
   proved require demands.size <= max_circuits
   claim never panics
@@ -33,12 +32,32 @@ fn share_by_priority(demands: [Demand], limit: Current) -> List<Current> {
     every at, demand in demands { result[at] == demand.wanted }
   }
 
+  // 1. Switched circuits are settled against the dimmers' steady current alone, so that no stage
+  //    dimmer's surge decides which of them have power.
   var supply = serve_by_priority(demands, limit)
   spec after_steady = supply.grants
-  supply.warm_stage(demands)
-  supply.warm_safety(demands)
+
+  // 2. Dimmers that have places keep what they're drawing, and then make up what they've lost. In
+  //    any other order, an equal's surge could dip one.
+  supply.restore_stage(demands, :drawn)
+  spec after_drawn = supply
+  supply.restore_stage(demands, :place)
+  spec after_places = supply
+
+  // 3. Stage dimmers that are warming dip less important ones, until they have their boost.
+  supply.boost_stage(demands, :boost)
+  prove supply.builds_on(after_drawn, demands)
+  prove warms_by_priority(demands, supply.grants)
+  prove keeps_places(demands, supply.grants)
+  prove keeps_drawn_current(demands, supply.grants)
+  supply.restore_safety(demands)
+
+  // 4. The spare current goes to one whole surge after another.
   supply.give_spare(demands, :dimmed)
+
+  // 5. Preheat has whatever is left.
   supply.give_preheat(demands)
+
   prove every demand in demands {
     if demand.kind is :switched(_) {
       granted_up_to(rank_of(demand), demands, after_steady)

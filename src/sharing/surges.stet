@@ -2,95 +2,84 @@
 part of sharing
 
 // How much a dimmer is to have, once a round of sharing is over.
-type Aim =
-  | drawn
-  | drawn_within_boost  // as much of that as it may dip others for
-  | place
-  | place_within_boost
-  | boosted
+type Aim = drawn | place | boost
 
 fn Aim.current_for(self, demand: Demand) -> Load {
   match self {
     :drawn => demand.drawn
-    :drawn_within_boost => min(demand.drawn, demand.boosted())
     :place => demand.place
-    :place_within_boost => min(demand.place, demand.boosted())
-    :boosted => demand.boosted()
+    :boost => demand.boost()
   }
 }
 
-// What each dimmer of this priority needs on top of its grant.
-fn Supply.lacks(self, demands: [Demand], priority: Priority, aim: Aim) -> List<Load> {
+// As much of the aim as a dimmer may dip others for.
+fn Aim.within_boost(self, demand: Demand) -> Load { min(@current_for(demand), demand.boost()) }
+
+// What each dimmer of this priority needs on top of its grant, to reach its goal.
+fn Supply.lacks(
+  self,
+  demands: [Demand],
+  priority: Priority,
+  goal: fn(Demand) -> Load,
+) -> List<Load> {
   proved require @fits(demands)
 
   List.filled_by(demands.size, at => {
     demand = demands[at]
-    if demand.belongs(priority, :dimmed) {
-      max(aim.current_for(demand) - @grants[at], 0)
-    } else {
-      0
-    }
+    if demand.belongs(priority, :dimmed) { max(goal(demand) - @grants[at], 0) } else { 0 }
   })
 }
 
-// Gives the stage's dimmers as much of what holds them at their levels as they already have.
-fn Supply.keep_drawn(edit self, demands: [Demand]) {
-  proved require @fits(demands) and dims_by_priority(demands, @grants)
-  proved require every at, demand in demands { @has_served(demands, demand, @grants[at]) }
-  claim @warms_from(old self, demands)
+// Brings the dimmers of one priority to their aim, as far as the spare current goes.
+fn Supply.top_up(edit self, demands: [Demand], priority: Priority, aim: Aim) {
+  proved require @fits(demands)
+
+  @grant_in_order(@lacks(demands, priority, demand => aim.current_for(demand)))
+}
+
+// Brings the stage's dimmers to their places, or to as much of those as they drew in the last tick.
+// Spare current may take them all the way, and a dip only as far as their boost.
+fn Supply.restore_stage(edit self, demands: [Demand], aim: Aim) {
+  proved require @is_warming(demands) and aim is :drawn | :place
+  claim @warms_from(old self, demands) and @builds_on(old self, demands)
   claim every at, demand in demands {
     if is_stage_dimmer(demand) {
-      @grants[at] <= max(demand.steady, demand.drawn)
-        and if @grants[at] < min(demand.drawn, 3 * demand.steady) {
-          @room == 0 and gave_way(demand.priority, demands, @grants)
-        }
+      @grants[at] <= max(old @grants[at], aim.current_for(demand))
+        and (@grants[at] >= aim.current_for(demand) or @room == 0)
+        and (@grants[at] >= aim.within_boost(demand) or gave_way(demand.priority, demands, @grants))
     }
   }
 
-  @grant_in_order(@lacks(demands, :high, :drawn))
-  @grant_in_order(@lacks(demands, :normal, :drawn))
-  @grant_in_order(@lacks(demands, :low, :drawn))
+  @top_up(demands, :high, aim)
+  @top_up(demands, :normal, aim)
+  @top_up(demands, :low, aim)
   prove @warms_from(old self, demands)
-  @boost(demands, :high, :drawn_within_boost)
-  prove @warms_from(old self, demands)
-  @boost(demands, :normal, :drawn_within_boost)
+  prove @builds_on(old self, demands)
+  @boost_stage(demands, aim)
 }
 
-// A dimmer that has reached its level is served before any that hasn't, or else an equal's surge
-// could dip it. For the same reason, each keeps what it has before any makes up what it has lost.
-fn Supply.warm_stage(edit self, demands: [Demand]) {
-  proved require @fits(demands) and dims_by_priority(demands, @grants)
-  proved require every at, demand in demands { @has_served(demands, demand, @grants[at]) }
-  claim @warms_from(old self, demands)
-  claim warms_by_priority(demands, @grants) and keeps_places(demands, @grants)
+// Dips less important dimmers, to bring the stage's to as much of their aim as is within their
+// boost. A `low` one has nobody to dip.
+fn Supply.boost_stage(edit self, demands: [Demand], aim: Aim) {
+  proved require @is_warming(demands)
+  claim @warms_from(old self, demands) and @builds_on(old self, demands)
   claim every at, demand in demands {
-    if is_stage_dimmer(demand) and @grants[at] < demand.place { @room == 0 }
+    if is_stage_dimmer(demand) {
+      @grants[at] <= max(old @grants[at], aim.within_boost(demand))
+        and (@grants[at] >= old @grants[at] or @room == 0)
+        and (@grants[at] >= aim.within_boost(demand) or gave_way(demand.priority, demands, @grants))
+    }
   }
 
-  claim keeps_drawn_current(demands, @grants)
-
-  @keep_drawn(demands)
-  spec after_drawn = @grants
-  @grant_in_order(@lacks(demands, :high, :place))
-  @grant_in_order(@lacks(demands, :normal, :place))
-  @grant_in_order(@lacks(demands, :low, :place))
+  @boost(demands, :high, aim)
   prove @warms_from(old self, demands)
-  prove builds_on(demands, after_drawn, @grants)
-  @boost(demands, :high, :place_within_boost)
-  prove @warms_from(old self, demands)
-  prove builds_on(demands, after_drawn, @grants)
-  @boost(demands, :normal, :place_within_boost)
-  prove @warms_from(old self, demands)
-  prove builds_on(demands, after_drawn, @grants)
-  @boost(demands, :high, :boosted)
-  prove @warms_from(old self, demands)
-  prove builds_on(demands, after_drawn, @grants)
-  @boost(demands, :normal, :boosted)
+  prove @builds_on(old self, demands)
+  @boost(demands, :normal, aim)
 }
 
 // Safety dimmers keep their places in the same way. They have no less important ones to dip, since
 // they're shared out apart from the stage.
-fn Supply.warm_safety(edit self, demands: [Demand]) {
+fn Supply.restore_safety(edit self, demands: [Demand]) {
   proved require @fits(demands)
   proved require every at, demand in demands {
     if demand.belongs(:safety, :dimmed) { @grants[at] <= demand.steady }
@@ -103,13 +92,13 @@ fn Supply.warm_safety(edit self, demands: [Demand]) {
     }
   }
 
-  @grant_in_order(@lacks(demands, :safety, :drawn))
-  @grant_in_order(@lacks(demands, :safety, :place))
+  @top_up(demands, :safety, :drawn)
+  @top_up(demands, :safety, :place)
 }
 
-// Brings the dimmers of one priority to their aim, with the spare current and then with that of
-// less important dimmers. If none of those has any to give, there's no dip to avoid, so the spare
-// current is left for one whole surge after another.
+// Boosts the dimmers of one priority, with the spare current and then with that of less important
+// dimmers. If none of those has any to give, there's no dip to avoid, so the spare current is left
+// for one whole surge after another.
 fn Supply.boost(edit self, demands: [Demand], priority: Priority, aim: Aim) {
   proved require @fits(demands) and priority is not :safety
   claim @grants.size == demands.size and @room <= old @room
@@ -126,8 +115,8 @@ fn Supply.boost(edit self, demands: [Demand], priority: Priority, aim: Aim) {
 
   claim every at, demand in demands {
     if demand.belongs(priority, :dimmed) {
-      old @grants[at] <= @grants[at] <= max(old @grants[at], aim.current_for(demand))
-        and (@grants[at] >= aim.current_for(demand) or gave_way(priority, demands, @grants))
+      old @grants[at] <= @grants[at] <= max(old @grants[at], aim.within_boost(demand))
+        and (@grants[at] >= aim.within_boost(demand) or gave_way(priority, demands, @grants))
     } else {
       @grants[at] == old @grants[at]
         or (@grants[at] < old @grants[at]
@@ -152,7 +141,7 @@ fn Supply.boost(edit self, demands: [Demand], priority: Priority, aim: Aim) {
   dips_normal = priority is :high and @can_dip(demands, :normal)
   if not (dips_low or dips_normal) { return }
 
-  lacks = @lacks(demands, priority, aim)
+  lacks = @lacks(demands, priority, demand => aim.within_boost(demand))
   if dips_low { @dip(demands, :low, lacks.sum()) }
   if dips_normal { @dip(demands, :normal, lacks.sum()) }
   @grant_in_order(lacks)
@@ -212,36 +201,45 @@ fn Supply.dip(edit self, demands: [Demand], priority: Priority, needed: Size) {
   @take_evenly(rest, needed)
 }
 
-// What stays true as the stage's dimmers are warmed, from the first round, which left the supply as
-// `start`.
-spec fn Supply.warms_from(self, start: Supply, demands: [Demand]) -> Bool {
-  @grants.size == demands.size
-    and start.grants.size == demands.size
-    and @grants.sum() + @room == start.grants.sum() + start.room
-    and @room <= start.room
+// What's true after the first round, and stays so while the stage's dimmers are warmed.
+spec fn Supply.is_warming(self, demands: [Demand]) -> Bool {
+  @fits(demands)
     and dims_by_priority(demands, @grants)
     and dips_only_less_important(demands, @grants)
     and every at, demand in demands {
-      if is_stage_dimmer(demand) {
-        @grants[at] <= max(demand.boosted(), demand.place)
+      match demand.kind {
+        :switched(_) => @grants[at] == 0 or @grants[at] == demand.wanted
+        :dimmed => @grants[at] <= max(demand.boost(), demand.place)
           and (@grants[at] >= demand.steady or @room == 0)
-      } else {
-        @grants[at] == start.grants[at]
+        :preheat => @grants[at] == 0
       }
     }
 }
 
-// Says that since `keep_drawn`, a dimmer has lost current only to a more important surge, and that
-// if one was short then, no equal or less important one has gained any.
-spec fn builds_on(demands: [Demand], after_drawn: [Current], grants: [Current]) -> Bool {
-  after_drawn.size == demands.size and grants.size == demands.size and every at, demand in demands {
-    if grants[at] < after_drawn[at] { is_surge_above(demand.priority, demands, grants) }
-      and every other_at, other in demands {
-        if is_stage_dimmer(demand)
-            and after_drawn[at] < min(demand.drawn, 3 * demand.steady)
-            and Int(other.priority) >= Int(demand.priority) {
-          grants[other_at] <= after_drawn[other_at]
-        }
+// Says that it's still warming, and that only the stage's dimmers have been touched since `start`.
+spec fn Supply.warms_from(self, start: Supply, demands: [Demand]) -> Bool {
+  @is_warming(demands)
+    and start.grants.size == demands.size
+    and @grants.sum() + @room == start.grants.sum() + start.room
+    and @room <= start.room
+    and every at, demand in demands { is_stage_dimmer(demand) or @grants[at] == start.grants[at] }
+}
+
+// Says that since `start`, a dimmer has lost current only to a more important surge, and has gained
+// none if there was nothing then for an equal or more important one to take.
+spec fn Supply.builds_on(self, start: Supply, demands: [Demand]) -> Bool {
+  start.grants.size == demands.size
+    and @grants.size == demands.size
+    and every at, demand in demands {
+      if @grants[at] < start.grants[at] or is_surge_above(demand.priority, demands, start.grants) {
+        is_surge_above(demand.priority, demands, @grants)
       }
-  }
+        and if start.room == 0 and gave_way(demand.priority, demands, start.grants) {
+          every other_at, other in demands {
+            if Int(other.priority) >= Int(demand.priority) {
+              @grants[other_at] <= start.grants[other_at]
+            }
+          }
+        }
+    }
 }
