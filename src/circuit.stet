@@ -2,7 +2,8 @@
 import ./breaker { Breaker, trip_heat }
 import ./check { Check, Turn }
 import ./curve { Curve, Drive, TopPercent, full_drive }
-import ./demand { Demand, Kind, Preheat, Priority, Standing }
+import ./delicate { Guard }
+import ./demand { Demand, Kind, Priority, Standing }
 import ./lamp { Lamp, settled_share }
 import ./monitor { Monitor }
 import ./rig { CircuitNumber, LampWatts, PhaseNumber, Volts, Wiring, max_lamps }
@@ -31,6 +32,7 @@ pub type Circuit {
   pub readonly breaker: Breaker,
   pub readonly monitor: Monitor,
   pub readonly check: Check,
+  guard: Guard,
 
   pub readonly level: u8 = 0,  // what the desk last asked for
   next_top: TopPercent,        // the top that the next tick will go by
@@ -39,9 +41,6 @@ pub type Circuit {
   // A dimmer's place is what it drew when it was last on, which it keeps ahead of new surges. It
   // has none once it's unlit or trips.
   place: Current? = none,
-
-  // Whether it has been unlit, with all of its preheat, ever since a test drew on its phase.
-  was_disturbed: Bool = false,
 
   // These describe the latest tick.
   pub readonly top: TopPercent,
@@ -140,6 +139,7 @@ pub fn Circuit.new(wiring: Wiring, volts: Volts) -> Circuit {
     breaker: Breaker(wiring.breaker_amps),
     monitor: Monitor(volts),
     check: Check(),
+    guard: Guard(),
     next_top: wiring.top_percent,
     top: wiring.top_percent,
   }
@@ -235,13 +235,6 @@ fn Circuit.next_settled_current(self) -> Load {
 // that much.
 fn Circuit.steady_current(self) -> Load { min(@wanted_current(), @next_settled_current()) }
 
-// However preheat is interrupted, it heats a breaker at most 27% more than it does once it has
-// settled. A breaker takes 28% more heat than its rated current gives, so that much is no danger.
-fn Circuit.preheat_risk(self, settled: Load) -> Preheat {
-  if @is_lit() or settled <= @breaker.rating * microamps_per_amp { return :sturdy }
-  if @was_disturbed { :guarded } else { :delicate }
-}
-
 // A test doesn't put a circuit ahead of the ones that the desk lit first.
 fn Circuit.standing(self) -> Standing {
   if @drive == 0 or @state is :testing { return :off }
@@ -256,8 +249,9 @@ fn Circuit.kind(self) -> Kind {
 // What the desk asks of the circuit, whether or not it's under test.
 pub fn Circuit.demand(self) -> Demand {
   claim result.priority == @priority
-  claim (result.preheat is not :sturdy) == @has_delicate_preheat()
+  claim result.is_delicate == @has_delicate_preheat()
 
+  kind = @kind()
   wanted = @wanted_current()
   settled = @next_settled_current()
 
@@ -266,22 +260,14 @@ pub fn Circuit.demand(self) -> Demand {
   drawn = min(place, @current + 1)
   Demand {
     priority: @priority,
-    kind: @kind(),
+    kind,
     wanted,
     steady: min(wanted, settled),
     place,
     drawn,
-    preheat: @preheat_risk(settled),
-  }
-}
-
-// The most that its demand will come to, since hot lamps draw more as they cool to their preheat.
-pub fn Circuit.peak_demand(self) -> Demand {
-  demand = @demand()
-  if @is_lit() {
-    demand
-  } else {
-    Demand { ..demand, wanted: max(demand.wanted, @next_settled_current()) }
+    settled,
+    is_delicate: delicate.is_delicate(kind, settled, @breaker.rating),
+    is_guard_up: @guard.is_up,
   }
 }
 
@@ -501,7 +487,7 @@ pub fn Circuit.tick(edit self, grant: Current, turn: Turn = :wait, is_disturbed:
   claim if turn is :stop(_) { @has_new_result() }
 
   state = if turn is :test { State.testing } else { @state_within(grant) }
-  @was_disturbed = (@was_disturbed or is_disturbed) and not @is_lit() and grant >= @wanted_current()
+  @guard.tick(is_disturbed, has_all_preheat: not @is_lit() and grant >= @wanted_current())
   full_current = @full_current()
   listed_watts = @lamps.sum(lamp => lamp.watts)
   @drive = @drive_within(if turn is :test { @test_drive() } else { @wanted_drive() }, grant)

@@ -15,12 +15,6 @@ pub type Kind =
   | dimmed
   | preheat  // a circuit that isn't meant to give light
 
-// Lamps that lose their preheat cool, and draw more when it comes back.
-pub type Preheat =
-  | sturdy    // Its breaker can take that, or else the circuit is lit.
-  | delicate  // It might not, so no test takes this preheat.
-  | guarded   // It's delicate, and the preheat that a test has taken mustn't crowd it out either.
-
 pub data Demand {
   priority: Priority,
   kind: Kind,
@@ -28,7 +22,11 @@ pub data Demand {
   steady: Load,     // as much of `wanted` as they would draw once settled. The rest is a surge.
   place: Load = 0,  // as much of `wanted` as it drew when it was last on, if it still has its place
   drawn: Load = 0,  // as much of `place` as it had in the last tick
-  preheat: Preheat = :sturdy,
+
+  // Only delicate.stet reads these.
+  settled: Load = 0,  // what its lamps would draw once settled, even if that's more than `wanted`
+  is_delicate: Bool = false,
+  is_guard_up: Bool = false,
 } where steady <= wanted and drawn <= place <= wanted
 
 // A warming stage dimmer may dip less important ones until it has this much, which is its boost.
@@ -40,9 +38,4 @@ pub fn Demand.belongs(self, priority: Priority, kind: Kind) -> Bool {
 
 pub fn Demand.steady_at(self, priority: Priority) -> Load {
   if @belongs(priority, :dimmed) { @steady } else { 0 }
-}
-
-// The part of a grant that no test may have, which is all of it unless it's sturdy stage preheat.
-pub fn Demand.reserved(self, grant: Current) -> Current {
-  if @kind is :preheat and @priority is not :safety and @preheat is :sturdy { 0 } else { grant }
 }

@@ -2,6 +2,7 @@
 import ./check { Turn }
 import ./circuit { Circuit }
 import ./curve { TopPercent }
+import ./delicate
 import ./demand { Demand }
 import ./grant_rules
 import ./lamp { cold_surge }
@@ -141,19 +142,6 @@ pub fn Phase.cancel_check(edit self) {
   for edit circuit in @circuits { circuit.cancel_check() }
 }
 
-// Delicate preheat that's short, or is going to be, gets whatever the others leave. Any test would
-// change that, since the lamps that it warms or cools draw less or more afterward.
-fn must_tests_wait(circuits: [Circuit], limit: Current) -> Bool {
-  proved require circuits.size <= max_circuits
-
-  peaks = circuits.map(circuit => circuit.peak_demand())
-  for at, grant in sharing.share(peaks, limit) {
-    if peaks[at].preheat is not :sturdy and grant < peaks[at].wanted { return true }
-  }
-
-  false
-}
-
 // Returns each circuit's turn in this tick, and finds the current for the one that's tested. A test
 // that has begun goes on alone. Otherwise the line moves on past any that are lit or tripped.
 fn plan_check(
@@ -177,13 +165,14 @@ fn plan_check(
 
   claim every at, demand in demands {
     if result[at] is :test {
-      circuits[at].can_test_with(grants[at]) and grants[at] >= demand.reserved(old grants[at])
+      circuits[at].can_test_with(grants[at])
+        and grants[at] >= delicate.reserved(demand, old grants[at])
     } else {
       grants[at] == old grants[at] or (demand.kind is :preheat and demand.priority is not :safety)
     }
   }
 
-  claim every at, demand in demands { grants[at] >= demand.reserved(old grants[at]) }
+  claim every at, demand in demands { grants[at] >= delicate.reserved(demand, old grants[at]) }
 
   claim every at, circuit in circuits {
     if result[at] is not :wait {
@@ -217,10 +206,9 @@ fn plan_check(
     progress = circuit.check.progress
     if progress is :idle or (progress is :in_line and has_begun) { continue }
 
-    must_wait =
-      demands.any(demand => demand.preheat is not :sturdy) and must_tests_wait(circuits, limit)
+    must_wait = delicate.must_tests_wait(demands, limit)
     grant = circuit.test_grant(
-      if must_wait { grants[at] } else { room + demands[at].reserved(grants[at]) }
+      if must_wait { grants[at] } else { room + delicate.reserved(demands[at], grants[at]) }
     )
     turns[at] = circuit.turn_with(grant)
     if turns[at] is :test and not must_wait {
@@ -336,7 +324,7 @@ pub fn Phase.tick(edit self) {
   for_desk = sharing.share(demands, @limit)
   var grants = copy for_desk
   turns = plan_check(@circuits, demands, edit grants, @limit)
-  is_disturbed = grants != for_desk
+  is_disturbed = delicate.is_disturbed(for_desk, grants)
   for at, edit circuit in @circuits {
     invariant every done in 0..at {
       @circuits[done].has_true_result(before[done])

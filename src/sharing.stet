@@ -1,6 +1,7 @@
 // Decides how much of a phase's current each circuit may draw in one tick.
 part sharing/supply, sharing/steady, sharing/surges, sharing/test_room, sharing/lemmas
 
+import ./delicate
 import ./demand { Demand, Kind, Priority }
 import ./grant_rules {
   dims_by_priority, dips_only_less_important, first_rank, gave_way, granted_up_to, is_outranked,
@@ -55,7 +56,7 @@ fn share_by_priority(demands: [Demand], limit: Current) -> List<Current> {
   // 4. The spare current goes to one whole surge after another.
   supply.give_spare(demands, :dimmed)
 
-  // 5. Preheat has whatever is left.
+  // 5. Preheat has whatever is left, beginning with any that's delicate and guarded.
   supply.give_preheat(demands)
 
   prove every demand in demands {

@@ -1,5 +1,3 @@
-import ./demand { Preheat }
-
 fn dimmed(priority: Priority, steady: Size, surge: Size = 0) -> Demand {
   Demand { priority, kind: :dimmed, wanted: steady + surge, steady }
 }
@@ -126,8 +124,11 @@ test "the least important preheat gives way to a test first" {
 }
 
 test "delicate preheat is kept from a test, but goes first only once it's guarded" {
-  (preheat, grants) = each((Preheat.delicate, [10, 5]), (Preheat.guarded, [5, 10]))
-  demands = [demand(:high, :preheat, 10), Demand { ..demand(:low, :preheat, 10), preheat }]
+  (is_guard_up, grants) = each((false, [10, 5]), (true, [5, 10]))
+  demands = [
+    demand(:high, :preheat, 10),
+    Demand { ..demand(:low, :preheat, 10), is_delicate: true, is_guard_up },
+  ]
   expect room_for_test(demands, share(demands, 30), 30) == 20
   expect share(demands, 15) == grants
   expect share(demands + [dimmed(:low, 10, surge: 5)], 15) == [0, 0, 15]

@@ -114,12 +114,7 @@ fn Supply.give_preheat(edit self, demands: [Demand]) {
   }
 
   @grant_in_order(List.filled_by(demands.size, at => {
-    demand = demands[at]
-    if demand.kind is :preheat and demand.preheat is :guarded {
-      demand.wanted - @grants[at]
-    } else {
-      0
-    }
+    if delicate.is_guarded(demands[at]) { demands[at].wanted - @grants[at] } else { 0 }
   }))
 
   @give_spare(demands, :preheat)

@@ -4,15 +4,15 @@ part of sharing
 fn reserved_grants(demands: [Demand], grants: [Current]) -> List<Current> {
   proved require grants.size == demands.size
   claim result.size == grants.size and result.sum() <= grants.sum()
-  claim every at, demand in demands { result[at] == demand.reserved(grants[at]) }
+  claim every at, demand in demands { result[at] == delicate.reserved(demand, grants[at]) }
 
-  List.filled_by(demands.size, at => demands[at].reserved(grants[at]))
+  List.filled_by(demands.size, at => delicate.reserved(demands[at], grants[at]))
 }
 
 // What's left for a test, once each circuit has the part of its grant that's reserved.
 pub fn room_for_test(demands: [Demand], grants: [Current], limit: Current) -> Current {
   proved require grants.size == demands.size <= max_circuits and grants.sum() <= limit
-  claim every at, demand in demands { result + demand.reserved(grants[at]) <= limit }
+  claim every at, demand in demands { result + delicate.reserved(demand, grants[at]) <= limit }
 
   limit - reserved_grants(demands, grants).sum()
 }
@@ -31,10 +31,10 @@ pub fn share_with_test(
   proved require tested < demands.size and demands[tested].kind is :preheat
   proved require min(
     demands[tested].wanted,
-    room_for_test(demands, grants, limit) + demands[tested].reserved(grants[tested]),
+    room_for_test(demands, grants, limit) + delicate.reserved(demands[tested], grants[tested]),
   )
     <= current
-    <= room_for_test(demands, grants, limit) + demands[tested].reserved(grants[tested])
+    <= room_for_test(demands, grants, limit) + delicate.reserved(demands[tested], grants[tested])
 
   claim keeps_all_rules(demands, result, limit) and result[tested] == current
   claim every at, demand in demands {
@@ -48,7 +48,9 @@ pub fn share_with_test(
     }
   }
 
-  claim every at, demand in demands { at == tested or result[at] >= demand.reserved(grants[at]) }
+  claim every at, demand in demands {
+    at == tested or result[at] >= delicate.reserved(demand, grants[at])
+  }
 
   var others = copy demands, reserved = reserved_grants(demands, grants)
   others[tested] = no_demand
