@@ -1,6 +1,6 @@
 // One dimmer, and what hangs on it.
 import ./breaker { Breaker, trip_heat }
-import ./check { Check, Turn }
+import ./check { Check, Obstacle, Turn }
 import ./curve { Curve, Drive, TopPercent, full_drive }
 import ./delicate { Guard }
 import ./demand { Demand, Kind, Priority, Standing }
@@ -314,13 +314,18 @@ fn Circuit.would_overheat(self, drive: Drive, current: Current) -> Bool {
   true
 }
 
+// Says why a test can't drive the circuit with any current at all, if it can't.
+pub fn Circuit.obstacle(self) -> Obstacle? {
+  if @breaker.after_tick(@current).is_tripped { return :tripped }
+  if @is_lit() { :in_use } else { none }
+}
+
 // Says whether a test can go on for another tick with this grant, or else why not.
 pub fn Circuit.turn_with(self, grant: Current) -> Turn {
   claim result is not :wait
   claim if result is :test { @demand().kind is :preheat }
 
-  if @breaker.after_tick(@current).is_tripped { return :stop(:tripped) }
-  if @is_lit() { return :stop(:in_use) }
+  if @obstacle() is some(obstacle) { return :stop(obstacle) }
 
   drive = @drive_within(@test_drive(), grant)
   if @would_overheat(drive, @full_current() * drive / full_drive) { return :stop(:hot) }

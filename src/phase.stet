@@ -1,5 +1,5 @@
 // One phase of the supply, and the circuits that it feeds.
-import ./check { Turn }
+import ./check_plan { plan_check }
 import ./circuit { Circuit }
 import ./curve { TopPercent }
 import ./delicate
@@ -140,86 +140,6 @@ pub fn Phase.check(edit self, first: CircuitNumber, last: CircuitNumber) {
 
 pub fn Phase.cancel_check(edit self) {
   for edit circuit in @circuits { circuit.cancel_check() }
-}
-
-// Returns each circuit's turn in this tick, and finds the current for the one that's tested. A test
-// that has begun goes on alone. Otherwise the line moves on past any that are lit or tripped.
-fn plan_check(
-  circuits: [Circuit],
-  demands: [Demand],
-  edit grants: List<Current>,
-  limit: Current,
-) -> List<Turn> {
-  proved require demands.size == circuits.size and grants.size == circuits.size <= max_circuits
-  proved require grant_rules.keeps_all_rules(demands, grants, limit)
-  proved require every at, demand in demands {
-    demand == circuits[at].demand()
-      and grant_rules.is_served(demand, grants[at], limit - grants.sum())
-  }
-
-  claim result.size == circuits.size and grant_rules.keeps_all_rules(demands, grants, limit)
-  claim every at, demand in demands {
-    grant_rules.is_served(demand, grants[at], limit - grants.sum())
-      or (result[at] is :test and grants[at] > demand.wanted)
-  }
-
-  claim every at, demand in demands {
-    if result[at] is :test {
-      circuits[at].can_test_with(grants[at])
-        and grants[at] >= delicate.reserved(demand, old grants[at])
-    } else {
-      grants[at] == old grants[at] or (demand.kind is :preheat and demand.priority is not :safety)
-    }
-  }
-
-  claim every at, demand in demands { grants[at] >= delicate.reserved(demand, old grants[at]) }
-
-  claim every at, circuit in circuits {
-    if result[at] is not :wait {
-      circuit.check.progress is not :idle and every other_at, other in circuits {
-        if circuit.check.progress is :in_line { other.check.progress is not :under_test(_) }
-          and if other_at < at {
-            result[other_at] is not :test
-              and if circuit.check.progress is :in_line and other.check.progress is :in_line {
-                result[other_at] is :stop(_)
-              }
-          }
-      }
-    }
-  }
-
-  var turns = List.filled(circuits.size, Turn.wait)
-  has_begun = circuits.any(circuit => circuit.check.progress is :under_test(_))
-  room = sharing.room_for_test(demands, grants, limit)
-  for at, circuit in circuits {
-    invariant grants == old grants and turns.size == circuits.size
-    invariant every later in at..circuits.size { turns[later] is :wait }
-    invariant every done in 0..at {
-      if circuits[done].check.progress is :idle
-          or (circuits[done].check.progress is :in_line and has_begun) {
-        turns[done] is :wait
-      } else {
-        turns[done] is :stop(_)
-      }
-    }
-
-    progress = circuit.check.progress
-    if progress is :idle or (progress is :in_line and has_begun) { continue }
-
-    must_wait = delicate.must_tests_wait(demands, limit)
-    grant = circuit.test_grant(
-      if must_wait { grants[at] } else { room + delicate.reserved(demands[at], grants[at]) }
-    )
-    turns[at] = circuit.turn_with(grant)
-    if turns[at] is :test and not must_wait {
-      grants = sharing.share_with_test(demands, grants, limit, at, grant)
-    }
-
-    // Looking ahead at a breaker can be slow, so that's done for only one circuit in a tick.
-    if turns[at] is not :stop(:tripped | :in_use) { break }
-  }
-
-  turns
 }
 
 // Carries what's proved of the grants over to what the circuits put out.

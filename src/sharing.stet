@@ -4,10 +4,10 @@ part sharing/supply, sharing/steady, sharing/surges, sharing/test_room, sharing/
 import ./delicate
 import ./demand { Demand, Kind, Priority }
 import ./grant_rules {
-  dims_by_priority, dips_only_less_important, first_rank, gave_way, granted_up_to, is_outranked,
-  is_served, is_shielded, is_stage_dimmer, is_surge_above, keeps_all_rules, keeps_drawn_current,
-  keeps_places, keeps_priority_rules, keeps_safety_places, needed_up_to, rank_of, wanted_for_safety,
-  warms_by_priority,
+  dims_by_priority, dips_only_less_important, drops_preheat_first, first_rank, gave_way,
+  granted_up_to, is_outranked, is_served, is_shielded, is_stage_dimmer, is_surge_above,
+  keeps_all_rules, keeps_drawn_current, keeps_places, keeps_priority_rules, keeps_safety_places,
+  needed_up_to, rank_of, switches_by_priority, wanted_for_safety, warms_by_priority,
 }
 import ./units { Current, Load, max_circuits, max_current }
 

@@ -92,3 +92,26 @@ proof fn ranks_add_up(demands: [Demand], safety: [Current], stage: [Current], gr
     }
   }
 }
+
+// A test takes only the stage's preheat, which never kept a switched circuit off. If a dimmer was
+// short there was none to take, and otherwise each circuit still has all that it needs.
+proof fn tests_free_no_room(demands: [Demand], before: [Current], after: [Current], limit: Int) {
+  require switches_by_priority(demands, before, limit) and drops_preheat_first(demands, before)
+  require after.size == demands.size and every at, demand in demands {
+    before[at] <= after[at] or (demand.kind is :preheat and demand.priority is not :safety)
+  }
+
+  claim switches_by_priority(demands, after, limit)
+
+  prove every rank: Int {
+    needed_up_to(rank, demands, before) <= needed_up_to(rank, demands, after)
+  }
+
+  if any at, demand in demands { demand.kind is :dimmed and before[at] < demand.wanted } {
+    granted_grows(demands, before, after)
+  } else {
+    prove every rank: Int {
+      needed_up_to(rank, demands, before) <= granted_up_to(rank, demands, after)
+    }
+  }
+}

@@ -59,5 +59,6 @@ pub fn share_with_test(
   var supply = Supply { grants: reserved, room }
   supply.give_spare(others, :preheat)
   supply.grants[tested] = current
+  proof tests_free_no_room(demands, grants, supply.grants, limit)
   supply.grants
 }
