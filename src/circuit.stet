@@ -1,5 +1,5 @@
 // One dimmer, and what hangs on it.
-part circuit/demands, circuit/testing, circuit/specs
+part circuit/demands, circuit/output, circuit/testing, circuit/specs
 
 import ./breaker { Breaker, trip_heat }
 import ./check { Check, Obstacle, Turn }
@@ -7,7 +7,7 @@ import ./curve { Curve, Drive, TopPercent, full_drive }
 import ./delicate { Guard }
 import ./demand { Demand, Kind, Priority, Standing }
 import ./lamp { Lamp, settled_share }
-import ./monitor { Monitor }
+import ./monitor { Finding, Monitor }
 import ./rig { CircuitNumber, LampWatts, PhaseNumber, Volts, Wiring, max_lamps }
 import ./units { Current, Load, microamps_per_amp }
 
@@ -130,7 +130,7 @@ pub fn Circuit.new(wiring: Wiring, volts: Volts) -> Circuit {
 }
 
 // Runs the circuit for one tick, in which it may draw up to `grant`. `is_disturbed` says that a
-// test has changed how its phase is shared.
+// test has changed how its phase is shared, which matters to delicate preheat.
 pub fn Circuit.tick(edit self, grant: Current, turn: Turn = :wait, is_disturbed: Bool = false) {
   proved require if turn is :test { @can_test_with(grant) }
   claim @accounts_for_tick(old self)
@@ -161,52 +161,19 @@ pub fn Circuit.tick(edit self, grant: Current, turn: Turn = :wait, is_disturbed:
   claim if @has_new_result() { turn is not :wait }
   claim if turn is :stop(_) { @has_new_result() }
 
-  state = if turn is :test { State.testing } else { @state_within(grant) }
+  output = @next_output(grant, turn)
   @guard.tick(is_disturbed, has_all_preheat: not @is_lit() and grant >= @wanted_current())
-  full_current = @full_current()
-  listed_watts = @lamps.sum(lamp => lamp.watts)
-  @drive = @drive_within(if turn is :test { @test_drive() } else { @wanted_drive() }, grant)
-  @state = state
-  @top = @next_top
 
   // The breaker answers to the last tick's current, so whatever the lamps get is counted as drawn.
   @breaker.carry(@current)
-  if @breaker.is_tripped {
-    @state = :tripped
-    @drive = 0
-  }
-
-  @current = full_current * @drive / full_drive
-  if @state is not :warming | :reduced {
-    @place = if @state is :on { @current } else { none }
-  }
-
+  (@top, @state, @drive, @current) = (@next_top, output.state, output.drive, output.current)
+  @place = output.next_place(@place)
   for edit lamp in @lamps { lamp.burn(@drive) }
-  @monitor.observe(@drive, @current, listed_watts)
+  @monitor.observe(@drive, @current, @lamps.sum(lamp => lamp.watts))
 
   @check.age()
-
-  // A new lamp's surge can match the old one's current for a tick, which the monitor can't see.
-  if turn is not :wait {
-    @check.take_turn(turn, if @has_new_lamp { :unknown(:settling) } else { @monitor.finding() })
-  }
-
+  if turn is not :wait { @check.take_turn(turn, @finding_for_check()) }
   @has_new_lamp = false
-}
-
-// The highest drive, up to the one that's wanted, that draws no more than `grant`.
-fn Circuit.drive_within(self, wanted: Drive, grant: Current) -> Drive {
-  if grant >= @current_for(wanted) { return wanted }
-  if @curve is :switched { 0 } else { grant * full_drive / @full_current() }
-}
-
-fn Circuit.state_within(self, grant: Current) -> State {
-  if not @is_lit() {
-    return if @drive_within(@wanted_drive(), grant) > 0 { :preheat } else { :off }
-  }
-
-  if grant >= @wanted_current() { return :on }
-  if grant >= @steady_current() { :warming } else { :reduced }
 }
 
 pub fn Circuit.set_level(edit self, level: u8) { @level = level }

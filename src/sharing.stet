@@ -102,6 +102,8 @@ pub fn share(demands: [Demand], limit: Current) -> List<Current> {
     }
   }
 
+  prove safety_part(demands).sum(demand => demand.wanted)
+    == demands.sum(demand => wanted_for_safety(demand))
   safety = share_by_priority(safety_part(demands), limit)
   stage = share_by_priority(stage_part(demands), limit - safety.sum())
   grants: List<Current> = List.filled_by(demands.size, at => safety[at] + stage[at])

@@ -28,13 +28,12 @@ pub fn Circuit.demand(self) -> Demand {
 
 fn Circuit.is_lit(self) -> Bool { @curve.drive(@level, @next_top) > @preheat }
 
+// Says that its breaker has tripped, or will in the coming tick.
+fn Circuit.is_tripping(self) -> Bool { @breaker.after_tick(@current).is_tripped }
+
 // A circuit whose breaker is about to trip wants nothing, so that no other is reduced for it.
 fn Circuit.wanted_drive(self) -> Drive {
-  if @breaker.after_tick(@current).is_tripped {
-    0
-  } else {
-    max(@curve.drive(@level, @next_top), @preheat)
-  }
+  if @is_tripping() { 0 } else { max(@curve.drive(@level, @next_top), @preheat) }
 }
 
 fn Circuit.full_current(self) -> Load { @lamps.sum(lamp => lamp.full_current(@volts)) }

@@ -1,4 +1,4 @@
-// What a test would draw, and whether it can go on.
+// What a test would draw, whether it can go on, and what it finds.
 part of circuit
 
 // A test never takes a breaker past this.
@@ -20,7 +20,7 @@ pub fn Circuit.test_grant(self, room: Current) -> Current {
 
 // Says why a test can't drive the circuit with any current at all, if it can't.
 pub fn Circuit.obstacle(self) -> Obstacle? {
-  if @breaker.after_tick(@current).is_tripped { return :tripped }
+  if @is_tripping() { return :tripped }
   if @is_lit() { :in_use } else { none }
 }
 
@@ -52,4 +52,9 @@ fn Circuit.would_overheat(self, drive: Drive, current: Current) -> Bool {
   }
 
   true
+}
+
+// A new lamp's surge can match the old one's current for a tick, which the monitor can't see.
+fn Circuit.finding_for_check(self) -> Finding {
+  if @has_new_lamp { :unknown(:settling) } else { @monitor.finding() }
 }
