@@ -35,7 +35,9 @@ pub type Circuit {
 
   pub readonly level: u8 = 0,  // what the desk last asked for
   next_top: TopPercent,        // the top that the next tick will go by
-  has_new_lamp: Bool = false,  // whether one has been fitted since the latest tick
+
+  // Whether a blown lamp has been replaced by one of its own wattage since the latest tick.
+  has_replacement: Bool = false,
 
   // A dimmer's place is what it drew when it was last on, which it keeps ahead of new surges. It
   // has none once it's unlit or trips.
@@ -173,7 +175,7 @@ pub fn Circuit.tick(edit self, grant: Current, turn: Turn = :wait, is_disturbed:
 
   @check.age()
   if turn is not :wait { @check.take_turn(turn, @finding_for_check()) }
-  @has_new_lamp = false
+  @has_replacement = false
 }
 
 pub fn Circuit.set_level(edit self, level: u8) { @level = level }
@@ -203,19 +205,31 @@ pub fn Circuit.blow(edit self, socket: Int) {
   @lamps[socket - 1].blow()
 }
 
-// Puts a cold lamp in a socket, which may be the one after the last. A working lamp of that wattage
-// is left where it is, so it's safe for a desk to ask twice.
+// What `fit` would do to a socket.
+type Fitting =
+  | same_lamp    // A working lamp of that wattage is there already.
+  | replacement  // A blown one of that wattage is.
+  | new_wattage  // The listed lamps change.
+
+fn Circuit.fitting(self, socket: Size, watts: LampWatts) -> Fitting {
+  lamp = @lamps.get(socket - 1) else return :new_wattage
+  if lamp.watts != watts { return :new_wattage }
+  if lamp.is_blown { :replacement } else { :same_lamp }
+}
+
+// Puts a cold lamp in a socket, which may be the one after the last, and forgets the check's
+// result. A new wattage or socket also forgets the normal load and any `relearn`. A working lamp
+// of that wattage is left where it is, so it's safe for a desk to ask twice.
 pub fn Circuit.fit(edit self, socket: Int, watts: LampWatts) {
   if not (1 <= socket <= min(@lamps.size + 1, max_lamps)) { fail NoSuchSocket {} }
   @check.forget()
-  if @lamps.get(socket - 1) is some(lamp) and lamp.watts == watts {
-    if not lamp.is_blown { return }
-  } else {
-    @monitor.start_afresh()
+  match @fitting(socket, watts) {
+    :same_lamp => return
+    :replacement => @has_replacement = true
+    :new_wattage => @monitor.start_afresh()
   }
 
   if socket > @lamps.size { @lamps.push(Lamp(watts)) } else { @lamps[socket - 1] = Lamp(watts) }
-  @has_new_lamp = true
 }
 
 // The wattage in each socket, whether or not that lamp has blown.

@@ -54,7 +54,9 @@ fn Circuit.would_overheat(self, drive: Drive, current: Current) -> Bool {
   true
 }
 
-// A new lamp's surge can match the old one's current for a tick, which the monitor can't see.
+// The monitor goes on trusting its reading when a lamp is replaced by one of its own wattage. But
+// for one tick, that lamp's surge can make up for another that has just blown, and a result would
+// keep that mistake. A new wattage needs no such care, since the monitor then starts afresh.
 fn Circuit.finding_for_check(self) -> Finding {
-  if @has_new_lamp { :unknown(:settling) } else { @monitor.finding() }
+  if @has_replacement { :unknown(:settling) } else { @monitor.finding() }
 }
