@@ -1,4 +1,4 @@
-// What a circuit asks of its phase in one tick.
+// What a circuit asks of its phase in one tick. The current that it's then allowed is its grant.
 import ./units { Current, Load }
 
 // Safety lighting comes first, and the rest is stage lighting, from most important to least.

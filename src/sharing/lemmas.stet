@@ -37,27 +37,24 @@ proof fn granted_grows(demands: [Demand], before: [Current], after: [Current]) {
 
 // A dip moves current only toward more important circuits, so it leaves no more room for a switched
 // one.
-proof fn dips_free_no_room(
-  switched: Demand,
-  demands: [Demand],
-  before: [Current],
-  after: [Current],
-) {
+proof fn dips_free_no_room(demands: [Demand], before: [Current], after: [Current]) {
   require before.size == demands.size and dims_by_priority(demands, after)
   require every at, demand in demands {
     before[at] <= after[at]
       or (demand.kind is :dimmed and after[at] < demand.steady and before.sum() <= after.sum())
   }
 
-  claim if switched.kind is :switched(_) {
-    granted_up_to(rank_of(switched), demands, before)
-      <= granted_up_to(rank_of(switched), demands, after)
-  }
-
-  rank = rank_of(switched)
-  if switched.kind is :switched(_)
-      and any at, demand in demands { rank_of(demand) <= rank and after[at] < before[at] } {
-    all_is_granted_up_to(rank, demands, after)
+  claim every switched in demands {
+    if switched.kind is :switched(_) {
+      granted_up_to(rank_of(switched), demands, before)
+        <= granted_up_to(rank_of(switched), demands, after)
+    }
+  } by {
+    rank = rank_of(switched)
+    if switched.kind is :switched(_)
+        and any at, demand in demands { rank_of(demand) <= rank and after[at] < before[at] } {
+      all_is_granted_up_to(rank, demands, after)
+    }
   }
 }
 

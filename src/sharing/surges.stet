@@ -71,10 +71,10 @@ fn Supply.boost_stage(edit self, demands: [Demand], aim: Aim) {
     }
   }
 
-  @boost(demands, :high, aim)
+  @boost_priority(demands, :high, aim)
   prove @warms_from(old self, demands)
   prove @builds_on(old self, demands)
-  @boost(demands, :normal, aim)
+  @boost_priority(demands, :normal, aim)
 }
 
 // Safety dimmers keep their places in the same way. They have no less important ones to dip, since
@@ -99,7 +99,7 @@ fn Supply.restore_safety(edit self, demands: [Demand]) {
 // Boosts the dimmers of one priority, with the spare current and then with that of less important
 // dimmers. If none of those has any to give, there's no dip to avoid, so the spare current is left
 // for one whole surge after another.
-fn Supply.boost(edit self, demands: [Demand], priority: Priority, aim: Aim) {
+fn Supply.boost_priority(edit self, demands: [Demand], priority: Priority, aim: Aim) {
   proved require @fits(demands) and priority is not :safety
   claim @grants.size == demands.size and @room <= old @room
   claim @grants.sum() + @room == (old @grants).sum() + old @room
