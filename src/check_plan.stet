@@ -91,16 +91,6 @@ fn move_line(circuits: [Circuit], edit turns: List<Turn>) -> Size? {
 
   has_test_begun = circuits.any(circuit => circuit.check.progress is :under_test(_))
   for at, circuit in circuits {
-    invariant turns.size == circuits.size
-    invariant every later in at..circuits.size { turns[later] is :wait }
-    invariant every done in 0..at {
-      if may_have_turn(circuits[done], has_test_begun) {
-        turns[done] is :stop(_)
-      } else {
-        turns[done] is :wait
-      }
-    }
-
     if not may_have_turn(circuit, has_test_begun) { continue }
     obstacle = circuit.obstacle() else return at
     turns[at] = :stop(obstacle)

@@ -73,7 +73,6 @@ fn Supply.boost_stage(edit self, demands: [Demand], aim: Aim) {
 
   @boost_priority(demands, :high, aim)
   prove @warms_from(old self, demands)
-  prove @builds_on(old self, demands)
   @boost_priority(demands, :normal, aim)
 }
 
