@@ -19,7 +19,6 @@
 These are the ones that neither SPEC.md nor README.md gives.
 
 ### Time, frames and commands
-- The rack moves in ticks of 10 ms, so a command shows in the output and the current from the next tick.
 - If the process stalls for over 5 seconds, the rack logs that and goes on from where it was. That time counts toward neither a result's age nor a test's 20 seconds.
 - Nothing outlasts a restart. Each run is a new, cold rack with its breakers closed, and nothing learned or tested.
 - Levels hold when a desk falls silent, and so do the slots that a short frame doesn't reach.
